@@ -12,8 +12,11 @@ pub type Instant = Int where 0 <= it < 2_932_532 * full_day
 // How many minutes the ship's clocks are ahead of UTC. No zone on Earth is over 14 hours from it.
 pub type Zone = Int where -14 * 60 <= it <= 14 * 60
 
-// Returns the date that clocks in this zone show, in days since 1970.
-pub fn date_at(at: Instant, zone: Zone) -> Int {
+// Days since 1970. These are the dates that clocks in some zone can show at some Instant.
+pub type Date = Int where -1 <= it <= 2_932_532
+
+// Returns the date that clocks in this zone show.
+pub fn date_at(at: Instant, zone: Zone) -> Date {
   claim result * full_day <= at + zone * minute < (result + 1) * full_day
 
   (at + zone * minute).floor_div(full_day)
@@ -46,7 +49,7 @@ pub fn zone_text(zone: Zone) -> Text {
   "{sign}{(zone.abs() / 60).zero_pad(2)}:{(zone.abs() % 60).zero_pad(2)}"
 }
 
-pub fn date_text(date: Int) -> Text { "{time.Date.from_day_number(date)}" }
+pub fn date_text(date: Date) -> Text { "{time.Date.from_day_number(date)}" }
 
 // Writes an instant in UTC, as in 2027-03-01T09:00:00.000Z.
 pub fn utc(at: Int) -> Text { time.format(Moment.epoch() + at * 1us) }

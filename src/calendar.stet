@@ -1,0 +1,155 @@
+// Where each day ends, given the officers' clock orders.
+import ./ship_time { Date, Instant, Zone, date_at, full_day, minute }
+
+// From `at` on, the ship's clocks keep `zone`.
+pub data Order { at: Instant, zone: Zone }
+
+// The open day and all that's ordered for later. The time before `start` is sealed.
+pub type Calendar {
+  pub readonly start: Instant,
+  pub readonly zone: Zone,          // the zone at `start`
+  pub readonly zone_before: Zone,   // the zone just before `start`
+  pub readonly date_before: Date?,  // the date of the last sealed day
+  pub readonly orders: List<Order> = [],
+}
+  claim every order in @orders { order.at > @start }
+  claim every i in 0..@orders.size, j in i + 1..@orders.size { @orders[i].at < @orders[j].at }
+  // The last sealed day does end at `start`.
+  claim if @date_before is some(date) { ends_day(date, @start, @zone_before, @zone) }
+
+// Whether a day with this date is over at an instant when the zone goes from `before` to `after`.
+// It's over once the clocks show a later date, or go back by over half a day, as they do only at
+// the date line. So clocks that are retarded across midnight don't bring yesterday back.
+pub fn ends_day(date: Date, at: Instant, before: Zone, after: Zone) -> Bool {
+  claim result == (at + after * minute >= (date + 1) * full_day or after < before - 720)
+
+  date_at(at, after) > date or before - after > 12 * 60
+}
+
+// Returns the zone at an instant, given the first zone and the orders since, oldest first.
+pub fn zone_under(first: Zone, orders: [Order], at: Int) -> Zone {
+  orders.last_where(order => order.at <= at)?.zone else first
+}
+
+pub fn Calendar.first(start: Instant, zone: Zone) -> Calendar {
+  Calendar { start, zone, zone_before: zone, date_before: none }
+}
+
+// Rebuilds a calendar that was saved. Returns none if the day before couldn't have ended at
+// `start`.
+pub fn Calendar.of(start: Instant, zone: Zone, zone_before: Zone, date_before: Date?) -> Calendar? {
+  if date_before is some(date) and not ends_day(date, start, zone_before, zone) { return none }
+  Calendar { start, zone, zone_before, date_before }
+}
+
+pub fn Calendar.date(self) -> Date { date_at(@start, @zone) }
+
+pub fn Calendar.zone_at(self, at: Int) -> Zone { zone_under(@zone, @orders, at) }
+
+pub spec fn Calendar.is_over_at(self, at: Int) -> Bool {
+  at + @zone_at(at) * minute >= (@date() + 1) * full_day or @zone_at(at) < @zone_at(at - 1) - 720
+}
+
+// Returns the first instant that isn't in the open day, as the orders now stand.
+pub fn Calendar.end(self) -> Int {
+  claim result > @start and @is_over_at(result)
+  claim every at in @start + 1..result { not @is_over_at(at) }
+
+  date = @date()
+  var zone = @zone
+  for index, order in @orders {
+    invariant zone == if index == 0 { @zone } else { @orders[index - 1].zone }
+    invariant index == 0 or midnight_after(date, zone) > @orders[index - 1].at
+    invariant index == 0 or every at in @start + 1..=@orders[index - 1].at { not @is_over_at(at) }
+
+    if midnight_after(date, zone) < order.at { break }
+    if ends_day(date, order.at, zone, order.zone) { return order.at }
+    zone = order.zone
+  }
+
+  midnight_after(date, zone)
+}
+
+fn midnight_after(date: Date, zone: Zone) -> Int { (date + 1) * full_day - zone * minute }
+
+// Returns the calendar as it is once the open day is sealed.
+pub fn Calendar.next(self) -> Calendar {
+  // The next day begins just where this one ends, and keeps the same clocks.
+  claim result.start == @end() and result.date_before == @date()
+  claim result.zone_before == @zone_at(@end() - 1)
+  claim every at: Instant {
+    if at >= result.start { result.zone_at(at) == @zone_at(at) }
+  }
+
+  end: Instant = @end()
+  Calendar {
+    start: end,
+    zone: @zone_at(end),
+    zone_before: @zone_at(end - 1),
+    date_before: @date(),
+    orders: @orders.filter(order => order.at > end),
+  }
+}
+
+// Whether setting the clocks to `zone` at this instant would change a day that's sealed.
+fn Calendar.would_disturb(self, at: Instant, zone: Zone) -> Bool {
+  at < @start
+    or (at == @start and @date_before is some(date) and not ends_day(date, at, @zone_before, zone))
+}
+
+// Takes an order, in place of any other for the same instant. Returns false if it's refused.
+pub fn Calendar.give(edit self, order: Order) -> Bool {
+  claim if order.at != old @start { result == (order.at > old @start) }
+  claim result or identical(self, old self)
+  claim @start == old @start and @date_before == old @date_before
+  claim if result { @zone_at(order.at) == order.zone }
+  claim every at in @start..order.at { @zone_at(at) == (old self).zone_at(at) }
+
+  if @would_disturb(order.at, order.zone) { return false }
+  if order.at == @start {
+    @zone = order.zone
+    return true
+  }
+
+  position = @orders.partition_point(other => other.at < order.at)
+  if @orders.get(position)?.at == order.at {
+    @orders[position] = order
+  } else {
+    @orders.insert(position, order)
+  }
+
+  true
+}
+
+// Withdraws the order for this instant, if there is one. Returns false if that's refused.
+pub fn Calendar.withdraw(edit self, at: Instant) -> Bool {
+  claim if at != old @start { result == (at > old @start) }
+  claim result or identical(self, old self)
+  claim @start == old @start and @date_before == old @date_before
+  claim every earlier in @start..at { @zone_at(earlier) == (old self).zone_at(earlier) }
+
+  if at <= @start { return @give(Order { at, zone: @zone_before }) }
+  if @orders.find_where(order => order.at == at) is some(position) { _ = @orders.remove(position) }
+  true
+}
+
+// Seal a day and then give an order. If that's taken, the day would have had the same date and the
+// same end had the order been known all along. An order from that end on is refused only if not.
+pub proof fn orders_leave_sealed_days_alone(calendar: Calendar, order: Order) {
+  require order.at >= calendar.start
+  claim if with_order(calendar.next(), order) is not none {
+    with_order(calendar, order) is some(known)
+      and known.end() == calendar.end()
+      and known.date() == calendar.date()
+  }
+
+  claim if with_order(calendar, order) returns known {
+    if order.at >= calendar.end() and with_order(calendar.next(), order) is none {
+      known is some(changed) and changed.end() != calendar.end()
+    }
+  }
+}
+
+fn with_order(take calendar: Calendar, order: Order) -> Calendar? {
+  if calendar.give(order) { calendar } else { none }
+}
