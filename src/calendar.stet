@@ -46,6 +46,13 @@ pub fn Calendar.date(self) -> Date { date_at(@start, @zone) }
 
 pub fn Calendar.zone_at(self, at: Int) -> Zone { zone_under(@zone, @orders, at) }
 
+// Returns the orders, including one that took effect as the open day began.
+pub fn Calendar.all_orders(self) -> List<Order> {
+  var orders = List<Order>()
+  if @zone != @zone_before { orders.push(Order { at: @start, zone: @zone }) }
+  orders + @orders
+}
+
 pub spec fn Calendar.is_over_at(self, at: Int) -> Bool {
   at + @zone_at(at) * minute >= (@date() + 1) * full_day or @zone_at(at) < @zone_at(at - 1) - 720
 }

@@ -1,0 +1,104 @@
+// All that isn't sealed yet: the open day, and the entries and orders that are for later days.
+import ./calendar { Calendar, Order }
+import ./day_file { Day, Heading, Link, Number }
+import ./entry { Entry }
+import ./ship_time { Instant, Zone }
+
+// A change to the book. Closing a day is the only other one.
+pub type Change = entry(Entry) | order(Order) | withdrawal(Instant)
+
+// `sealed` means that the change is for time that's sealed, so the book doesn't take it.
+pub type Verdict = taken | already | sealed
+
+pub type Book {
+  pub readonly number: Number,
+  pub readonly follows: Link?,
+  pub readonly calendar: Calendar,
+  pub readonly entries: Set<Entry> = Set(),
+}
+  claim every entry in @entries { entry.at >= @calendar.start }
+
+pub fn Book.new(number: Number, take follows: Link?, take calendar: Calendar) -> Book {
+  Book { number, follows, calendar }
+}
+
+pub fn Book.first(start: Instant, zone: Zone) -> Book {
+  Book.new(1, none, Calendar.first(start, zone))
+}
+
+pub fn Book.apply(edit self, change: Change) -> Verdict {
+  claim @number == old @number and @calendar.start == old @calendar.start
+  claim if change is :entry(entry) { (result is :sealed) == (entry.at < @calendar.start) }
+
+  // The book gains the entry that it's given, unless that's late, and never gains or loses another.
+  claim every entry: Entry {
+    @entries.has(entry)
+      == ((old @entries).has(entry) or (change == :entry(entry) and result is not :sealed))
+  }
+
+  match change {
+    :entry(entry) => {
+      if entry.at < @calendar.start { return :sealed }
+      if @entries.add(entry) { :taken } else { :already }
+    }
+    :order(order) => @reorder(calendar => calendar.give(order))
+    :withdrawal(at) => @reorder(calendar => calendar.withdraw(at))
+  }
+}
+
+fn Book.reorder(edit self, attempt: fn(edit Calendar) -> Bool) -> Verdict {
+  var changed = @calendar
+  if not attempt(edit changed) { return :sealed }
+  if changed == @calendar { return :already }
+  @calendar = changed
+  :taken
+}
+
+// Returns the changes that rebuild this book from a new one with the same start.
+pub fn Book.changes(self) -> List<Change> {
+  @calendar.orders.map(order => Change.order(order)) + @entries.map(entry => Change.entry(entry))
+}
+
+// A closed day, the text of its file, and the book that goes on from it.
+pub data Closed { day: Day, text: Text, next: Book }
+
+pub fn Book.close(self, now: Instant) -> Closed {
+  require @calendar.end() <= now
+
+  // The day takes up where the last one ended, and the next takes up where it ends.
+  claim result.day.heading.start == @calendar.start
+  claim result.day.heading.start < result.day.heading.end == result.next.calendar.start
+  claim result.day.heading.number == @number and result.next.number == @number + 1
+
+  // Each entry is in the day once if it's from that day. Otherwise it's kept for a later one.
+  claim result.day.entries.all_distinct(entry => entry)
+  claim every entry: Entry {
+    result.day.entries.has(entry) == (@entries.has(entry) and result.day.heading.covers(entry.at))
+  }
+
+  claim every entry: Entry {
+    result.next.entries.has(entry)
+      == (@entries.has(entry) and not result.day.heading.covers(entry.at))
+  }
+
+  calendar = @calendar.next()
+  end = calendar.start
+  day = Day {
+    heading: Heading {
+      number: @number,
+      start: @calendar.start,
+      zone: @calendar.zone,
+      end,
+      follows: @follows,
+    },
+    date_before: @calendar.date_before,
+    zone_before: @calendar.zone_before,
+    orders: @calendar.all_orders().filter(order => order.at < end),
+    entries: @entries.filter(entry => entry.at < end).keys().sorted_by(entry => entry.at),
+    sealed_at: now,
+  }
+
+  (text, link) = day.render()
+  entries = @entries.filter(entry => entry.at >= end)
+  Closed { day, text, next: Book { number: @number + 1, follows: link, calendar, entries } }
+}
