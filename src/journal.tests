@@ -1,0 +1,44 @@
+import system { FakeDisk, FakeLog }
+
+with Fs, Disk, FileInfo, FileControl = FakeDisk.new(), Log = FakeLog.new()
+
+fn write(folder: io.Folder, name: Str, lines: [Str]) -> Journal {
+  var journal = Journal.new(name, "heading of {name}")
+  for line in lines {
+    journal.add(line)
+    journal.commit(folder)
+  }
+
+  journal
+}
+
+test "what's committed outlasts a power cut" {
+  _ = write(io.Folder.open_or_create("log"), "a", ["one", "two"])
+  Disk.restart(each(0..4))
+  expect load(io.Folder.open_to_read("log"), "a")
+    == Contents { heading: "heading of a", lines: ["one", "two"] }
+}
+
+test "torn, damaged and foreign lines are set aside, and the rest are kept" {
+  folder = io.Folder.open_or_create("log")
+  _ = write(folder, "a", ["one", "two", "three", "four"])
+  _ = write(folder, "b", ["foreign"])
+  foreign = copy folder.read_text("b").lines()[1]
+  folder.save("a", folder.read_text("a").replace("two", "tw0\n{foreign}").trim_suffix("ur\n"))
+
+  var journal = Journal.resume(folder, "a", load(folder, "a"))
+  journal.add("five")
+  journal.commit(folder)
+  expect load(folder, "a") == Contents { heading: "heading of a", lines: ["one", "three", "five"] }
+  expect folder.read_text(unreadable_name).lines().map(line => copy line[12..])
+    == ["tw0", "foreign", "fo"]
+}
+
+test "a file that someone else has cut isn't added to" {
+  folder = io.Folder.open_or_create("log")
+  var journal = write(folder, "a", ["one"])
+  folder.save("a", "")
+  journal.add("two")
+  expect journal.commit(folder) fails io.Error { reason: :changed, .. }
+  expect load(folder, "a") fails Damaged { .. }
+}
