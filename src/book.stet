@@ -1,11 +1,9 @@
 // All that isn't sealed yet: the open day, and the entries and orders that are for later days.
-import ./calendar { Calendar, Order }
+import ./calendar { Calendar }
+import ./change { Change }
 import ./day_file { Day, Heading, Link, Number }
 import ./entry { Entry }
 import ./ship_time { Instant, Zone }
-
-// A change to the book. Closing a day is the only other one.
-pub type Change = entry(Entry) | order(Order) | withdrawal(Instant)
 
 // `sealed` means that the change is for time that's sealed, so the book doesn't take it.
 pub type Verdict = taken | already | sealed

@@ -1,3 +1,4 @@
+import ./calendar { Order }
 import ./ship_time { hour }
 
 fn at_hour(hours: Int) -> Entry { Entry { at: hours * hour, id: "a", text: "Fog" } }

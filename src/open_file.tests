@@ -1,0 +1,30 @@
+import system { FakeDisk }
+import ./ship_time { Zone, full_day }
+
+with Fs, Disk, FileInfo, FileControl = FakeDisk.new()
+
+fn saved_and_replayed(book: Book, records: [Record], now: Instant) -> Replayed {
+  folder = io.Folder.open_or_create("log")
+  var file = journal_of(book, now)
+  for record in records { file.add(record.line(now)) }
+  file.commit(folder)
+  replay(journal.load(folder, name))
+}
+
+test "a book reads back, on its first day and on the next" (zone: Zone, changes: List<Change>) {
+  var book = Book.first(0, zone)
+  for change in changes { _ = book.apply(change) }
+  expect saved_and_replayed(book, [], 0) == Replayed { book }
+
+  next = book.close(9 * full_day).next
+  expect saved_and_replayed(next, [], 0) == Replayed { book: next }
+}
+
+test "a day is closed only once it's over, and nothing comes after that" {
+  book = Book.first(0, 0)
+  expect saved_and_replayed(book, [:closing], full_day).closing_at == full_day
+  expect saved_and_replayed(book, [:closing], full_day - 1) fails Damaged { .. }
+  expect saved_and_replayed(book, [:closing, :change(:withdrawal(9))], full_day) fails Damaged {
+    ..,
+  }
+}
