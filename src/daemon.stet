@@ -1,0 +1,108 @@
+// The running logger: one loop that owns the logbook, and waits for senders, midnight and signals.
+import error
+import io
+import sockets
+import system
+import tasks
+import ./change { Change }
+import ./entry
+import ./logbook { Logbook, Outcome }
+import ./senders { Request, Senders }
+import ./ship_time { Instant }
+
+pub fn now() -> Instant {
+  Instant.of(Clock.now().micros()) else fail error.other("the system's clock isn't set")
+}
+
+// The system releases the lock however this process ends, so it's never left stale.
+pub fn lock(folder: io.Folder) -> io.Lock {
+  folder.lock(0s) catch io.Error { reason: :busy, .. } {
+    fail error.other("a logger is already running in this folder")
+  }
+}
+
+// `logbook` is none after a failure, such as a full disk, until it can be opened again.
+type Keeper { folder: read io.Folder, grace: Duration, logbook: Logbook? = none }
+
+// Brings the logbook up to date, and then makes the changes.
+fn Keeper.submit(edit self, changes: [Change]) -> List<Outcome> {
+  var current = @logbook.take() else Logbook.open(@folder)
+  time = now()
+  current.seal_due_days(time, @grace.micros())
+  outcomes = current.submit(changes, time)
+  @logbook = current
+  outcomes
+}
+
+// The limit is for a system clock that's set, and for a disk that recovers.
+fn Keeper.time_to_wait(self) -> Duration {
+  current = @logbook else return 5s
+  due = Moment.epoch() + current.book.calendar.end() * 1us + @grace
+  (due - Clock.now()).clamp(0s, 1m)
+}
+
+type Parsed = change(Change) | malformed(Text)
+
+fn parse(request: Request) -> Parsed {
+  line = request.line else return :malformed("the line is over {senders.max_line_bytes} bytes")
+  text = line.utf8() else return :malformed("the line isn't UTF-8")
+  :change(Change.parse(text) catch e {
+    return match e {
+      change.Malformed(problem) => :malformed(problem.message)
+      entry.Malformed(problem) => :malformed(problem.message)
+    }
+  })
+}
+
+fn reply_to(outcome: Outcome) -> Text {
+  match outcome {
+    :taken => "ok"
+    :already => "ok already"
+    :refused(refusal) => "refused {refusal.message}"
+  }
+}
+
+// Returns a reply for each request. All that arrived together share one sync.
+fn Keeper.answer(edit self, requests: [Request]) -> List<Text> {
+  parsed = requests.map(request => parse(request))
+  changes = parsed.filter_map(each => if each is :change(change) { change } else { none })
+  was_working = @logbook is not none
+  replies = @submit(changes).map(outcome => reply_to(outcome)) catch e {
+    if was_working {
+      Log.line("can't keep the log, and will try again: {system.unquoted_line("{e}")}")
+    }
+
+    List.filled(changes.size, "failed {e}")
+  }
+
+  var answered = 0
+  parsed.map(each => match each {
+    :malformed(problem) => "refused {problem}"
+    :change(_) => {
+      answered += 1
+      replies[answered - 1]
+    }
+  })
+}
+
+// Runs until a signal tells it to stop.
+pub fn run(top: Path, socket: Path, grace: Duration) {
+  folder = io.Folder.open_to_edit(top)
+  _lock = lock(folder)
+  sockets.receive_signals([:int, :term, :hup], signals => {
+    var callers = Senders.listen(socket), keeper = Keeper { folder, grace }
+    _ = keeper.submit([])
+    Log.line("ready")
+    loop {
+      pause = keeper.time_to_wait()
+      (_, signal) = tasks.race(() => callers.wait(), () => signals.next(pause))
+      requests = callers.requests()
+      callers.reply(requests, keeper.answer(requests))
+
+      // Other loggers reopen their files at SIGHUP, so it's sent out of habit. It's ignored.
+      if signal is some(:int | :term) { break }
+    }
+
+    callers.hang_up()
+  })
+}

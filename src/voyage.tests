@@ -1,0 +1,33 @@
+// Helpers for tests that run the real program. Its machine starts at 09:00 UTC on 2027-03-01.
+import time
+import server/scenarios {
+  CommandResult, HostProcess, becomes_true, main_host, move_clock, read_file, run_command,
+  start_command, wait,
+}
+
+pub fn shiplog(arguments: Str) -> CommandResult { run_command("voyage {arguments}") }
+
+pub fn start_logger(options: Str = "") -> HostProcess {
+  logger = start_command("voyage run {options}")
+  expect becomes_true(10s, () => logger.stderr().contains("ready"))
+  logger
+}
+
+// Begins a voyage at the midnight before, and starts its logger.
+pub fn set_sail(zone: Str) -> HostProcess {
+  expect shiplog("begin {zone} --from 2027-03-01T00:00:00{zone}") == CommandResult {}
+  start_logger()
+}
+
+pub fn wait_until(when: Str) {
+  wait((time.parse(when) else panic("not a time")) - Moment.from_ms(scenarios.checkpoint().at))
+}
+
+pub fn file_names() -> List<Text> {
+  paths = main_host().edit_disk(disk => disk.files.keys())
+  paths.filter_map(path => path.strip_prefix("voyage/days/").map(name => copy name)).sorted()
+}
+
+pub fn day_text(name: Str) -> Text {
+  read_file("voyage/days/{name}") else panic("there's no {name}")
+}
