@@ -68,7 +68,7 @@ fn Logbook.finish_closing(edit self, at: Instant) {
 pub type Outcome = taken | already | refused(Refusal)
 
 pub table Refusal | message: Str {
-  sealed          | "that time is sealed"
+  sealed          | "that would change a sealed day"
 }
 
 // Makes the changes that it can, in order. They're durable when this returns.

@@ -2,10 +2,15 @@
 //
 // Keeps a ship's log in FOLDER, with a file for each of the ship's days.
 import cli
+import codec
 import error
 import io
 import system
+import ./calendar { Order }
+import ./change { Change }
+import ./client
 import ./daemon
+import ./entry { Entry }
 import ./logbook
 import ./ship_time { Instant, Zone }
 
@@ -14,7 +19,10 @@ data Shiplog { folder: cli.File, command: Command }
 
 type Command =
   | begin(zone: ZoneText, Begin)  // begin a voyage, with the clocks in a zone such as +09:30
-  | run(Run)                      // run the logger, until SIGTERM or Ctrl-C
+  | run(Run)  // run the logger, until SIGTERM or Ctrl-C
+  | log(text: entry.Message, NewEntry)  // make an entry
+  | order(time: TimeText, zone: ZoneText)  // order the clocks to keep a zone from a time on
+  | withdraw(time: TimeText)  // withdraw the order for a time
 
 data Begin {
   from: TimeText?,  // when the voyage began, if not now
@@ -24,6 +32,11 @@ data Run {
   grace: Grace = 1m,  // how long a day stays open after its end
 }
 
+data NewEntry {
+  at: TimeText?,  // when it happened, if not now
+  id: entry.Id?,  // with the same time, id and text, an entry is safe to send again
+} where id is none or at is not none, "--id needs --at"
+
 type Grace = Duration where 0s <= it <= 24h
 type ZoneText = Text where ship_time.parse_zone(it) is not none, "must be from -14:00 to +14:00"
 
@@ -32,6 +45,7 @@ type TimeText = Text
 
 Shiplog is cli.Cli { folder as "FOLDER", command as "COMMAND" }
 Begin is cli.Cli { from as "--from TIME" }
+NewEntry is cli.Cli { at as "--at TIME", id as "--id ID" }
 Run is cli.Cli { grace as "--grace DURATION" }
 
 fn zone_of(text: ZoneText) -> Zone {
@@ -53,10 +67,32 @@ fn begin(top: Path, start: Instant, zone: Zone) {
   logbook.begin(folder, start, zone)
 }
 
+fn send(socket: Path, change: Change) -> u8 {
+  client.session(socket, logger => logger.exchange("{change.line()}\n"))
+}
+
+fn make_entry(socket: Path, take text: entry.Message, options: NewEntry) -> u8 {
+  at = instant_or_now(options.at)
+  id = options.id else codec.hex(Random.bytes(6))
+  exit_code = send(socket, :entry(Entry { at, id, text }))
+  if exit_code == client.in_doubt {
+    io.print_error(
+      "shiplog: so that it's logged once, try again with --at {ship_time.utc(at)} --id={id}"
+    )
+  }
+
+  exit_code
+}
+
 fn perform(top: Path, command: Command) -> u8 {
+  socket: Path = "{top}/socket"
   match command {
     :begin(zone, options) => begin(top, instant_or_now(options.from), zone_of(zone))
-    :run(options) => daemon.run(top, "{top}/socket", options.grace)
+    :run(options) => daemon.run(top, socket, options.grace)
+    :log(text, options) => return make_entry(socket, text, options)
+    :order(time, zone) =>
+      return send(socket, :order(Order { at: instant_of(time), zone: zone_of(zone) }))
+    :withdraw(time) => return send(socket, :withdrawal(instant_of(time)))
   }
 
   0

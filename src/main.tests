@@ -1,6 +1,6 @@
 // These tests run the real main on a simulated machine.
-import server/scenarios { CommandResult }
-import ./voyage { day_text, file_names, set_sail, shiplog, wait_until }
+import server/scenarios { CommandResult, set_disk_fault }
+import ./voyage { ask, day_text, start_logger, file_names, set_sail, shiplog, wait_until }
 
 with scenarios
 
@@ -40,5 +40,71 @@ test "a folder has one voyage and one logger" {
       exit_code: 1,
       stderr: "shiplog: a voyage has already begun in this folder\n",
     }
+  })
+}
+
+test "crossing the date line eastward repeats a date, and westward skips one" {
+  aboard(() => {
+    _ = set_sail("+12:00")
+    expect ask("order 2027-03-02T00:00:00+12:00 -12:00") == "ok"
+    expect ask("order 2027-03-02T00:00:00-12:00 +12:00") == "ok"
+    expect ask("log 'First Monday' --at 2027-03-01T20:00:00+12:00 --id a") == "ok"
+    wait_until("2027-03-01T20:00:00-12:00")
+    expect ask("log 'Second Monday'") == "ok"
+    wait_until("2027-03-04T01:00:00+12:00")
+
+    expect file_names() == ["0001_2027-03-01.log", "0002_2027-03-01.log", "0003_2027-03-03.log"]
+    expect day_text("0001_2027-03-01.log")
+      .contains("\n\nentry 2027-03-01T20:00:00.000+12:00 a First Monday\n\n")
+    expect day_text("0002_2027-03-01.log").contains("REPEATED DATE")
+    expect day_text("0002_2027-03-01.log").contains(" Second Monday\n\n")
+    expect day_text("0003_2027-03-03.log").contains("SKIPPED DATE")
+  })
+}
+
+test "orders make days of 25 and 23 hours, and can be replaced or withdrawn until they're sealed" {
+  aboard(() => {
+    _ = set_sail("+10:00")
+    expect ask("order 2027-03-02T00:00:00+10:00 +08:00") == "ok"
+    expect ask("order 2027-03-02T00:00:00+10:00 +09:00") == "ok"
+    expect ask("order 2027-03-02T02:00:00+09:00 +10:00") == "ok"
+    expect ask("order 2027-03-02T02:00:00+09:00 +10:00") == "ok already"
+    expect ask("order 2027-03-02T12:00:00+10:00 +05:00") == "ok"
+    expect ask("withdraw 2027-03-02T12:00:00+10:00") == "ok"
+    wait_until("2027-03-03T00:10:00+10:00")
+    expect day_text("0001_2027-03-01.log").contains("length 25h00m00s")
+    expect day_text("0002_2027-03-02.log").contains("length 23h00m00s")
+
+    command = each(
+      "order 2027-03-02T20:00:00+10:00 +11:00",
+      "order 2027-03-03T00:00:00+10:00 +09:00",
+      "withdraw 2027-03-02T02:00:00+09:00",
+    )
+    expect shiplog(command)
+      == CommandResult { exit_code: 1, stdout: "refused that would change a sealed day\n" }
+  })
+}
+
+test "an entry that wasn't acknowledged can be sent again, once the disk or the logger is back" {
+  aboard(() => {
+    logger = set_sail("+10:00")
+    if each(false, true) { set_disk_fault(:full) } else { logger.signal(:kill) }
+    first_try = shiplog("log Fog")
+    expect first_try.exit_code == 3
+
+    set_disk_fault(:ok)
+    if logger.wait_for_exit(1s) is not none { _ = start_logger() }
+    (_, advice) = first_try.stderr.trim_end().cut_text("try again with ")
+    expect ask("log Fog {advice else ""}") == "ok"
+    expect ask("log Fog {advice else ""}") == "ok already"
+    wait_until("2027-03-02T00:10:00+10:00")
+    expect day_text("0001_2027-03-01.log").count(" Fog\n") == 1
+  })
+}
+
+test "an entry is one line, and an id is no use without a time" {
+  aboard(() => {
+    expect shiplog("log 'Fog\nwithdraw 2027-03-02T00:00:00Z'").exit_code == 2
+    expect shiplog("log Fog --id a").exit_code == 2
   })
 }

@@ -31,3 +31,10 @@ pub fn file_names() -> List<Text> {
 pub fn day_text(name: Str) -> Text {
   read_file("voyage/days/{name}") else panic("there's no {name}")
 }
+
+// Runs a command that has to succeed, and returns the one line that it prints.
+pub fn ask(arguments: Str) -> Text {
+  result = shiplog(arguments)
+  expect result.exit_code == 0 and result.stderr == ""
+  copy result.stdout.trim_end()
+}

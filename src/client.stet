@@ -1,0 +1,66 @@
+// The commands that talk to a running logger.
+import error
+import io
+import net
+import streams { LineReader }
+import system
+import tasks
+
+// Exit codes. The worst reply decides.
+pub const acknowledged: u8 = 0
+pub const refused: u8 = 1
+pub const in_doubt: u8 = 3
+
+// The logger may have days to seal before it answers.
+const patience = 2m
+
+pub type Client {
+  connection: net.Conn,
+  replies: LineReader,
+  pub readonly exit_code: u8 = acknowledged,
+}
+
+pub fn Client.connect(socket: Path) -> Client {
+  Client { connection: net.connect_at(socket), replies: LineReader.new(system.no_limit) }
+}
+
+// Sends whole lines, and prints the reply to each.
+pub fn Client.exchange(edit self, lines: [u8]) {
+  var output = List<u8>()
+  tasks.limit_waits(patience, () => {
+    @connection.add(lines)
+    for _ in 0..lines.count(byte => byte == '\n') {
+      if not @connection.next_line(edit @replies) { fail error.other("it hung up") }
+      output.extend(@replies.line_with_ending())
+      @exit_code = max(@exit_code, exit_code_for(@replies.line()))
+    }
+  }) catch e {
+    io.write_stdout(output)
+    fail e
+  }
+
+  io.write_stdout(output)
+}
+
+fn exit_code_for(reply: [u8]) -> u8 {
+  if reply.starts_with("ok") {
+    acknowledged
+  } else if reply.starts_with("refused") {
+    refused
+  } else {
+    in_doubt
+  }
+}
+
+// Runs `talk` with a connection to the logger, and returns the exit code.
+pub fn session(socket: Path, talk: fn(edit Client) fails error.Error | io.Error) -> u8 {
+  var client = Client.connect(socket) catch e {
+    return io.report(in_doubt, "shiplog: the logger can't be reached: {e}")
+  }
+
+  talk(edit client) catch e {
+    return io.report(in_doubt, "shiplog: not all was acknowledged: {e}")
+  }
+
+  client.exit_code
+}
