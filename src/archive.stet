@@ -1,14 +1,16 @@
 // The folder of sealed days.
 import io
-import ./day_file { Heading, Number }
+import time
+import ./day_file { Heading, Number, Sealed }
 import ./journal { Damaged }
+import ./ship_time { Instant, date_at }
 
 pub const folder_name = "days"
 
 pub fn path_of(name: Str) -> Text { "{folder_name}/{name}" }
 
 // A file in the folder that's named as a day or as a supplement.
-pub data Listed { number: Number, name: Text, is_supplement: Bool }
+pub data Listed { number: Number, date: time.Date, name: Text, is_supplement: Bool }
 
 // Lists the files by their days' numbers.
 pub fn list(folder: io.Folder) -> List<Listed> {
@@ -16,9 +18,37 @@ pub fn list(folder: io.Folder) -> List<Listed> {
 }
 
 fn listed(name: Str) -> Listed? {
-  (digits, _) = (try name.strip_suffix(".log")).cut('_')
+  (digits, rest) = (try name.strip_suffix(".log")).cut('_')
   number = try Number.of(try digits.parse_digits(10))
-  Listed { number, name, is_supplement: name.ends_with(".supplement.log") }
+  date = try time.Date.parse((try rest).trim_suffix(".supplement"))
+  Listed { number, date, name, is_supplement: name.ends_with(".supplement.log") }
+}
+
+// Returns the name of the day's file that has this instant.
+pub fn find(folder: io.Folder, at: Instant) -> Text? {
+  for file in list(folder) {
+    // A day begins and ends within 14 hours of its date in UTC, since no zone is further off.
+    if file.is_supplement or (file.date.day_number() - date_at(at, 0)).abs() > 1 { continue }
+    var start = List.filled(day_file.heading_bytes, u8(0))
+    size = folder.open(path_of(file.name)).read_at(0, edit start)
+    if Heading.parse(start[..size].utf8_lossy()) is some(heading) and heading.covers(at) {
+      return file.name
+    }
+  }
+
+  none
+}
+
+pub fn load(folder: io.Folder, name: Str) -> Sealed {
+  path = path_of(name)
+  day = Sealed.parse(folder.read(path).utf8_lossy())
+    else fail Damaged { name: path, problem: "it has changed since it was sealed" }
+
+  if day.link.name != name {
+    fail Damaged { name: path, problem: "it was sealed as {day.link.name}" }
+  }
+
+  day
 }
 
 // Saves a day's file as read-only. It may be there already, if a crash left the day half closed.

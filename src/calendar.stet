@@ -62,6 +62,11 @@ pub fn Calendar.end(self) -> Int {
   claim result > @start and @is_over_at(result)
   claim every at in @start + 1..result { not @is_over_at(at) }
 
+  // Whatever is ordered, the day keeps within 14 hours of its date in UTC. The archive relies on
+  // it.
+  claim @date() * full_day - 14 * 60 * minute <= @start
+  claim result <= (@date() + 1) * full_day + 14 * 60 * minute
+
   date = @date()
   var zone = @zone
   for index, order in @orders {

@@ -57,7 +57,9 @@ fn parse(request: Request) -> Parsed {
 fn reply_to(outcome: Outcome) -> Text {
   match outcome {
     :taken => "ok"
+    :late(supplement) => "ok late {supplement}"
     :already => "ok already"
+    :failed(reason) => "failed {reason}"
     :refused(refusal) => "refused {refusal.message}"
   }
 }

@@ -6,6 +6,7 @@ import ./change { Change }
 import ./journal { Damaged, Journal }
 import ./open_file { Record }
 import ./ship_time { Instant, Zone }
+import ./supplements { Supplements }
 
 pub data AlreadyBegun {}
 
@@ -23,7 +24,12 @@ pub fn begin(folder: io.Folder, start: Instant, zone: Zone) {
 }
 
 // After any failure this may be ahead of the disk, so drop it and open the folder again.
-pub type Logbook { folder: read io.Folder, pub readonly book: Book, file: Journal }
+pub type Logbook {
+  folder: read io.Folder,
+  pub readonly book: Book,
+  file: Journal,
+  late: Supplements,
+}
 
 // Picks up where the last run left off, and finishes a day that it left half closed.
 pub fn Logbook.open(folder: io.Folder) -> Logbook {
@@ -34,10 +40,12 @@ pub fn Logbook.open(folder: io.Folder) -> Logbook {
     if file.number >= state.book.number and not is_being_sealed {
       fail Damaged { name: open_file.name, problem: "it's older than {archive.path_of(file.name)}" }
     }
+
+    if file.is_supplement { supplements.tidy(folder, archive.path_of(file.name)) }
   }
 
   file = Journal.resume(folder, open_file.name, contents)
-  var logbook = Logbook { folder, book: state.book, file }
+  var logbook = Logbook { folder, book: state.book, file, late: Supplements.new() }
   if state.closing_at is some(at) { logbook.finish_closing(at) }
   logbook
 }
@@ -65,28 +73,52 @@ fn Logbook.finish_closing(edit self, at: Instant) {
   Log.line("sealed {closed.day.heading.name()}")
 }
 
-pub type Outcome = taken | already | refused(Refusal)
+// `failed` means that an old day's files couldn't be read, which holds up no other change.
+pub type Outcome = taken | late(supplement: Text) | already | refused(Refusal) | failed(Text)
 
 pub table Refusal | message: Str {
   sealed          | "that would change a sealed day"
+  no_such_day     | "that's before the voyage, or its day's file is missing or damaged"
+  future          | "that's over an hour from now"
 }
+
+// A sender's clock may be a little fast. An entry that's further ahead is a mistake, and if it were
+// acknowledged it might wait for years for its day.
+const max_lead = ship_time.hour
 
 // Makes the changes that it can, in order. They're durable when this returns.
 pub fn Logbook.submit(edit self, changes: [Change], now: Instant) -> List<Outcome> {
-  claim if succeeds { Journal.commit returned _ }
+  claim if succeeds { Journal.commit returned _ and Supplements.commit returned _ }
 
-  outcomes = changes.map(change => @consider(change, now))
+  outcomes = changes.map(change => @consider(change, now) catch e { :failed("{e}") })
   @file.commit(@folder)
+  @late.commit(@folder)
   outcomes
 }
 
 fn Logbook.consider(edit self, change: Change, now: Instant) -> Outcome {
+  if change is :entry(entry) and entry.at > now + max_lead and not @book.entries.has(entry) {
+    return :refused(:future)
+  }
+
   match @book.apply(change) {
     :taken => {
       @file.add(Record.change(change).line(now))
       :taken
     }
     :already => :already
-    :sealed => :refused(:sealed)
+    :sealed => @consider_late(change, now)
+  }
+}
+
+fn Logbook.consider_late(edit self, change: Change, now: Instant) -> Outcome {
+  match change {
+    :entry(entry) => match @late.file(@folder, entry, now) {
+      :filed(supplement) => :late(supplement)
+      :already => :already
+      :no_such_day => :refused(:no_such_day)
+    }
+    :order(order) if @late.has_order(@folder, order) => :already
+    :order(_) | :withdrawal(_) => :refused(:sealed)
   }
 }

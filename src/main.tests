@@ -1,5 +1,5 @@
 // These tests run the real main on a simulated machine.
-import server/scenarios { CommandResult, set_disk_fault }
+import server/scenarios { CommandResult, set_disk_fault, write_file, remove_file }
 import ./voyage { ask, day_text, start_logger, file_names, set_sail, shiplog, wait_until }
 
 with scenarios
@@ -74,6 +74,7 @@ test "orders make days of 25 and 23 hours, and can be replaced or withdrawn unti
     wait_until("2027-03-03T00:10:00+10:00")
     expect day_text("0001_2027-03-01.log").contains("length 25h00m00s")
     expect day_text("0002_2027-03-02.log").contains("length 23h00m00s")
+    expect ask("order 2027-03-02T02:00:00+09:00 +10:00") == "ok already"
 
     command = each(
       "order 2027-03-02T20:00:00+10:00 +11:00",
@@ -106,5 +107,60 @@ test "an entry is one line, and an id is no use without a time" {
   aboard(() => {
     expect shiplog("log 'Fog\nwithdraw 2027-03-02T00:00:00Z'").exit_code == 2
     expect shiplog("log Fog --id a").exit_code == 2
+  })
+}
+
+test "a late entry goes once into a supplement that's linked to its day, which doesn't change" {
+  aboard(() => {
+    logger = set_sail("+10:00")
+    on_time = "log Fog --at 2027-03-01T18:00:00+10:00 --id a"
+    late = "log Whale --at 2027-03-01T14:30:00Z --id a"
+    expect ask(on_time) == "ok" and ask("order 2027-03-02T00:00:00+10:00 +09:00") == "ok"
+    wait_until("2027-03-02T01:00:00+09:00")
+    sealed = day_text("0001_2027-03-01.log")
+
+    expect ask(on_time) == "ok already" and file_names().size == 1
+    expect ask(late) == "ok late 0001_2027-03-01.supplement.log"
+    expect ask(late) == "ok already"
+    logger.signal(:kill)
+    _ = start_logger()
+    expect ask(late) == "ok already"
+
+    [heading, line] = day_text("0001_2027-03-01.supplement.log").lines() else panic("not two lines")
+    expect heading.ends_with(
+      " supplement to 0001_2027-03-01.log {sealed.trim_end().last_bytes(64)}"
+    )
+    expect line.ends_with(" entry 2027-03-01T23:30:00.000+09:00 a Whale")
+    expect day_text("0001_2027-03-01.log") == sealed
+  })
+}
+
+test "an entry from before the voyage or from far ahead is refused" {
+  aboard(() => {
+    _ = set_sail("+00:00")
+    expect shiplog("log Fog --at 2027-02-28T23:59:59.999999Z").stdout
+      .starts_with("refused that's before")
+    expect shiplog("log Fog --at 2027-03-01T10:01:00Z").stdout
+      == "refused that's over an hour from now\n"
+    expect ask("log Fog --at 2027-03-01T00:00:00Z") == "ok"
+    expect ask("log Fog --at 2027-03-01T09:59:00Z") == "ok"
+  })
+}
+
+test "an old day that's edited or gone takes no late entries, and holds up no others" {
+  aboard(() => {
+    _ = set_sail("+10:00")
+    wait_until("2027-03-02T01:00:00+10:00")
+    path = "voyage/days/0001_2027-03-01.log"
+    sealed = day_text("0001_2027-03-01.log")
+    late = "log Whale --at 2027-03-01T05:00:00Z"
+
+    write_file(path, sealed.replace("entries 0", "entries 1"))
+    expect shiplog(late).stdout
+      == "failed days/0001_2027-03-01.log: it has changed since it was sealed\n"
+    remove_file(path)
+    expect shiplog(late).exit_code == 1 and ask("log Fog") == "ok"
+    write_file(path, sealed)
+    expect ask(late) == "ok late 0001_2027-03-01.supplement.log"
   })
 }
