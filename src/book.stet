@@ -3,6 +3,7 @@ import ./calendar { Calendar }
 import ./change { Change }
 import ./day_file { Day, Heading, Link, Number }
 import ./entry { Entry }
+import ./outage { Outage }
 import ./ship_time { Instant, Zone }
 
 // `sealed` means that the change is for time that's sealed, so the book doesn't take it.
@@ -13,6 +14,7 @@ pub type Book {
   pub readonly follows: Link?,
   pub readonly calendar: Calendar,
   pub readonly entries: Set<Entry> = Set(),
+  pub readonly outages: List<Outage> = [],
 }
   claim every entry in @entries { entry.at >= @calendar.start }
 
@@ -52,6 +54,8 @@ fn Book.reorder(edit self, attempt: fn(edit Calendar) -> Bool) -> Verdict {
   :taken
 }
 
+pub fn Book.note(edit self, outage: Outage) { @outages.push(outage) }
+
 // Returns the changes that rebuild this book from a new one with the same start.
 pub fn Book.changes(self) -> List<Change> {
   @calendar.orders.map(order => Change.order(order)) + @entries.map(entry => Change.entry(entry))
@@ -79,6 +83,15 @@ pub fn Book.close(self, now: Instant) -> Closed {
       == (@entries.has(entry) and not result.day.heading.covers(entry.at))
   }
 
+  // A day is marked as downtime just when an outage spans it, and a later day's outage is kept.
+  claim result.day.is_downtime() == any outage in @outages {
+    outage.from <= @calendar.start and outage.until >= result.day.heading.end
+  }
+
+  claim every outage in @outages {
+    outage.until <= result.day.heading.end or result.next.outages.has(outage)
+  }
+
   calendar = @calendar.next()
   end = calendar.start
   day = Day {
@@ -93,10 +106,16 @@ pub fn Book.close(self, now: Instant) -> Closed {
     zone_before: @calendar.zone_before,
     orders: @calendar.all_orders().filter(order => order.at < end),
     entries: @entries.filter(entry => entry.at < end).keys().sorted_by(entry => entry.at),
+    outages: @outages.filter_map(outage => outage.within(@calendar.start, end)),
     sealed_at: now,
   }
 
   (text, link) = day.render()
   entries = @entries.filter(entry => entry.at >= end)
-  Closed { day, text, next: Book { number: @number + 1, follows: link, calendar, entries } }
+  outages = @outages.filter(outage => outage.until > end)
+  Closed {
+    day,
+    text,
+    next: Book { number: @number + 1, follows: link, calendar, entries, outages },
+  }
 }

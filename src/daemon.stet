@@ -28,7 +28,7 @@ type Keeper { folder: read io.Folder, grace: Duration, logbook: Logbook? = none 
 fn Keeper.submit(edit self, changes: [Change]) -> List<Outcome> {
   var current = @logbook.take() else Logbook.open(@folder)
   time = now()
-  current.seal_due_days(time, @grace.micros())
+  current.catch_up(time, @grace.micros())
   outcomes = current.submit(changes, time)
   @logbook = current
   outcomes
@@ -106,5 +106,6 @@ pub fn run(top: Path, socket: Path, grace: Duration) {
     }
 
     callers.hang_up()
+    if keeper.logbook.take() is some(current) { current.stop(now()) }
   })
 }

@@ -3,6 +3,7 @@ import codec
 import sha256
 import ./calendar { Order, zone_under }
 import ./entry { Entry }
+import ./outage { Outage }
 import ./ship_time {
   Date, Instant, Zone, date_at, date_text, length_text, parse_instant, parse_stamp, stamp, utc,
   zone_text,
@@ -35,9 +36,16 @@ pub data Day {
   heading: Heading,
   date_before: Date?,
   zone_before: Zone,
-  orders: List<Order>,   // oldest first
-  entries: List<Entry>,  // oldest first
+  orders: List<Order>,         // oldest first
+  entries: List<Entry>,        // oldest first
+  outages: List<Outage> = [],  // only what falls in this day
   sealed_at: Instant,
+}
+
+const downtime_mark = "DOWNTIME: the logger was down for the whole of this day"
+
+pub fn Day.is_downtime(self) -> Bool {
+  @outages.any(outage => outage.from == @heading.start and outage.until == @heading.end)
 }
 
 // Returns the file, and the link by which others refer to it.
@@ -71,6 +79,7 @@ fn Day.heading_lines(self) -> Text {
     }
   }
 
+  if @is_downtime() { text.add("{downtime_mark}\n") }
   text
 }
 
@@ -93,12 +102,16 @@ fn Day.body_lines(self) -> Text {
 }
 
 fn Day.summary_lines(self) -> Text {
+  down = @outages.map(outage => {
+    "down {@stamp(outage.from)} until {@stamp(outage.until)}: {outage.cause.explanation}\n"
+  })
+
   """
     closing summary
     length {length_text(@heading.end - @heading.start)}
     entries {@entries.size}
     clock-orders {@orders.size}
-    late entries, if any, are in {@heading.supplement_name()}
+    {down.join("")}late entries, if any, are in {@heading.supplement_name()}
     sealed {utc(@sealed_at)}
 
     """

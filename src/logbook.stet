@@ -5,6 +5,7 @@ import ./book { Book }
 import ./change { Change }
 import ./journal { Damaged, Journal }
 import ./open_file { Record }
+import ./outage { Cause, Outage }
 import ./ship_time { Instant, Zone }
 import ./supplements { Supplements }
 
@@ -20,6 +21,7 @@ pub fn begin(folder: io.Folder, start: Instant, zone: Zone) {
   if folder.exists(open_file.name) or not archive.list(folder).is_empty() { fail AlreadyBegun {} }
 
   var file = open_file.journal_of(Book.first(start, zone), start)
+  file.add(Record.stopped.line(start))
   file.commit(folder)
 }
 
@@ -28,7 +30,9 @@ pub type Logbook {
   folder: read io.Folder,
   pub readonly book: Book,
   file: Journal,
-  late: Supplements,
+  late: Supplements = Supplements.new(),
+  last_written: Instant,
+  absence: Cause?,  // why the last run ended, until that's been recorded
 }
 
 // Picks up where the last run left off, and finishes a day that it left half closed.
@@ -36,7 +40,7 @@ pub fn Logbook.open(folder: io.Folder) -> Logbook {
   contents = journal.load(folder, open_file.name)
   state = open_file.replay(contents)
   for file in archive.list(folder) {
-    is_being_sealed = file.number == state.book.number and state.closing_at is not none
+    is_being_sealed = file.number == state.book.number and state.is_half_closed
     if file.number >= state.book.number and not is_being_sealed {
       fail Damaged { name: open_file.name, problem: "it's older than {archive.path_of(file.name)}" }
     }
@@ -45,20 +49,57 @@ pub fn Logbook.open(folder: io.Folder) -> Logbook {
   }
 
   file = Journal.resume(folder, open_file.name, contents)
-  var logbook = Logbook { folder, book: state.book, file, late: Supplements.new() }
-  if state.closing_at is some(at) { logbook.finish_closing(at) }
+  var logbook = Logbook {
+    folder,
+    book: state.book,
+    file,
+    last_written: state.last_written,
+    absence: state.ending,
+  }
+
+  if state.is_half_closed { logbook.finish_closing(state.last_written) }
   logbook
 }
 
-// Seals each day that ended at least `grace` ago.
-pub fn Logbook.seal_due_days(edit self, now: Instant, grace: Size) {
+fn Logbook.write(edit self, record: Record, now: Instant) {
+  @file.add(record.line(now))
+  @last_written = now
+}
+
+// A quiet logger leaves a sign of life this often, so a crash can be dated to within that.
+const heartbeat = 10 * ship_time.minute
+
+// Any longer without one, and the logger wasn't running.
+const longest_silence = ship_time.hour
+
+// Records any downtime since the last call, and seals each day that ended at least `grace` ago.
+pub fn Logbook.catch_up(edit self, now: Instant, grace: Size) {
+  claim if succeeds { @book.calendar.end() + grace > now }
+
+  silence = now - @last_written
+  absence: Cause? = @absence.take() else if silence > longest_silence { :stalled } else { none }
+  if absence is some(cause) and silence > 0 {
+    outage = Outage { from: @last_written, until: now, cause }
+    @book.note(outage)
+    @write(:down(outage), now)
+  } else if absence is not none or silence.abs() >= heartbeat {
+    @write(:running, now)
+  }
+
+  @file.commit(@folder)
   while @book.calendar.end() + grace <= now {
     // The day's file is decided by the journal up to this record. So after a crash the next run
     // writes the same bytes, even if the clock has gone back.
-    @file.add(Record.closing.line(now))
+    @write(:closing, now)
     @file.commit(@folder)
     @finish_closing(now)
   }
+}
+
+// Leaves word that the logger didn't crash.
+pub fn Logbook.stop(take self, now: Instant) {
+  @write(:stopped, now)
+  @file.commit(@folder)
 }
 
 fn Logbook.finish_closing(edit self, at: Instant) {
@@ -103,7 +144,7 @@ fn Logbook.consider(edit self, change: Change, now: Instant) -> Outcome {
 
   match @book.apply(change) {
     :taken => {
-      @file.add(Record.change(change).line(now))
+      @write(:change(change), now)
       :taken
     }
     :already => :already

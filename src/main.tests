@@ -1,5 +1,8 @@
 // These tests run the real main on a simulated machine.
-import server/scenarios { CommandResult, set_disk_fault, write_file, remove_file }
+import server/scenarios {
+  CommandResult, move_clock, power_loss, set_disk_fault, write_file, remove_file,
+}
+import ./outage
 import ./voyage { ask, day_text, start_logger, file_names, set_sail, shiplog, wait_until }
 
 with scenarios
@@ -162,5 +165,45 @@ test "an old day that's edited or gone takes no late entries, and holds up no ot
     expect shiplog(late).exit_code == 1 and ask("log Fog") == "ok"
     write_file(path, sealed)
     expect ask(late) == "ok late 0001_2027-03-01.supplement.log"
+  })
+}
+
+test "the days of the downtime are made, marked and empty, and follow the orders that stood" {
+  aboard(() => {
+    logger = set_sail("+12:00")
+    expect ask("log Fog") == "ok" and ask("order 2027-03-03T00:00:00+12:00 -12:00") == "ok"
+    wait_until("2027-03-01T22:35:00+12:00")
+    cause = each(outage.Cause.all)
+    match cause {
+      :stopped => logger.signal(:term)
+      :interrupted => power_loss()
+      :stalled => {}
+    }
+
+    is_running = logger.wait_for_exit(10s) is none
+    move_clock(70h)
+    if not is_running { _ = start_logger() }
+    expect ask("log Clear") == "ok"
+    wait_until("2027-03-04T01:00:00-12:00")
+
+    names = file_names()
+    expect names == [
+      "0001_2027-03-01.log", "0002_2027-03-02.log", "0003_2027-03-02.log", "0004_2027-03-03.log",
+    ]
+    days = names.map(name => day_text(name))
+    expect days.map(day => day.contains("\nDOWNTIME")) == [false, true, true, false]
+    expect days.map(day => day.count("\nentry ")) == [1, 0, 0, 1]
+    expect days[0].contains("down 2027-03-01T22:3")
+    expect days[0].contains(" until 2027-03-02T00:00:00.000+12:00: {cause.explanation}\n")
+    expect days[3].count("\ndown ") == 1
+    expect days[3].contains("down 2027-03-03T00:00:00.000-12:00 until 2027-03-03T20:35")
+  })
+}
+
+test "a quiet day isn't downtime" {
+  aboard(() => {
+    _ = set_sail("+12:00")
+    wait_until("2027-03-03T01:00:00+12:00")
+    expect not day_text("0002_2027-03-02.log").lower_ascii().contains("down")
   })
 }

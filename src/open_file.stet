@@ -7,18 +7,23 @@ import ./calendar { Calendar }
 import ./change { Change }
 import ./day_file { Link, Number }
 import ./journal { Contents, Damaged, Journal }
+import ./outage { Cause, Outage }
 import ./ship_time {
   Date, Instant, date_text, parse_instant, parse_stamp, parse_zone, stamp, utc, zone_text,
 }
 
 pub const name = "open.log"
 
-// `closing` commits the logger to sealing the day, so no record comes after it.
-pub type Record = change(Change) | closing
+// `closing` commits the logger to sealing the day, so no record comes after it. `running` is only
+// a sign of life.
+pub type Record = change(Change) | down(Outage) | running | stopped | closing
 
 pub fn Record.line(self, written: Instant) -> Text {
   what = match self {
     :change(change) => change.line()
+    :down(outage) => "down {outage.line()}"
+    :running => "running"
+    :stopped => "stopped"
     :closing => "closing"
   }
 
@@ -28,7 +33,10 @@ pub fn Record.line(self, written: Instant) -> Text {
 fn parse_record(line: Str) -> (Instant, Record)? {
   (written, what) = line.cut(' ')
   record: Record = match try what {
+    "running" => :running
+    "stopped" => :stopped
     "closing" => :closing
+    other if other.starts_with("down ") => :down(try Outage.parse(other.trim_prefix("down ")))
     other => :change(Change.parse(other) catch _ { return none })
   }
 
@@ -65,15 +73,21 @@ fn parse_heading(text: Str) -> Book? {
 pub fn journal_of(book: Book, now: Instant) -> Journal {
   var file = Journal.new(name, heading(book))
   for change in book.changes() { file.add(Record.change(change).line(now)) }
+  for outage in book.outages { file.add(Record.down(outage).line(now)) }
+  file.add(Record.running.line(now))
   file
 }
 
-// `closing_at` is set if the day is half closed.
-pub data Replayed { book: Book, closing_at: Instant? = none }
+pub data Replayed {
+  book: Book,
+  last_written: Instant,
+  ending: Cause = :interrupted,  // why the journal ends here, if its logger is gone
+  is_half_closed: Bool = false,
+}
 
 pub fn replay(contents: Contents) -> Replayed {
   book = parse_heading(contents.heading) else fail Damaged { name, problem: "it isn't an open day" }
-  var state = Replayed { book }
+  var state = Replayed { last_written: book.calendar.start, book }
   for line in contents.lines {
     if not (parse_record(line) is some((written, record)) and state.follow(record, written)) {
       fail Damaged { name, problem: "this line doesn't belong: {line}" }
@@ -85,11 +99,18 @@ pub fn replay(contents: Contents) -> Replayed {
 
 // Returns false if the logger can't have written this record here.
 fn Replayed.follow(edit self, record: Record, written: Instant) -> Bool {
-  if @closing_at is not none { return false }
+  if @is_half_closed { return false }
+  @last_written = written
+  @ending = if record is :stopped { :stopped } else { :interrupted }
   match record {
     :change(change) => @book.apply(change) is not :sealed
+    :down(outage) => {
+      @book.note(outage)
+      true
+    }
+    :running | :stopped => true
     :closing => {
-      @closing_at = written
+      @is_half_closed = true
       @book.calendar.end() <= written
     }
   }

@@ -11,18 +11,24 @@ fn saved_and_replayed(book: Book, records: [Record], now: Instant) -> Replayed {
   replay(journal.load(folder, name))
 }
 
-test "a book reads back, on its first day and on the next" (zone: Zone, changes: List<Change>) {
+test "a book reads back, on its first day and on the next" (
+  zone: Zone,
+  changes: List<Change>,
+  outages: List<Outage>,
+) {
   var book = Book.first(0, zone)
   for change in changes { _ = book.apply(change) }
-  expect saved_and_replayed(book, [], 0) == Replayed { book }
+  for outage in outages { book.note(outage) }
+  expect saved_and_replayed(book, [], 0) == Replayed { book, last_written: 0 }
 
   next = book.close(9 * full_day).next
-  expect saved_and_replayed(next, [], 0) == Replayed { book: next }
+  expect saved_and_replayed(next, [:stopped], 7)
+    == Replayed { book: next, last_written: 7, ending: :stopped }
 }
 
 test "a day is closed only once it's over, and nothing comes after that" {
   book = Book.first(0, 0)
-  expect saved_and_replayed(book, [:closing], full_day).closing_at == full_day
+  expect saved_and_replayed(book, [:closing], full_day).is_half_closed
   expect saved_and_replayed(book, [:closing], full_day - 1) fails Damaged { .. }
   expect saved_and_replayed(book, [:closing, :change(:withdrawal(9))], full_day) fails Damaged {
     ..,
