@@ -6,7 +6,7 @@ import system
 import tasks
 import ./change { Change }
 import ./entry
-import ./logbook { Logbook, Outcome }
+import ./logbook { Logbook, Outcome, Policy }
 import ./senders { Request, Senders }
 import ./ship_time { Instant }
 
@@ -22,13 +22,13 @@ pub fn lock(folder: io.Folder) -> io.Lock {
 }
 
 // `logbook` is none after a failure, such as a full disk, until it can be opened again.
-type Keeper { folder: read io.Folder, grace: Duration, logbook: Logbook? = none }
+type Keeper { folder: read io.Folder, policy: Policy, logbook: Logbook? = none }
 
 // Brings the logbook up to date, and then makes the changes.
 fn Keeper.submit(edit self, changes: [Change]) -> List<Outcome> {
   var current = @logbook.take() else Logbook.open(@folder)
   time = now()
-  current.catch_up(time, @grace.micros())
+  current.catch_up(time, @policy)
   outcomes = current.submit(changes, time)
   @logbook = current
   outcomes
@@ -37,7 +37,7 @@ fn Keeper.submit(edit self, changes: [Change]) -> List<Outcome> {
 // The limit is for a system clock that's set, and for a disk that recovers.
 fn Keeper.time_to_wait(self) -> Duration {
   current = @logbook else return 5s
-  due = Moment.epoch() + current.book.calendar.end() * 1us + @grace
+  due = Moment.epoch() + current.book.calendar.end() * 1us + @policy.grace
   (due - Clock.now()).clamp(0s, 1m)
 }
 
@@ -77,6 +77,8 @@ fn Keeper.answer(edit self, requests: [Request]) -> List<Text> {
     List.filled(changes.size, "failed {e}")
   }
 
+  if not was_working and @logbook is not none { Log.line("keeping the log again") }
+
   var answered = 0
   parsed.map(each => match each {
     :malformed(problem) => "refused {problem}"
@@ -88,11 +90,11 @@ fn Keeper.answer(edit self, requests: [Request]) -> List<Text> {
 }
 
 // Runs until a signal tells it to stop.
-pub fn run(top: Path, socket: Path, grace: Duration) {
+pub fn run(top: Path, socket: Path, policy: Policy) {
   folder = io.Folder.open_to_edit(top)
   _lock = lock(folder)
   sockets.receive_signals([:int, :term, :hup], signals => {
-    var callers = Senders.listen(socket), keeper = Keeper { folder, grace }
+    var callers = Senders.listen(socket), keeper = Keeper { folder, policy }
     _ = keeper.submit([])
     Log.line("ready")
     loop {

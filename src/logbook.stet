@@ -72,9 +72,27 @@ const heartbeat = 10 * ship_time.minute
 // Any longer without one, and the logger wasn't running.
 const longest_silence = ship_time.hour
 
-// Records any downtime since the last call, and seals each day that ended at least `grace` ago.
-pub fn Logbook.catch_up(edit self, now: Instant, grace: Size) {
-  claim if succeeds { @book.calendar.end() + grace > now }
+pub type Grace = Duration where 0s <= it <= 24h
+
+// `grace` is how long a day stays open after its end. Sealing can't be undone, so if the clock is
+// over `max_gap_days` past that end, it's taken to be wrong.
+pub data Policy { grace: Grace, max_gap_days: u32 }
+
+pub data ClockTooFarAhead { now: Instant, days: Int }
+
+pub ClockTooFarAhead is Shown {
+  fn text(self) -> Text {
+    "the system's clock says {ship_time.utc(@now)}, which is {@days} days after the open day. "
+      + "If that's right, run with --max-gap {@days}"
+  }
+}
+
+// Records any downtime since the last call, and seals the days that are due.
+pub fn Logbook.catch_up(edit self, now: Instant, policy: Policy) {
+  claim if succeeds { @book.calendar.end() + policy.grace.micros() > now }
+
+  days = (now - @book.calendar.end()) / ship_time.full_day
+  if days > policy.max_gap_days { fail ClockTooFarAhead { now, days } }
 
   silence = now - @last_written
   absence: Cause? = @absence.take() else if silence > longest_silence { :stalled } else { none }
@@ -87,7 +105,7 @@ pub fn Logbook.catch_up(edit self, now: Instant, grace: Size) {
   }
 
   @file.commit(@folder)
-  while @book.calendar.end() + grace <= now {
+  while @book.calendar.end() + policy.grace.micros() <= now {
     // The day's file is decided by the journal up to this record. So after a crash the next run
     // writes the same bytes, even if the clock has gone back.
     @write(:closing, now)

@@ -5,6 +5,9 @@ import ./ship_time { full_day, hour }
 
 with Fs, Disk, FileInfo, FileControl = FakeDisk.new(), Log = FakeLog.new()
 
+const prompt = Policy { grace: 0s, max_gap_days: 9 }
+const graceful = Policy { grace: 1h, max_gap_days: 9 }
+
 fn new_voyage() -> io.Folder {
   folder = io.Folder.open_or_create("log")
   begin(folder, 0, 0)
@@ -21,9 +24,9 @@ test "a day is sealed once its grace is over, and a repeated date gets a file of
   crossing = Change.order(Order { at: full_day, zone: -13 * 60 })
   expect logbook.submit([entry_at(1), crossing, entry_at(1)], hour) == [:taken, :taken, :already]
 
-  logbook.catch_up(25 * hour - 1, hour)
+  logbook.catch_up(25 * hour - 1, graceful)
   expect day_names(folder).is_empty()
-  logbook.catch_up(38 * hour, hour)
+  logbook.catch_up(38 * hour, graceful)
   expect day_names(folder) == ["0001_1970-01-01.log", "0002_1970-01-01.log"]
   expect folder.read_text("days/0001_1970-01-01.log").count(" a Fog\n") == 1
   expect logbook.submit([:withdrawal(full_day)], 38 * hour) == [:refused(:sealed)]
@@ -34,7 +37,7 @@ test "wherever the power fails in a sealing, the day ends up sealed once with it
   var logbook = Logbook.open(folder)
   _ = logbook.submit([entry_at(1)], hour)
   Disk.power_loss_after = each(0..24)
-  logbook.catch_up(full_day, 0) catch _ {}
+  logbook.catch_up(full_day, prompt) catch _ {}
   Disk.restart(each(0..6))
 
   reopened = io.Folder.open_to_edit("log")
@@ -42,7 +45,7 @@ test "wherever the power fails in a sealing, the day ends up sealed once with it
 
   // That's before any look at the clock.
   expect day_names(reopened).size == next_run.book.number - 1
-  next_run.catch_up(full_day + hour, 0)
+  next_run.catch_up(full_day + hour, prompt)
   expect reopened.list_names("days") == ["0001_1970-01-01.log"]
   expect reopened.read_text("days/0001_1970-01-01.log").count(" a Fog\n") == 1
   expect next_run.book.number == 2 and next_run.book.entries.is_empty()
@@ -54,7 +57,7 @@ test "a voyage isn't begun over another, nor resumed from an old copy of its ope
 
   old_copy = folder.read(open_file.name)
   var logbook = Logbook.open(folder)
-  logbook.catch_up(full_day, 0)
+  logbook.catch_up(full_day, prompt)
   folder.remove(open_file.name)
   expect begin(folder, 0, 0) fails AlreadyBegun {}
   folder.save(open_file.name, old_copy)
@@ -65,7 +68,7 @@ test "a file that has the day's name is never replaced" {
   folder = new_voyage()
   var logbook = Logbook.open(folder)
   folder.save("days/0001_1970-01-01.log", "someone else's")
-  expect logbook.catch_up(full_day, 0) fails Damaged { .. }
+  expect logbook.catch_up(full_day, prompt) fails Damaged { .. }
   expect Logbook.open(folder) fails Damaged { .. }
   expect folder.read_text("days/0001_1970-01-01.log") == "someone else's"
 }

@@ -29,7 +29,8 @@ data Begin {
 }
 
 data Run {
-  grace: Grace = 1m,  // how long a day stays open after its end
+  grace: logbook.Grace = 1m,  // how long a day stays open after its end
+  max_gap: u32 = 366,         // the most days of downtime to believe
 }
 
 data NewEntry {
@@ -37,7 +38,6 @@ data NewEntry {
   id: entry.Id?,  // with the same time, id and text, an entry is safe to send again
 } where id is none or at is not none, "--id needs --at"
 
-type Grace = Duration where 0s <= it <= 24h
 type ZoneText = Text where ship_time.parse_zone(it) is not none, "must be from -14:00 to +14:00"
 
 type TimeText = Text
@@ -46,7 +46,7 @@ type TimeText = Text
 Shiplog is cli.Cli { folder as "FOLDER", command as "COMMAND" }
 Begin is cli.Cli { from as "--from TIME" }
 NewEntry is cli.Cli { at as "--at TIME", id as "--id ID" }
-Run is cli.Cli { grace as "--grace DURATION" }
+Run is cli.Cli { grace as "--grace DURATION", max_gap as "--max-gap DAYS" }
 
 fn zone_of(text: ZoneText) -> Zone {
   ship_time.parse_zone(text) else panic("its type says it's a zone")
@@ -88,7 +88,10 @@ fn perform(top: Path, command: Command) -> u8 {
   socket: Path = "{top}/socket"
   match command {
     :begin(zone, options) => begin(top, instant_or_now(options.from), zone_of(zone))
-    :run(options) => daemon.run(top, socket, options.grace)
+    :run(options) => daemon.run(top, socket, logbook.Policy {
+      grace: options.grace,
+      max_gap_days: options.max_gap,
+    })
     :log(text, options) => return make_entry(socket, text, options)
     :order(time, zone) =>
       return send(socket, :order(Order { at: instant_of(time), zone: zone_of(zone) }))

@@ -207,3 +207,31 @@ test "a quiet day isn't downtime" {
     expect not day_text("0002_2027-03-02.log").lower_ascii().contains("down")
   })
 }
+
+test "a system clock that's far ahead seals nothing, unless the operator vouches for it" {
+  aboard(() => {
+    expect shiplog("begin +00:00") == CommandResult {}
+    logger = start_logger("--max-gap 2")
+    move_clock(24h * 4)
+    expect shiplog("log Fog").stdout.ends_with("If that's right, run with --max-gap 3\n")
+    move_clock(-24h * 4)
+    expect ask("log Fog") == "ok" and file_names().is_empty()
+
+    logger.signal(:kill)
+    move_clock(24h * 4)
+    expect shiplog("run --max-gap 2").exit_code == 1 and file_names().is_empty()
+    _ = start_logger("--max-gap 3")
+    expect file_names().size == 4
+  })
+}
+
+test "a system clock that goes back reopens nothing and loses nothing" {
+  aboard(() => {
+    _ = set_sail("+12:00")
+    wait_until("2027-03-02T00:10:00+12:00")
+    move_clock(-1h)
+    expect ask("log Fog") == "ok late 0001_2027-03-01.supplement.log"
+    wait_until("2027-03-02T00:10:00+12:00")
+    expect ask("log Clear") == "ok" and file_names().size == 2
+  })
+}
