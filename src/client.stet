@@ -64,3 +64,27 @@ pub fn session(socket: Path, talk: fn(edit Client) fails error.Error | io.Error)
 
   client.exit_code
 }
+
+// Sends each line of standard input as an entry, as soon as it comes.
+pub fn Client.feed(edit self) {
+  var input = LineReader.new(system.no_limit)
+  loop {
+    chunk = io.read_stdin_chunk()
+    has_ended = chunk is none
+    var bytes = take chunk else List<u8>(), batch = List<u8>()
+    while input.next_from_buffer(edit bytes, has_ended) catch _ {
+      panic("its lines have no limit")
+    } {
+      // A pipe ends in the same way if its writer dies, and the whole line may be sent again.
+      if not input.line_with_ending().ends_with("\n") {
+        fail error.other("the last line has no newline, and may have been cut short")
+      }
+
+      batch.extend("entry ")
+      batch.extend(input.line_with_ending())
+    }
+
+    if not batch.is_empty() { @exchange(batch) }
+    if has_ended { return }
+  }
+}

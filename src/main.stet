@@ -21,6 +21,7 @@ type Command =
   | begin(zone: ZoneText, Begin)  // begin a voyage, with the clocks in a zone such as +09:30
   | run(Run)  // run the logger, until SIGTERM or Ctrl-C
   | log(text: entry.Message, NewEntry)  // make an entry
+  | feed  // make an entry for each line of input: TIME ID TEXT
   | order(time: TimeText, zone: ZoneText)  // order the clocks to keep a zone from a time on
   | withdraw(time: TimeText)  // withdraw the order for a time
 
@@ -93,6 +94,7 @@ fn perform(top: Path, command: Command) -> u8 {
       max_gap_days: options.max_gap,
     })
     :log(text, options) => return make_entry(socket, text, options)
+    :feed => return client.session(socket, logger => logger.feed())
     :order(time, zone) =>
       return send(socket, :order(Order { at: instant_of(time), zone: zone_of(zone) }))
     :withdraw(time) => return send(socket, :withdrawal(instant_of(time)))

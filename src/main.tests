@@ -2,8 +2,11 @@
 import server/scenarios {
   CommandResult, move_clock, power_loss, set_disk_fault, write_file, remove_file,
 }
+import tasks
 import ./outage
-import ./voyage { ask, day_text, start_logger, file_names, set_sail, shiplog, wait_until }
+import ./voyage {
+  ask, day_text, feed, time_until, start_logger, file_names, set_sail, shiplog, wait_until,
+}
 
 with scenarios
 
@@ -233,5 +236,54 @@ test "a system clock that goes back reopens nothing and loses nothing" {
     expect ask("log Fog") == "ok late 0001_2027-03-01.supplement.log"
     wait_until("2027-03-02T00:10:00+12:00")
     expect ask("log Clear") == "ok" and file_names().size == 2
+  })
+}
+
+test "a feed gets a reply for each line, in order, and a bad line spoils no other" {
+  aboard(() => {
+    _ = set_sail("+00:00")
+    at = "2027-03-01T08:00:00Z"
+    input = concat([
+      "{at} a Fog\r\n\n{at} a Fog\n{at} b {"x".repeat(70_000)}\n{at} c ",
+      [u8(0xff)],
+      "\n{at} d Fog\n",
+    ])
+    expect feed(input) == CommandResult {
+      exit_code: 1,
+      stdout: """
+        ok
+        refused expected a time such as 2027-03-01T09:00:00+12:00, in the years 1970 to 9998
+        ok already
+        refused the line is over 65536 bytes
+        refused the line isn't UTF-8
+        ok
+
+        """,
+    }
+  })
+}
+
+test "a line that was cut short isn't logged" {
+  aboard(() => {
+    _ = set_sail("+00:00")
+    result = feed("2027-03-01T08:00:00Z a Fog\n2027-03-01T08:00:00Z b Depth 1")
+    expect result.exit_code == 3 and result.stdout == "ok\n"
+    expect not (scenarios.read_file("voyage/open.log") else "Depth").contains("Depth")
+  })
+}
+
+test "senders who race with each other and with midnight get each entry logged once" {
+  aboard(() => {
+    _ = set_sail("+14:00")
+    move_clock(time_until("2027-03-02T00:01:00+14:00") - each(0ms, 1ms, 1s))
+    replies = simulate(only: [], () => tasks.map_index(3, sender => {
+      feed("2027-03-01T23:59:59+14:00 all Fog\n2027-03-01T23:59:59+14:00 {sender} Own\n").stdout
+    }))
+
+    expect replies.all(reply => reply.count("ok") == 2)
+    expect replies.sum(reply => reply.count("already")) == 2
+    wait_until("2027-03-02T00:05:00+14:00")
+    all = file_names().map(name => day_text(name)).join("")
+    expect all.count(" Fog\n") == 1 and all.count(" Own\n") == 3
   })
 }

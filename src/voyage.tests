@@ -7,6 +7,8 @@ import server/scenarios {
 
 pub fn shiplog(arguments: Str) -> CommandResult { run_command("voyage {arguments}") }
 
+pub fn feed(input: [u8]) -> CommandResult { run_command("voyage feed", input: input) }
+
 pub fn start_logger(options: Str = "") -> HostProcess {
   logger = start_command("voyage run {options}")
   expect becomes_true(10s, () => logger.stderr().contains("ready"))
@@ -19,9 +21,11 @@ pub fn set_sail(zone: Str) -> HostProcess {
   start_logger()
 }
 
-pub fn wait_until(when: Str) {
-  wait((time.parse(when) else panic("not a time")) - Moment.from_ms(scenarios.checkpoint().at))
+pub fn time_until(when: Str) -> Duration {
+  (time.parse(when) else panic("not a time")) - Moment.from_ms(scenarios.checkpoint().at)
 }
+
+pub fn wait_until(when: Str) { wait(time_until(when)) }
 
 pub fn file_names() -> List<Text> {
   paths = main_host().edit_disk(disk => disk.files.keys())
