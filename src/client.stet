@@ -24,6 +24,11 @@ pub fn Client.connect(socket: Path) -> Client {
   Client { connection: net.connect_at(socket), replies: LineReader.new(system.no_limit) }
 }
 
+pub fn can_reach(socket: Path) -> Bool {
+  _ = tasks.limit_waits(5s, () => net.connect_at(socket)) catch _ { return false }
+  true
+}
+
 // Sends whole lines, and prints the reply to each.
 pub fn Client.exchange(edit self, lines: [u8]) {
   var output = List<u8>()

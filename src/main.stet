@@ -13,6 +13,7 @@ import ./daemon
 import ./entry { Entry }
 import ./logbook
 import ./ship_time { Instant, Zone }
+import ./status
 
 // Keeps a ship's log, with a file for each day by the ship's clocks.
 data Shiplog { folder: cli.File, command: Command }
@@ -24,6 +25,7 @@ type Command =
   | feed  // make an entry for each line of input: TIME ID TEXT
   | order(time: TimeText, zone: ZoneText)  // order the clocks to keep a zone from a time on
   | withdraw(time: TimeText)  // withdraw the order for a time
+  | status  // show the open day, and the orders that stand
 
 data Begin {
   from: TimeText?,  // when the voyage began, if not now
@@ -97,6 +99,9 @@ fn perform(top: Path, command: Command) -> u8 {
     :feed => return client.session(socket, logger => logger.feed())
     :order(time, zone) =>
       return send(socket, :order(Order { at: instant_of(time), zone: zone_of(zone) }))
+    :status => io.write_stdout(
+      status.report(io.Folder.open_to_read(top), client.can_reach(socket), daemon.now())
+    )
     :withdraw(time) => return send(socket, :withdrawal(instant_of(time)))
   }
 

@@ -287,3 +287,22 @@ test "senders who race with each other and with midnight get each entry logged o
     expect all.count(" Fog\n") == 1 and all.count(" Own\n") == 3
   })
 }
+
+test "the status shows the open day and the orders that stand, even with the logger down" {
+  aboard(() => {
+    logger = set_sail("+10:00")
+    expect ask("log Fog") == "ok" and ask("order 2027-03-01T14:00:00Z +09:00") == "ok"
+    expect ask("status").starts_with("the logger is running\nship's time 2027-03-01T19:00:0")
+
+    logger.signal(:kill)
+    expect ask("status").starts_with("the logger is NOT RUNNING\n")
+    expect ask("status").ends_with("""
+      open day 1 2027-03-01
+      from 2027-03-01T00:00:00.000+10:00
+      until 2027-03-02T00:00:00.000+09:00
+      length 25h00m00s
+      unsealed entries 1
+      order 2027-03-02T00:00:00.000+10:00 +09:00
+      """)
+  })
+}
