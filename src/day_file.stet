@@ -133,7 +133,13 @@ pub fn Heading.parse(text: Str) -> Heading? {
 }
 
 // What the program needs from a day's file when it reads one back.
-pub data Sealed { heading: Heading, link: Link, orders: List<Order>, entries: List<Entry> }
+pub data Sealed {
+  heading: Heading,
+  link: Link,
+  orders: List<Order>,
+  entries: List<Entry>,
+  is_downtime: Bool,
+}
 
 // Returns none if the file has changed since it was sealed.
 pub fn Sealed.parse(text: Str) -> Sealed? {
@@ -152,5 +158,6 @@ pub fn Sealed.parse(text: Str) -> Sealed? {
     }
   }
 
-  Sealed { link: Link { name: heading.name(), digest }, heading, orders, entries }
+  is_downtime = text.split('\n').has(downtime_mark)
+  Sealed { link: Link { name: heading.name(), digest }, heading, orders, entries, is_downtime }
 }

@@ -53,8 +53,13 @@ test "a day's file" {
 test "a file reads back, whatever its entries say" (entries: List<Entry>) {
   day = Day { ..sample(), entries: entries.sorted_by(entry => entry.at) }
   (text, link) = day.render()
-  expect Sealed.parse(text)
-    == Sealed { heading: day.heading, link, orders: day.orders, entries: day.entries }
+  expect Sealed.parse(text) == Sealed {
+    heading: day.heading,
+    link,
+    orders: day.orders,
+    entries: day.entries,
+    is_downtime: false,
+  }
 }
 
 test "a change to any byte is noticed, and so is a cut" {

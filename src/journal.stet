@@ -6,8 +6,12 @@ import io
 // Where lines that fail their checksum are kept, for a person to look at.
 pub const unreadable_name = "unreadable.log"
 
-// `unreadable` has the lines that were torn or damaged.
-pub data Contents { heading: Text, lines: List<Text> = [], unreadable: List<List<u8>> = [] }
+pub data Contents {
+  heading: Text,
+  lines: List<Text> = [],
+  unreadable: List<List<u8>> = [],  // the lines that were torn or damaged
+  has_torn_end: Bool = false,       // whether the last of those is just unfinished
+}
 
 // A file that can't be used, and that no crash explains.
 pub data Damaged { name: Text, problem: Text }
@@ -39,6 +43,7 @@ pub fn load(folder: io.Folder, name: Str) -> Contents {
     }
   }
 
+  contents.has_torn_end = contents.unreadable.last() is some(raw) and bytes.ends_with(raw)
   contents
 }
 

@@ -40,8 +40,7 @@ pub fn Logbook.open(folder: io.Folder) -> Logbook {
   contents = journal.load(folder, open_file.name)
   state = open_file.replay(contents)
   for file in archive.list(folder) {
-    is_being_sealed = file.number == state.book.number and state.is_half_closed
-    if file.number >= state.book.number and not is_being_sealed {
+    if state.is_older_than(file.number) {
       fail Damaged { name: open_file.name, problem: "it's older than {archive.path_of(file.name)}" }
     }
 

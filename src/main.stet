@@ -14,6 +14,7 @@ import ./entry { Entry }
 import ./logbook
 import ./ship_time { Instant, Zone }
 import ./status
+import ./verify
 
 // Keeps a ship's log, with a file for each day by the ship's clocks.
 data Shiplog { folder: cli.File, command: Command }
@@ -26,6 +27,7 @@ type Command =
   | order(time: TimeText, zone: ZoneText)  // order the clocks to keep a zone from a time on
   | withdraw(time: TimeText)  // withdraw the order for a time
   | status  // show the open day, and the orders that stand
+  | verify  // list the days, and check that the record is continuous
 
 data Begin {
   from: TimeText?,  // when the voyage began, if not now
@@ -87,6 +89,12 @@ fn make_entry(socket: Path, take text: entry.Message, options: NewEntry) -> u8 {
   exit_code
 }
 
+fn check_record(top: Path) -> u8 {
+  report = verify.check(io.Folder.open_to_read(top))
+  io.write_stdout(report.text())
+  if report.problems.is_empty() { 0 } else { 1 }
+}
+
 fn perform(top: Path, command: Command) -> u8 {
   socket: Path = "{top}/socket"
   match command {
@@ -102,6 +110,7 @@ fn perform(top: Path, command: Command) -> u8 {
     :status => io.write_stdout(
       status.report(io.Folder.open_to_read(top), client.can_reach(socket), daemon.now())
     )
+    :verify => return check_record(top)
     :withdraw(time) => return send(socket, :withdrawal(instant_of(time)))
   }
 

@@ -164,9 +164,11 @@ test "an old day that's edited or gone takes no late entries, and holds up no ot
     write_file(path, sealed.replace("entries 0", "entries 1"))
     expect shiplog(late).stdout
       == "failed days/0001_2027-03-01.log: it has changed since it was sealed\n"
+    expect shiplog("verify").exit_code == 1
     remove_file(path)
     expect shiplog(late).exit_code == 1 and ask("log Fog") == "ok"
     write_file(path, sealed)
+    expect ask("verify").ends_with("the record is continuous")
     expect ask(late) == "ok late 0001_2027-03-01.supplement.log"
   })
 }

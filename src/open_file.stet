@@ -97,6 +97,11 @@ pub fn replay(contents: Contents) -> Replayed {
   state
 }
 
+// Whether a file for this day shows that the journal is an old copy.
+pub fn Replayed.is_older_than(self, sealed: Number) -> Bool {
+  sealed > @book.number or (sealed == @book.number and not @is_half_closed)
+}
+
 // Returns false if the logger can't have written this record here.
 fn Replayed.follow(edit self, record: Record, written: Instant) -> Bool {
   if @is_half_closed { return false }

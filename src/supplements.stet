@@ -43,7 +43,7 @@ type Shelf {
 }
 
 fn Shelf.load(folder: io.Folder, day: Str) -> Shelf {
-  Sealed { heading, link, orders, entries } = archive.load(folder, day)
+  Sealed { heading, link, orders, entries, .. } = archive.load(folder, day)
   var shelf = Shelf { heading, link, orders, entries: Set.of(entries), supplement: none }
   name = archive.path_of(shelf.heading.supplement_name())
   if folder.exists(name) {

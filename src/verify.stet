@@ -1,0 +1,135 @@
+// Checks a voyage's files from end to end, for a crew that takes it over. It changes nothing, and
+// the logger may be running.
+import io
+import ./archive { Listed }
+import ./day_file { Link, Number, Sealed }
+import ./entry { Entry }
+import ./journal { Contents, Damaged }
+import ./open_file
+import ./ship_time { Instant, length_text }
+import ./supplements
+
+// `rows` has a line for each day.
+pub data Report { rows: List<Text> = [], problems: List<Text> = [] }
+
+// What the next day has to take up from.
+data Tail { number: Number, end: Instant, link: Link }
+
+pub fn check(folder: io.Folder) -> Report {
+  var report = Report {}
+
+  // A day may be sealed meanwhile. So a file is too new only if it was there before the open day
+  // was read, and is missing only if it isn't there afterward.
+  listed_before = archive.list(folder)
+  contents = journal.load(folder, open_file.name)
+  state = open_file.replay(contents)
+  files = archive.list(folder).filter(file => file.number < state.book.number)
+  for file in listed_before {
+    if state.is_older_than(file.number) { report.fault(file.name, "it's newer than the open day") }
+  }
+
+  var tail: Tail? = none
+  for day_files in files.chunks_by(file => file.number) {
+    report.check_day(folder, day_files, edit tail)
+  }
+
+  book = state.book
+  report.check_follows(open_file.name, book.number, book.calendar.start, book.follows, tail)
+  report.check_readable(open_file.name, contents)
+  report.rows.push("{open_file.name}  day {book.number}  entries {book.entries.size}")
+  if folder.exists(journal.unreadable_name) {
+    report.rows.push("{journal.unreadable_name}  has lines that were torn or damaged")
+  }
+
+  report
+}
+
+fn Report.fault(edit self, name: Str, problem: Str) { @problems.push("{name}: {problem}") }
+
+// `files` are all those that have one day's number.
+fn Report.check_day(edit self, folder: io.Folder, files: [Listed], edit tail: Tail?) {
+  file = files.first_where(each => not each.is_supplement)
+    else return @fault(files[0].name, "its day's file is missing")
+
+  day = archive.load(folder, file.name) catch Damaged(damage) {
+    return @fault(file.name, damage.problem)
+  }
+
+  heading = day.heading
+  @check_follows(file.name, heading.number, heading.start, heading.follows, tail)
+  tail = Tail { number: heading.number, end: heading.end, link: day.link }
+
+  var late = List<Entry>()
+  for other in files {
+    if other.name == heading.supplement_name() {
+      late = @read_supplement(folder, other.name, day.link)
+    } else if other.name != file.name {
+      @fault(other.name, "it has the same number as {file.name}")
+    }
+  }
+
+  @check_entries(day, late)
+  mark = if day.is_downtime { "  DOWNTIME" } else { "" }
+  length = length_text(heading.end - heading.start)
+  @rows.push("{file.name}  {length}  entries {day.entries.size}  late {late.size}{mark}")
+}
+
+fn Report.check_follows(
+  edit self,
+  name: Str,
+  number: Number,
+  start: Instant,
+  follows: Link?,
+  tail: Tail?,
+) {
+  if number != (tail?.number else 0) + 1 {
+    @fault(name, "day {number - 1}, which comes before it, is missing or damaged")
+  } else if tail is some(before) {
+    if start != before.end {
+      @fault(name, "it doesn't begin where {before.link.name} ends")
+    }
+
+    if follows != before.link {
+      @fault(name, "it was written after another {before.link.name}")
+    }
+  }
+}
+
+fn Report.check_entries(edit self, day: Sealed, late: [Entry]) {
+  var seen = Set<Entry>()
+  for entry in day.entries + late {
+    if not day.heading.covers(entry.at) {
+      @fault(day.link.name, "entry {entry.id} is for another day")
+    }
+
+    if not seen.add(entry) { @fault(day.link.name, "entry {entry.id} appears twice") }
+  }
+}
+
+fn Report.read_supplement(edit self, folder: io.Folder, name: Str, day: Link) -> List<Entry> {
+  {
+    contents = journal.load(folder, archive.path_of(name))
+    @check_readable(name, contents)
+    supplements.entries_in(name, contents, day)
+  } catch Damaged(damage) {
+    @fault(name, damage.problem)
+    []
+  }
+}
+
+// An unfinished last line is being written, or was when the logger died. It wasn't acknowledged.
+fn Report.check_readable(edit self, name: Str, contents: Contents) {
+  if contents.unreadable.size > Int(contents.has_torn_end) {
+    @fault(name, "it has a line that fails its checksum")
+  }
+}
+
+pub fn Report.text(self) -> Text {
+  verdict = if @problems.is_empty() {
+    "the record is continuous"
+  } else {
+    "the record is NOT sound"
+  }
+
+  (@rows + @problems.map(problem => "PROBLEM {problem}")).join("\n") + "\n{verdict}\n"
+}

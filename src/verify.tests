@@ -1,0 +1,108 @@
+import system { FakeDisk, FakeLog }
+import ./day_file { Day, Heading }
+import ./journal { Journal }
+import ./logbook { Logbook, Policy }
+import ./ship_time { full_day, hour }
+
+with Fs, Disk, FileInfo, FileControl = FakeDisk.new(), Log = FakeLog.new()
+
+const first = "days/0001_1970-01-01.log"
+const second = "days/0002_1970-01-02.log"
+const supplement = "days/0001_1970-01-01.supplement.log"
+
+fn fog(at: Instant) -> Entry { Entry { at, id: "a", text: "Fog" } }
+
+// Returns a voyage with two sealed days, and a late entry for the first.
+fn sound_voyage() -> io.Folder {
+  folder = io.Folder.open_or_create("log")
+  logbook.begin(folder, 0, 0)
+  var log = Logbook.open(folder)
+  _ = log.submit([:entry(fog(hour))], hour)
+  log.catch_up(2 * full_day, Policy { grace: 0s, max_gap_days: 9 })
+  _ = log.submit([:entry(fog(0)), :entry(fog(2 * full_day))], 2 * full_day)
+  folder
+}
+
+fn problems_after(tamper: fn(io.Folder) fails io.Error | Damaged) -> List<Text> {
+  folder = sound_voyage()
+  tamper(folder)
+  check(folder).problems
+}
+
+fn replace_in(folder: io.Folder, name: Str, from: Str, to: Str) {
+  text = folder.read_text(name).replace(from, to)
+  folder.remove(name)
+  folder.save(name, text)
+}
+
+test "a sound voyage is listed" {
+  expect check(sound_voyage()).text() == """
+    0001_1970-01-01.log  24h00m00s  entries 1  late 1
+    0002_1970-01-02.log  24h00m00s  entries 0  late 0  DOWNTIME
+    open.log  day 3  entries 1
+    the record is continuous
+
+    """
+}
+
+test "an edited day is found" {
+  expect problems_after(folder => replace_in(folder, first, "Fog", "Sun"))[0]
+    == "0001_1970-01-01.log: it has changed since it was sealed"
+}
+
+test "a missing day is found" {
+  expect problems_after(folder => folder.remove(second))
+    == ["open.log: day 2, which comes before it, is missing or damaged"]
+}
+
+test "a day that's been forged with a new digest breaks its links" {
+  heading = Heading { number: 1, start: 0, zone: 0, end: hour, follows: none }
+  forged = Day {
+    heading,
+    date_before: none,
+    zone_before: 0,
+    orders: [],
+    entries: [fog(hour)],
+    sealed_at: hour,
+  }
+
+  expect problems_after(folder => {
+    folder.remove(first)
+    folder.save(first, forged.render().0)
+  })
+    == [
+      "0001_1970-01-01.supplement.log: it isn't linked to 0001_1970-01-01.log",
+      "0001_1970-01-01.log: entry a is for another day",
+      "0002_1970-01-02.log: it doesn't begin where 0001_1970-01-01.log ends",
+      "0002_1970-01-02.log: it was written after another 0001_1970-01-01.log",
+    ]
+}
+
+test "an entry in both a day and its supplement is found" {
+  expect problems_after(folder => {
+    var file = Journal.resume(folder, supplement, journal.load(folder, supplement))
+    file.add("1970-01-03T00:00:00Z entry 1970-01-01T01:00:00Z a Fog")
+    file.commit(folder)
+  }) == ["0001_1970-01-01.log: entry a appears twice"]
+}
+
+test "a damaged line is a problem, and an unfinished one isn't" {
+  folder = sound_voyage()
+  name = each(supplement, "open.log")
+  folder.save(name, folder.read_text(name) + "0123abcd 1970")
+  expect check(folder).problems.is_empty()
+  replace_in(folder, name, "Fog", "Sun")
+  expect check(folder).problems
+    == ["{name.trim_prefix("days/")}: it has a line that fails its checksum"]
+}
+
+test "stray files are found" {
+  expect problems_after(folder => {
+    folder.save("days/0002_1970-01-03.log", "")
+    folder.save("days/0003_1970-01-03.log", "")
+  })
+    == [
+      "0003_1970-01-03.log: it's newer than the open day",
+      "0002_1970-01-03.log: it has the same number as 0002_1970-01-02.log",
+    ]
+}
