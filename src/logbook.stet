@@ -3,6 +3,7 @@ import io
 import ./archive
 import ./book { Book }
 import ./change { Change }
+import ./entry { Entry }
 import ./journal { Damaged, Journal }
 import ./open_file { Record }
 import ./outage { Cause, Outage }
@@ -144,6 +145,11 @@ pub table Refusal | message: Str {
 // acknowledged it might wait for years for its day.
 const max_lead = ship_time.hour
 
+// If the system's clock has gone back, what's sealed or already logged may be ahead of it too.
+fn Logbook.is_premature(self, entry: Entry, now: Instant) -> Bool {
+  entry.at > now + max_lead and entry.at >= @book.calendar.start and not @book.entries.has(entry)
+}
+
 // Makes the changes that it can, in order. They're durable when this returns.
 pub fn Logbook.submit(edit self, changes: [Change], now: Instant) -> List<Outcome> {
   claim if succeeds { Journal.commit returned _ and Supplements.commit returned _ }
@@ -155,9 +161,7 @@ pub fn Logbook.submit(edit self, changes: [Change], now: Instant) -> List<Outcom
 }
 
 fn Logbook.consider(edit self, change: Change, now: Instant) -> Outcome {
-  if change is :entry(entry) and entry.at > now + max_lead and not @book.entries.has(entry) {
-    return :refused(:future)
-  }
+  if change is :entry(entry) and @is_premature(entry, now) { return :refused(:future) }
 
   match @book.apply(change) {
     :taken => {

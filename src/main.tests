@@ -308,3 +308,14 @@ test "the status shows the open day and the orders that stand, even with the log
       """)
   })
 }
+
+test "a sealed entry is still recognized after the system's clock has gone back past it" {
+  aboard(() => {
+    _ = set_sail("+12:00")
+    line = "log Fog --at 2027-03-01T21:00:00+12:00 --id a"
+    expect ask(line) == "ok"
+    wait_until("2027-03-02T00:10:00+12:00")
+    move_clock(-17h)
+    expect ask(line) == "ok already"
+  })
+}
