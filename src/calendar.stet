@@ -65,7 +65,7 @@ pub fn Calendar.end(self) -> Int {
   // Whatever is ordered, the day keeps within 14 hours of its date in UTC. The archive relies on
   // it.
   claim @date() * full_day - 14 * 60 * minute <= @start
-  claim result <= (@date() + 1) * full_day + 14 * 60 * minute
+    and result <= (@date() + 1) * full_day + 14 * 60 * minute
 
   date = @date()
   var zone = @zone
