@@ -294,6 +294,7 @@ test "the status shows the open day and the orders that stand, even with the log
   aboard(() => {
     logger = set_sail("+10:00")
     expect ask("log Fog") == "ok" and ask("order 2027-03-01T14:00:00Z +09:00") == "ok"
+    expect ask("order 2027-03-02T00:00:00+09:00 -13:00") == "ok"
     expect ask("status").starts_with("the logger is running\nship's time 2027-03-01T19:00:0")
 
     logger.signal(:kill)
@@ -305,6 +306,7 @@ test "the status shows the open day and the orders that stand, even with the log
       length 25h00m00s
       unsealed entries 1
       order 2027-03-02T00:00:00.000+10:00 +09:00
+      order 2027-03-02T00:00:00.000+09:00 -13:00
       """)
   })
 }

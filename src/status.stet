@@ -1,22 +1,20 @@
 // Where the log stands, read from its files so that it works while the logger is down.
 import io
-import ./calendar { Calendar }
 import ./journal
 import ./open_file
 import ./ship_time { Instant, date_text, length_text, stamp, zone_text }
 
-fn ship_stamp(calendar: Calendar, at: Int) -> Text { stamp(at, calendar.zone_at(at)) }
-
 pub fn report(folder: io.Folder, is_running: Bool, now: Instant) -> Text {
   book = open_file.replay(journal.load(folder, open_file.name)).book
   calendar = book.calendar
+  end = calendar.end()
   var text = """
     the logger is {if is_running { "running" } else { "NOT RUNNING" }}
-    ship's time {ship_stamp(calendar, now)}
+    ship's time {stamp(now, calendar.zone_at(now))}
     open day {book.number} {date_text(calendar.date())}
-    from {ship_stamp(calendar, calendar.start)}
-    until {ship_stamp(calendar, calendar.end())}
-    length {length_text(calendar.end() - calendar.start)}
+    from {stamp(calendar.start, calendar.zone)}
+    until {stamp(end, calendar.zone_at(end - 1))}
+    length {length_text(end - calendar.start)}
     unsealed entries {book.entries.size}
 
     """
