@@ -72,3 +72,37 @@ test "a file that has the day's name is never replaced" {
   expect Logbook.open(folder) fails Damaged { .. }
   expect folder.read_text("days/0001_1970-01-01.log") == "someone else's"
 }
+
+test "late entries for more days than are kept in memory are each filed once" {
+  folder = new_voyage()
+  var logbook = Logbook.open(folder)
+  now = 8 * full_day
+  logbook.catch_up(now, prompt)
+  late = List.filled_by(16, index => entry_at(index % 8 * 24 + index / 8))
+  expect logbook.submit(late, now).all(outcome => outcome is :late(_))
+  expect logbook.submit(late, now).all(outcome => outcome is :already)
+
+  supplements_made = archive.list(folder).filter(file => file.is_supplement)
+  counts = supplements_made.map(file => folder.read_text("days/{file.name}").count(" a Fog\n"))
+  expect counts == [2; 8]
+}
+
+test "a torn supplement is mended at the next start, and a ruined one holds up only its own day" {
+  folder = new_voyage()
+  var logbook = Logbook.open(folder)
+  now = 2 * full_day
+  logbook.catch_up(now, prompt)
+  _ = logbook.submit([entry_at(1), entry_at(25)], now)
+
+  torn = "days/0001_1970-01-01.supplement.log"
+  ruined = "days/0002_1970-01-02.supplement.log"
+  whole = folder.read_text(torn)
+  folder.save(torn, whole + "0123abcd 19")
+  folder.save(ruined, "ruined")
+
+  var next_run = Logbook.open(folder)
+  expect folder.read_text(torn) == whole
+  expect next_run.submit([entry_at(1), entry_at(26), entry_at(48)], now)
+    == [:already, :failed("{ruined}: its first line is damaged"), :taken]
+  expect folder.read_text(ruined) == "ruined"
+}
