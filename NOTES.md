@@ -17,3 +17,28 @@ SPEC.md is a brief, so these were decided without the owner.
 5. A clock order that would move a sealed day's boundaries is refused.
 6. After a crash the record is continuous: a half-closed day is finished, and each day of the
    downtime has a file that's marked as such.
+
+## Other rules
+- A day ends when the clocks show a later date, or are put back by over 12 hours. Clocks that are
+  retarded across midnight lengthen the open day, and don't bring yesterday back.
+- An order for exactly midnight takes effect first, so a retard then lengthens the day that's ending.
+- An order may be given after the fact while its day is open, and a new one for the same instant
+  replaces the old. Withdrawing an order that isn't there answers `ok already`.
+- Zones run from -14:00 to +14:00. Times are RFC 3339, to the microsecond, from 1970 to 9998.
+- A day is sealed a minute after it ends, or after `run --grace DURATION`, which is at most 24 hours.
+- An entry is refused if it's from before the voyage, or over an hour ahead of the system's clock.
+- An entry's text is one line of UTF-8, with no control character but tab. A line on the socket has
+  at most 65,536 bytes. A last line with no newline isn't logged, since it may have been cut short.
+- The logger serves 512 connections at once, and cuts off one that leaves its replies unread. Anyone
+  who may write to the socket may give orders, so set the umask or the folder's mode to suit.
+- The logger leaves a sign of life every ten minutes, and an outage runs from the last one. An hour
+  with none, as when the machine sleeps or its clock jumps, is an outage too. So is the time between
+  `begin --from TIME` and the first run.
+- A day is marked `DOWNTIME` only if one outage spans it. It's empty, unless entries for it came
+  before it was sealed: within the grace, or stamped ahead of time.
+- If the system's clock is over 366 days past the open day's end, the logger seals nothing and takes
+  nothing until the clock is right, or it's run with a larger `--max-gap DAYS`.
+- While the disk is full or failing, a running logger answers `failed` and keeps trying. At startup it
+  exits instead, as it does if open.log is older than the sealed days. It ignores SIGHUP.
+- A day whose file was edited or moved away takes no late entries until it's put back, and `verify`
+  reports it. Other days aren't held up.
