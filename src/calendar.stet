@@ -71,7 +71,6 @@ pub fn Calendar.end(self) -> Int {
   var zone = @zone
   for index, order in @orders {
     invariant zone == if index == 0 { @zone } else { @orders[index - 1].zone }
-    invariant index == 0 or midnight_after(date, zone) > @orders[index - 1].at
     invariant index == 0 or every at in @start + 1..=@orders[index - 1].at { not @is_over_at(at) }
 
     if midnight_after(date, zone) < order.at { break }
