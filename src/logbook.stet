@@ -69,8 +69,23 @@ fn Logbook.write(edit self, record: Record, now: Instant) {
 // A quiet logger leaves a sign of life this often, so a crash can be dated to within that.
 const heartbeat = 10 * ship_time.minute
 
-// Any longer without one, and the logger wasn't running.
+// This long without one, and the logger wasn't running.
 const longest_silence = ship_time.hour
+
+// Returns the outage that ends now, if there was one. `absence` is why the last run ended, if this
+// run has only just begun.
+fn outage_since(last_sign: Instant, now: Instant, absence: Cause?) -> Outage? {
+  // The hour is the one in NOTES.md, so this doesn't name `longest_silence`.
+  claim (result is not none)
+    == (now - last_sign >= 3_600_000_000 or (absence is not none and now > last_sign))
+  claim if result is some(outage) {
+    outage.from == last_sign and outage.until == now and outage.cause == (absence else :stalled)
+  }
+
+  silence = now - last_sign
+  if silence <= 0 or (absence is none and silence < longest_silence) { return none }
+  Outage { from: last_sign, until: now, cause: absence else :stalled }
+}
 
 pub type Grace = Duration where 0s <= it <= 24h
 
@@ -94,13 +109,11 @@ pub fn Logbook.catch_up(edit self, now: Instant, policy: Policy) {
   days = (now - @book.calendar.end()) / ship_time.full_day
   if days > policy.max_gap_days { fail ClockTooFarAhead { now, days } }
 
-  silence = now - @last_written
-  absence: Cause? = @absence.take() else if silence > longest_silence { :stalled } else { none }
-  if absence is some(cause) and silence > 0 {
-    outage = Outage { from: @last_written, until: now, cause }
+  absence = @absence.take()
+  if outage_since(@last_written, now, absence) is some(outage) {
     @book.note(outage)
     @write(:down(outage), now)
-  } else if absence is not none or silence.abs() >= heartbeat {
+  } else if absence is not none or (now - @last_written).abs() >= heartbeat {
     @write(:running, now)
   }
 

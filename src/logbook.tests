@@ -1,7 +1,7 @@
 import system { FakeDisk, FakeLog }
 import ./calendar { Order }
 import ./entry { Entry }
-import ./ship_time { full_day, hour }
+import ./ship_time { full_day, hour, minute }
 
 with Fs, Disk, FileInfo, FileControl = FakeDisk.new(), Log = FakeLog.new()
 
@@ -105,4 +105,25 @@ test "a torn supplement is mended at the next start, and a ruined one holds up o
   expect next_run.submit([entry_at(1), entry_at(26), entry_at(48)], now)
     == [:already, :failed("{ruined}: its first line is damaged"), :taken]
   expect folder.read_text(ruined) == "ruined"
+}
+
+test "an hour with no sign of life is an outage, and any less isn't" {
+  folder = new_voyage()
+  var logbook = Logbook.open(folder)
+  logbook.catch_up(0, prompt)
+  logbook.catch_up(hour - 1, prompt)
+  expect logbook.book.outages.is_empty()
+  logbook.catch_up(2 * hour - 1, prompt)
+  expect logbook.book.outages == [Outage { from: hour - 1, until: 2 * hour - 1, cause: :stalled }]
+}
+
+test "a crash is dated from the last sign of life, and there's one every ten minutes" {
+  folder = new_voyage()
+  var logbook = Logbook.open(folder)
+  for now in [0, 10 * minute, 20 * minute - 1] { logbook.catch_up(now, prompt) }
+
+  var next_run = Logbook.open(folder)
+  next_run.catch_up(20 * minute, prompt)
+  expect next_run.book.outages
+    == [Outage { from: 10 * minute, until: 20 * minute, cause: :interrupted }]
 }

@@ -5,7 +5,7 @@ import server/scenarios {
 import tasks
 import ./outage
 import ./voyage {
-  ask, day_text, feed, time_until, start_logger, file_names, set_sail, shiplog, wait_until,
+  ask, day_text, feed, moment, time_until, start_logger, file_names, set_sail, shiplog, wait_until,
 }
 
 with scenarios
@@ -202,6 +202,21 @@ test "the days of the downtime are made, marked and empty, and follow the orders
     expect days[0].contains(" until 2027-03-02T00:00:00.000+12:00: {cause.explanation}\n")
     expect days[3].count("\ndown ") == 1
     expect days[3].contains("down 2027-03-03T00:00:00.000-12:00 until 2027-03-03T20:35")
+  })
+}
+
+test "a day that the machine sleeps through is marked, even if it lasted only an hour" {
+  aboard(() => {
+    _ = set_sail("+12:00")
+    length = each(1h, 23h, 24h)
+    if length < 24h {
+      expect ask("order {moment("2027-03-02T00:00:00+12:00") + length} -12:00") == "ok"
+    }
+
+    wait_until("2027-03-01T23:59:00+12:00")
+    move_clock(length + 5m)
+    expect ask("log Clear") == "ok"
+    expect file_names().map(name => day_text(name).contains("\nDOWNTIME")) == [false, true]
   })
 }
 

@@ -21,8 +21,10 @@ pub fn set_sail(zone: Str) -> HostProcess {
   start_logger()
 }
 
+pub fn moment(when: Str) -> Moment { time.parse(when) else panic("not a time") }
+
 pub fn time_until(when: Str) -> Duration {
-  (time.parse(when) else panic("not a time")) - Moment.from_ms(scenarios.checkpoint().at)
+  moment(when) - Moment.from_ms(scenarios.checkpoint().at)
 }
 
 pub fn wait_until(when: Str) { wait(time_until(when)) }
