@@ -8,6 +8,9 @@ SPEC.md is a brief, so these were decided without the owner.
   since it would make the ship's times in that file wrong.
 - **What makes two entries the same?** Their time, id and text all match. So a sender can repeat an
   entry that wasn't acknowledged, and two different entries are never taken for one.
+- **Should `verify` notice a supplement that's deleted, or a journal that has lost whole lines?** It
+  doesn't, and README.md says so. Another file would have to count each supplement's entries, which
+  changes the files' format and costs a second sync for each late entry.
 
 ## Rules that must always hold
 1. Every instant of the voyage belongs to exactly one day: there's no gap and no overlap.

@@ -1,17 +1,22 @@
 // A text file that only grows, as the open day's file and the supplements do. Each line begins with
-// a checksum, so that a line that was torn by a crash isn't taken for a whole one.
+// a checksum, so that a line that was torn by a crash isn't taken for a whole one. Its next word is
+// the time when it was written, which the lines of one commit share.
 import crc
 import io
 
 // Where lines that fail their checksum are kept, for a person to look at.
 pub const unreadable_name = "unreadable.log"
 
-pub data Contents {
-  heading: Text,
-  lines: List<Text> = [],
-  unreadable: List<List<u8>> = [],  // the lines that were torn or damaged
-  has_torn_end: Bool = false,       // whether the last of those is just unfinished
-}
+// Begins a line of that file if no crash explains it.
+const damage_mark = "DAMAGED "
+
+// A crash can leave the last commit `unfinished`, and a power cut can leave parts of it `zeroed`.
+// That commit wasn't acknowledged. Any other line is `damaged`, and may have been.
+pub type Flaw = unfinished | zeroed | damaged
+
+pub data Unreadable { raw: List<u8>, flaw: Flaw }
+
+pub data Contents { heading: Text, lines: List<Text> = [], unreadable: List<Unreadable> = [] }
 
 // A file that can't be used, and that no crash explains.
 pub data Damaged { name: Text, problem: Text }
@@ -34,17 +39,46 @@ pub fn load(folder: io.Folder, name: Str) -> Contents {
   (first, rest) = bytes.cut('\n')
   heading = checked("", first) else fail Damaged { name, problem: "its first line is damaged" }
 
-  var contents = Contents { heading }
+  var lines = List<Text>(), failed = List<(Int, [u8])>()
   for raw in (rest else []).split('\n') {
-    if checked(contents.heading, raw) is some(line) {
-      contents.lines.push(line)
+    if checked(heading, raw) is some(line) {
+      lines.push(line)
     } else if not raw.is_empty() {
-      contents.unreadable.push(copy raw)
+      failed.push((lines.size, raw))
     }
   }
 
-  contents.has_torn_end = contents.unreadable.last() is some(raw) and bytes.ends_with(raw)
-  contents
+  last_commit = start_of_last_commit(lines)
+  unreadable = failed.map(((position, raw)) => {
+    flaw: Flaw = if position == lines.size and bytes.ends_with(raw) and is_cut_short(heading, raw) {
+      :unfinished
+    } else if position >= last_commit and raw.has(0) {
+      :zeroed
+    } else {
+      :damaged
+    }
+
+    Unreadable { raw: copy raw, flaw }
+  })
+
+  Contents { heading, lines, unreadable }
+}
+
+// Whether a line with no newline was never finished, and isn't a whole one whose newline changed.
+fn is_cut_short(heading: Str, raw: [u8]) -> Bool {
+  raw.last() == 0 or checked(heading, raw[..raw.size - 1]) is none
+}
+
+// Returns the position from which all the lines were written at one time.
+fn start_of_last_commit(lines: [Text]) -> Int {
+  last = lines.last() else return 0
+  (lines.find_last_where(line => line.cut(' ').0 != last.cut(' ').0) else -1) + 1
+}
+
+// Returns the journals from which a damaged line was set aside, and is still in unreadable.log.
+pub fn names_with_damage(folder: io.Folder) -> Set<Text> {
+  text = folder.read(unreadable_name).utf8_lossy()
+  Set.of(text.split('\n').filter_map(line => copy (try line.strip_prefix(damage_mark)).cut(':').0))
 }
 
 pub type Journal { name: Text, heading: Text, saved_size: Size = 0, unsaved: Text }
@@ -58,7 +92,10 @@ pub fn Journal.new(name: Str, heading: Str) -> Journal {
 // lines whose sync failed can be read back without being on the disk.
 pub fn Journal.resume(folder: io.Folder, name: Str, contents: Contents) -> Journal {
   if not contents.unreadable.is_empty() {
-    lines = contents.unreadable.flat_map(line => concat(["{name}: ", line, "\n"]))
+    lines = contents.unreadable.flat_map(line => {
+      concat([if line.flaw is :damaged { damage_mark } else { "" }, "{name}: ", line.raw, "\n"])
+    })
+
     folder.append_lines(unreadable_name, lines)
     count = contents.unreadable.size
     Log.line("moved {count} torn or damaged lines from {name} to {unreadable_name}")

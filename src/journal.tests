@@ -30,8 +30,32 @@ test "torn, damaged and foreign lines are set aside, and the rest are kept" {
   journal.add("five")
   journal.commit(folder)
   expect load(folder, "a") == Contents { heading: "heading of a", lines: ["one", "three", "five"] }
-  expect folder.read_text(unreadable_name).lines().map(line => copy line[12..])
-    == ["tw0", "foreign", "fo"]
+  expect folder.read_text(unreadable_name).lines() == [
+    "DAMAGED a: {checksum("heading of a", "two")} tw0",
+    "DAMAGED a: {foreign}",
+    "a: {checksum("heading of a", "four")} fo",
+  ]
+}
+
+test "whatever a power cut does to a long commit, no line counts as damaged" {
+  folder = io.Folder.open_or_create("log")
+  var journal = write(folder, "a", ["noon one", "dusk two"])
+  for index in 0..100 { journal.add("night {index}") }
+  Disk.power_loss_after = each(0..3)
+  journal.commit(folder) catch _ {}
+  Disk.restart(each(0..40))
+
+  contents = load(io.Folder.open_to_read("log"), "a")
+  expect contents.lines[..2] == ["noon one", "dusk two"]
+  expect contents.unreadable.all(line => line.flaw is not :damaged)
+}
+
+test "zeros are damage once two later commits show that the line was synced" {
+  folder = io.Folder.open_or_create("log")
+  _ = write(folder, "a", ["dawn one", "noon two", "dusk three"])
+  (word, flaw) = each(("one", Flaw.damaged), ("two", Flaw.zeroed))
+  folder.save("a", folder.read_text("a").replace(word, "\u{0}"))
+  expect load(folder, "a").unreadable.map(line => line.flaw) == [flaw]
 }
 
 test "a file that someone else has cut isn't added to" {

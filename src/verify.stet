@@ -37,8 +37,16 @@ pub fn check(folder: io.Folder) -> Report {
   report.check_follows(open_file.name, book.number, book.calendar.start, book.follows, tail)
   report.check_readable(open_file.name, contents)
   report.rows.push("{open_file.name}  day {book.number}  entries {book.entries.size}")
+
+  // This comes last, since a logger that's starting moves lines here from the other files.
   if folder.exists(journal.unreadable_name) {
     report.rows.push("{journal.unreadable_name}  has lines that were torn or damaged")
+    for name in journal.names_with_damage(folder) {
+      report.fault(
+        journal.unreadable_name,
+        "it has a line of {name} that may have been acknowledged",
+      )
+    }
   }
 
   report
@@ -110,6 +118,12 @@ fn Report.read_supplement(edit self, folder: io.Folder, name: Str, day: Link) ->
   {
     contents = journal.load(folder, archive.path_of(name))
     @check_readable(name, contents)
+
+    // A supplement is first saved whole, with the entry that called for it.
+    if contents.lines.is_empty() and contents.unreadable.all(line => line.flaw is :unfinished) {
+      @fault(name, "its entries are gone")
+    }
+
     supplements.entries_in(name, contents, day)
   } catch Damaged(damage) {
     @fault(name, damage.problem)
@@ -119,7 +133,7 @@ fn Report.read_supplement(edit self, folder: io.Folder, name: Str, day: Link) ->
 
 // An unfinished last line is being written, or was when the logger died. It wasn't acknowledged.
 fn Report.check_readable(edit self, name: Str, contents: Contents) {
-  if contents.unreadable.size > Int(contents.has_torn_end) {
+  if contents.unreadable.any(line => line.flaw is not :unfinished) {
     @fault(name, "it has a line that fails its checksum")
   }
 }

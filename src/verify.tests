@@ -96,6 +96,68 @@ test "a damaged line is a problem, and an unfinished one isn't" {
     == ["{name.trim_prefix("days/")}: it has a line that fails its checksum"]
 }
 
+test "a damaged line is still a problem after a restart, until a person has dealt with it" {
+  folder = sound_voyage()
+  (name, entry) = each((supplement, fog(0)), ("open.log", fog(2 * full_day)))
+  replace_in(folder, name, "Fog", "Fig")
+  var log = Logbook.open(folder)
+  expect log.submit([:entry(entry)], 2 * full_day)[0] is :taken | :late(_)
+  expect check(folder).problems
+    == ["unreadable.log: it has a line of {name} that may have been acknowledged"]
+
+  folder.remove(journal.unreadable_name)
+  expect check(folder).problems.is_empty()
+}
+
+test "a change to any byte of a journal is found, before a restart and after it" {
+  folder = sound_voyage()
+  name = each(supplement, "open.log")
+  whole = folder.read(name)
+  for index in 0..whole.size {
+    var bytes = copy whole
+    bytes[index] ^= 1
+    folder.save(name, bytes)
+    for _ in 0..2 {
+      expect (check(folder).problems.size catch Damaged(_) { 1 }) > 0
+      _ = Logbook.open(folder) catch Damaged(_) {}
+    }
+
+    folder.remove(journal.unreadable_name)
+  }
+}
+
+test "a line that a crash left unfinished is no problem after a restart either" {
+  folder = sound_voyage()
+  name = each(supplement, "open.log")
+  folder.save(name, folder.read_text(name) + "0123abcd 1970")
+  _ = Logbook.open(folder)
+  expect folder.exists(journal.unreadable_name) and check(folder).problems.is_empty()
+}
+
+test "a supplement that's cut back to its first line is found" {
+  folder = sound_voyage()
+  folder.save(supplement, folder.read_text(supplement).lines()[0] + each("", "\n", "\n0123"))
+  if each(false, true) { _ = Logbook.open(folder) }
+  expect check(folder).problems == ["0001_1970-01-01.supplement.log: its entries are gone"]
+}
+
+test "a supplement whose day is gone is found" {
+  expect problems_after(folder => folder.remove(first))[0]
+    == "0001_1970-01-01.supplement.log: its day's file is missing"
+}
+
+// No other file says how long a journal should be. README.md tells the user so.
+test "the check stops short of a supplement that's deleted, or a journal that loses whole lines" {
+  folder = sound_voyage()
+  if each(false, true) {
+    folder.remove(supplement)
+  } else {
+    folder.save("open.log", folder.read_text("open.log").lines()[0] + "\n")
+  }
+
+  expect check(folder).problems.is_empty()
+}
+
 test "stray files are found" {
   expect problems_after(folder => {
     folder.save("days/0002_1970-01-03.log", "")
