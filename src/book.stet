@@ -1,5 +1,5 @@
 // All that isn't sealed yet: the open day, and the entries and orders that are for later days.
-import ./calendar { Calendar }
+import ./calendar { Calendar, Order }
 import ./change { Change }
 import ./day_file { Day, Heading, Link, Number }
 import ./entry { Entry }
@@ -26,9 +26,40 @@ pub fn Book.first(start: Instant, zone: Zone) -> Book {
   Book.new(1, none, Calendar.first(start, zone))
 }
 
+// Whether a change leaves the sealed days as they are.
+pub spec fn Book.allows(self, change: Change) -> Bool {
+  match change {
+    :entry(entry) => entry.at >= @calendar.start
+    :order(order) => @calendar.allows(order.at, order.zone)
+    :withdrawal(at) => @calendar.allows(at, @calendar.zone_before)
+  }
+}
+
+// Whether the book is as this change would have it.
+pub spec fn Book.has(self, change: Change) -> Bool {
+  match change {
+    :entry(entry) => @entries.has(entry)
+    :order(order) if order.at == @calendar.start => @calendar.zone == order.zone
+    :order(order) => @calendar.ordered_at(order.at) == order.zone
+    :withdrawal(at) => @calendar.ordered_at(at) is none
+  }
+}
+
 pub fn Book.apply(edit self, change: Change) -> Verdict {
-  claim @number == old @number and @calendar.start == old @calendar.start
-  claim if change is :entry(entry) { (result is :sealed) == (entry.at < @calendar.start) }
+  claim @number == old @number and @follows == old @follows and @outages == old @outages
+  claim @calendar.has_same_past(old @calendar)
+
+  // A change is refused just when it would alter a sealed day. Otherwise it stands afterward, and
+  // it's `already` just when it stood before.
+  claim (result is :sealed) == not (old self).allows(change)
+  claim result is :sealed or (@has(change) and (result is :already) == (old self).has(change))
+  claim result is :taken or identical(self, old self)
+
+  // No order is added, changed or lost but the one for the change's own instant.
+  claim every at: Instant {
+    (change is :order(Order { at: own, .. }) | :withdrawal(own) and own == at)
+      or @calendar.ordered_at(at) == (old @calendar).ordered_at(at)
+  }
 
   // The book gains the entry that it's given, unless that's late, and never gains or loses another.
   claim every entry: Entry {
@@ -71,6 +102,25 @@ pub fn Book.close(self, now: Instant) -> Closed {
   claim result.day.heading.start == @calendar.start
   claim result.day.heading.start < result.day.heading.end == result.next.calendar.start
   claim result.day.heading.number == @number and result.next.number == @number + 1
+  claim result.day.heading.end == @calendar.end() and result.day.heading.zone == @calendar.zone
+  claim result.next.calendar.date_before == result.day.heading.date()
+
+  // The day has the orders that fell in it. The later ones still stand, and the clocks keep the
+  // same zones as they would have.
+  claim every order: Order {
+    result.day.orders.has(order)
+      == (order.at < result.day.heading.end and @calendar.ordered_at(order.at) == order.zone)
+  }
+
+  claim every at: Instant {
+    if at > result.day.heading.end {
+      result.next.calendar.ordered_at(at) == @calendar.ordered_at(at)
+    }
+  }
+
+  claim every at: Instant {
+    if at >= result.day.heading.end { result.next.calendar.zone_at(at) == @calendar.zone_at(at) }
+  }
 
   // Each entry is in the day once if it's from that day. Otherwise it's kept for a later one.
   claim result.day.entries.all_distinct(entry => entry)

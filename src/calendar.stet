@@ -28,6 +28,11 @@ pub fn ends_day(date: Date, at: Instant, before: Zone, after: Zone) -> Bool {
 
 // Returns the zone at an instant, given the first zone and the orders since, oldest first.
 pub fn zone_under(first: Zone, orders: [Order], at: Int) -> Zone {
+  claim if every order in orders { order.at > at } { result == first }
+  claim every i, order in orders {
+    if order.at <= at and every later in orders[i + 1..] { later.at > at } { result == order.zone }
+  }
+
   orders.last_where(order => order.at <= at)?.zone else first
 }
 
@@ -51,6 +56,25 @@ pub fn Calendar.all_orders(self) -> List<Order> {
   var orders = List<Order>()
   if @zone != @zone_before { orders.push(Order { at: @start, zone: @zone }) }
   orders + @orders
+}
+
+// The zone that an order for this very instant sets, if one stands. At `start`, an order that keeps
+// the zone is the same as none.
+pub spec fn Calendar.ordered_at(self, at: Int) -> Zone? {
+  if at == @start and @zone != @zone_before { return @zone }
+  @orders.first_where(order => order.at == at)?.zone
+}
+
+// Whether the sealed days would stay as they are, if the clocks kept `zone` from this instant.
+pub spec fn Calendar.allows(self, at: Int, zone: Zone) -> Bool {
+  if at != @start { return at > @start }
+  date = @date_before else return true
+  at + zone * minute >= (date + 1) * full_day or zone < @zone_before - 720
+}
+
+// Whether two calendars take up from the same sealed day.
+pub spec fn Calendar.has_same_past(self, other: Calendar) -> Bool {
+  @start == other.start and @zone_before == other.zone_before and @date_before == other.date_before
 }
 
 pub spec fn Calendar.is_over_at(self, at: Int) -> Bool {
@@ -92,6 +116,10 @@ pub fn Calendar.next(self) -> Calendar {
     if at >= result.start { result.zone_at(at) == @zone_at(at) }
   }
 
+  claim every at: Instant {
+    if at > result.start { result.ordered_at(at) == @ordered_at(at) }
+  }
+
   end: Instant = @end()
   Calendar {
     start: end,
@@ -110,9 +138,14 @@ fn Calendar.would_disturb(self, at: Instant, zone: Zone) -> Bool {
 
 // Takes an order, in place of any other for the same instant. Returns false if it's refused.
 pub fn Calendar.give(edit self, order: Order) -> Bool {
-  claim if order.at != old @start { result == (order.at > old @start) }
+  claim result == (old self).allows(order.at, order.zone)
   claim result or identical(self, old self)
-  claim @start == old @start and @date_before == old @date_before
+  claim @has_same_past(old self)
+  claim if result and order.at > @start { @ordered_at(order.at) == order.zone }
+  claim every at: Instant {
+    at == order.at or @ordered_at(at) == (old self).ordered_at(at)
+  }
+
   claim if result { @zone_at(order.at) == order.zone }
   claim every at in @start..order.at { @zone_at(at) == (old self).zone_at(at) }
 
@@ -134,14 +167,26 @@ pub fn Calendar.give(edit self, order: Order) -> Bool {
 
 // Withdraws the order for this instant, if there is one. Returns false if that's refused.
 pub fn Calendar.withdraw(edit self, at: Instant) -> Bool {
-  claim if at != old @start { result == (at > old @start) }
+  claim result == (old self).allows(at, @zone_before)
   claim result or identical(self, old self)
-  claim @start == old @start and @date_before == old @date_before
+  claim @has_same_past(old self)
+  claim if result { @ordered_at(at) is none }
+  claim every other: Instant {
+    other == at or @ordered_at(other) == (old self).ordered_at(other)
+  }
+
   claim every earlier in @start..at { @zone_at(earlier) == (old self).zone_at(earlier) }
 
   if at <= @start { return @give(Order { at, zone: @zone_before }) }
   if @orders.find_where(order => order.at == at) is some(position) { _ = @orders.remove(position) }
   true
+}
+
+pub proof fn clocks_change_only_as_ordered(calendar: Calendar, at: Instant) {
+  require at >= calendar.start
+  claim calendar.zone_at(at)
+    == (calendar.ordered_at(at)
+      else if at == calendar.start { calendar.zone_before } else { calendar.zone_at(at - 1) })
 }
 
 // Seal a day and then give an order. If that's taken, the day would have had the same date and the
