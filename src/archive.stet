@@ -55,6 +55,9 @@ pub fn load(folder: io.Folder, name: Str) -> Sealed {
 pub fn store(folder: io.Folder, heading: Heading, text: Str) {
   // Nothing here can replace a file.
   claim never uses files except [files.read, io.Folder.save_new, io.Folder.sync]
+  claim before io.Folder.save_new(_, path, contents, _, durable) {
+    path == path_of(heading.name()) and contents == text.bytes and durable
+  }
 
   name = path_of(heading.name())
   folder.save_new(name, text, mode: 0o444) catch io.Error { reason: :exists, .. } {

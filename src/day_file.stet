@@ -31,6 +31,23 @@ pub fn Heading.name(self) -> Text { "{@stem()}.log" }
 pub fn Heading.supplement_name(self) -> Text { "{@stem()}.supplement.log" }
 fn Heading.stem(self) -> Text { "{@number.zero_pad(4)}_{date_text(@date())}" }
 
+// Two days never share a file, whatever their dates, and no supplement has a day's name.
+pub proof fn names_are_distinct(a: Heading, b: Heading) {
+  claim if a.number != b.number { a.name() != b.name() }
+  claim if a.number != b.number { a.supplement_name() != b.supplement_name() }
+  claim a.name() != b.supplement_name()
+
+  names_begin_with_number(a)
+  names_begin_with_number(b)
+}
+
+proof fn names_begin_with_number(heading: Heading) {
+  claim parsed_int(heading.name().cut('_').0) == heading.number
+  claim parsed_int(heading.supplement_name().cut('_').0) == heading.number
+
+  int_reads_back(heading.number, 4)
+}
+
 // All that goes into a day's file.
 pub data Day {
   heading: Heading,
