@@ -1,6 +1,7 @@
 // The folder of sealed days.
 import io
 import time
+import ./calendar { Calendar }
 import ./day_file { Heading, Number, Sealed }
 import ./journal { Damaged }
 import ./ship_time { Instant, date_at }
@@ -24,11 +25,18 @@ fn listed(name: Str) -> Listed? {
   Listed { number, date, name, is_supplement: name.ends_with(".supplement.log") }
 }
 
+// A day begins and ends within 14 hours of its date in UTC, since no zone is further off.
+fn could_have(date: Int, at: Instant) -> Bool { (date - date_at(at, 0)).abs() <= 1 }
+
+// Whatever was ordered, `find` doesn't pass over the day that has an instant because of its date.
+pub proof fn no_day_is_passed_over(calendar: Calendar, at: Instant) {
+  claim if calendar.start <= at < calendar.end() { could_have(calendar.date(), at) }
+}
+
 // Returns the name of the day's file that has this instant.
 pub fn find(folder: io.Folder, at: Instant) -> Text? {
   for file in list(folder) {
-    // A day begins and ends within 14 hours of its date in UTC, since no zone is further off.
-    if file.is_supplement or (file.date.day_number() - date_at(at, 0)).abs() > 1 { continue }
+    if file.is_supplement or not could_have(file.date.day_number(), at) { continue }
     var start = List.filled(day_file.heading_bytes, u8(0))
     size = folder.open(path_of(file.name)).read_at(0, edit start)
     if Heading.parse(start[..size].utf8_lossy()) is some(heading) and heading.covers(at) {

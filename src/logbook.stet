@@ -174,6 +174,15 @@ pub fn Logbook.submit(edit self, changes: [Change], now: Instant) -> List<Outcom
 }
 
 fn Logbook.consider(edit self, change: Change, now: Instant) -> Outcome {
+  // An entry goes to a supplement just when its time is sealed, and so never to the open day too.
+  claim before Supplements.file(_, _, late, _) {
+    change == :entry(late) and late.at < (old @book).calendar.start
+  }
+
+  claim if change is :entry(entry) and entry.at < @book.calendar.start {
+    Supplements.file.calls.size == 1
+  }
+
   if change is :entry(entry) and @is_premature(entry, now) { return :refused(:future) }
 
   match @book.apply(change) {

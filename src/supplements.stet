@@ -43,6 +43,19 @@ type Shelf {
 }
 
 fn Shelf.load(folder: io.Folder, day: Str) -> Shelf {
+  // It knows just the entries that were read, and a supplement that's there is always read.
+  claim if succeeds {
+    every entry: Entry {
+      result.entries.has(entry)
+        == ((any archive.load(_, _) returned sealed { sealed.entries.has(entry) })
+          or (any entries_in(_, _, _) returned late { late.has(entry) }))
+    }
+  }
+
+  claim if succeeds {
+    io.Folder.exists returned false or (entries_in returned _ and result.supplement is not none)
+  }
+
   Sealed { heading, link, orders, entries, .. } = archive.load(folder, day)
   var shelf = Shelf { heading, link, orders, entries: Set.of(entries), supplement: none }
   name = archive.path_of(shelf.heading.supplement_name())
@@ -58,35 +71,77 @@ fn Shelf.load(folder: io.Folder, day: Str) -> Shelf {
 // Returns false if the day already has this entry.
 fn Shelf.add(edit self, entry: Entry, now: Instant) -> Bool {
   require @heading.covers(entry.at)
+  proved require @heading.covers(entry.at)
+  claim @heading == old @heading
+  claim every other: Entry {
+    @entries.has(other) == ((old @entries).has(other) or other == entry)
+  }
+
+  // The supplement gains one line, for this entry, just when neither it nor the day had the entry.
   claim result == not (old @entries).has(entry)
-  claim @entries.has(entry)
+  claim Journal.add.calls.size == Int(result)
+  claim before Journal.add(_, line) { line == (old self).line_for(entry, now) }
+
+  // A new supplement has its day's name and digest, and never takes the place of an old one.
+  claim before Journal.new(name, heading) {
+    old @supplement is none
+      and name == archive.path_of((old @heading).supplement_name())
+      and heading == heading_for(old @link)
+  }
 
   if not @entries.add(entry) { return false }
   var file = @supplement.take()
     else Journal.new(archive.path_of(@heading.supplement_name()), heading_for(@link))
-  zone = zone_under(@heading.zone, @orders, entry.at)
-  file.add("{utc(now)} entry {entry.line(stamp(entry.at, zone))}")
+  file.add(@line_for(entry, now))
   @supplement = file
   true
+}
+
+fn Shelf.line_for(self, entry: Entry, now: Instant) -> Text {
+  zone = zone_under(@heading.zone, @orders, entry.at)
+  "{utc(now)} entry {entry.line(stamp(entry.at, zone))}"
 }
 
 // Late entries come in runs for the same few days, so that many stay in memory.
 const shelves_kept = 4
 
 pub type Supplements { shelves: List<Shelf> }
+  // Two shelves for one day wouldn't know of each other's entries.
+  claim every i in 0..@shelves.size, j in 0..i { @shelves[i].heading != @shelves[j].heading }
 
 pub fn Supplements.new() -> Supplements { Supplements { shelves: [] } }
 
 // Returns the position of the shelf for this instant, or none if no day's file has it.
 fn Supplements.find(edit self, folder: io.Folder, at: Instant) -> Int? {
+  claim if succeeds and result is some(position) {
+    0 <= position < @shelves.size and @shelves[position].heading.covers(at)
+  }
+
   if @shelves.find_where(shelf => shelf.heading.covers(at)) is some(position) { return position }
-  @shelves.push(Shelf.load(folder, try archive.find(folder, at)))
+  shelf = Shelf.load(folder, try archive.find(folder, at))
+
+  // The file was read twice, and someone may have replaced it in between.
+  if not shelf.heading.covers(at) { return none }
+  @shelves.push(shelf)
   @shelves.size - 1
 }
 
 pub type Filing = filed(supplement: Text) | already | no_such_day
 
 pub fn Supplements.file(edit self, folder: io.Folder, entry: Entry, now: Instant) -> Filing {
+  // The entry is offered to one day, which has its time, and the answer says what came of that.
+  claim Shelf.add.calls.size <= 1
+  claim before Shelf.add(shelf, added, _) { added == entry and shelf.heading.covers(entry.at) }
+  claim if succeeds {
+    match result {
+      :filed(name) => any Shelf.add(shelf, _, _) returned true {
+        name == shelf.heading.supplement_name()
+      }
+      :already => Shelf.add returned false
+      :no_such_day => Supplements.find returned none
+    }
+  }
+
   position = @find(folder, entry.at) else return :no_such_day
   edit shelf = @shelves[position]
   if shelf.add(entry, now) { :filed(shelf.heading.supplement_name()) } else { :already }
@@ -99,6 +154,12 @@ pub fn Supplements.has_order(edit self, folder: io.Folder, order: Order) -> Bool
 
 // Makes all that was filed durable. After a failure, start again with a new Supplements.
 pub fn Supplements.commit(edit self, folder: io.Folder) {
+  // Every supplement is committed, even one whose shelf is then let go.
+  claim if succeeds {
+    Journal.commit.calls.size == (old @shelves).count(shelf => shelf.supplement is not none)
+      and Journal.commit never failed
+  }
+
   for edit shelf in @shelves {
     if edit shelf.supplement is some(file) { file.commit(folder) }
   }
