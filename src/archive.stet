@@ -33,18 +33,38 @@ pub proof fn no_day_is_passed_over(calendar: Calendar, at: Instant) {
   claim if calendar.start <= at < calendar.end() { could_have(calendar.date(), at) }
 }
 
-// Returns the name of the day's file that has this instant.
-pub fn find(folder: io.Folder, at: Instant) -> Text? {
+// Returns the day that has this instant. Trouble with a file is reported only if no other has it.
+pub fn find(folder: io.Folder, at: Instant) -> Sealed? {
+  claim if succeeds and result is some(day) { day.heading.covers(at) }
+
+  var trouble: Damaged? = none
   for file in list(folder) {
     if file.is_supplement or not could_have(file.date.day_number(), at) { continue }
-    var start = List.filled(day_file.heading_bytes, u8(0))
-    size = folder.open(path_of(file.name)).read_at(0, edit start)
-    if Heading.parse(start[..size].utf8_lossy()) is some(heading) and heading.covers(at) {
-      return file.name
+    found = load_if_it_has(folder, file.name, at) catch e {
+      trouble = match e {
+        Damaged(damage) => damage
+        io.Error(error) => Damaged { name: path_of(file.name), problem: "{error.reason}" }
+      }
+
+      continue
     }
+
+    if found is not none { return found }
   }
 
+  if trouble is some(damage) { fail damage }
   none
+}
+
+// A day's file may be large, so this looks at its heading first.
+fn load_if_it_has(folder: io.Folder, name: Str, at: Instant) -> Sealed? {
+  var start = List.filled(day_file.heading_bytes, u8(0))
+  size = folder.open(path_of(name)).read_at(0, edit start)
+  if not (try Heading.parse(start[..size].utf8_lossy())).covers(at) { return none }
+
+  // Someone may have replaced the file between the two reads.
+  day = load(folder, name)
+  if day.heading.covers(at) { day } else { none }
 }
 
 pub fn load(folder: io.Folder, name: Str) -> Sealed {

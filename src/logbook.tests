@@ -127,3 +127,18 @@ test "a crash is dated from the last sign of life, and there's one every ten min
   expect next_run.book.outages
     == [Outage { from: 10 * minute, until: 20 * minute, cause: :interrupted }]
 }
+
+test "a day that's unreadable, or edited to claim the next one's time, doesn't hold that one up" {
+  folder = new_voyage()
+  var logbook = Logbook.open(folder)
+  now = 2 * full_day
+  logbook.catch_up(now, prompt)
+
+  first = "days/0001_1970-01-01.log"
+  edited = folder.read_text(first).replace("until 1970-01-02", "until 1970-01-03")
+  folder.remove(first)
+  if each(false, true) { folder.save(first, edited) } else { folder.make_folders(first) }
+
+  outcomes = logbook.submit([entry_at(25), entry_at(1)], now)
+  expect outcomes[0] == :late("0002_1970-01-02.supplement.log") and outcomes[1] is :failed(_)
+}

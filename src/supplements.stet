@@ -42,13 +42,14 @@ type Shelf {
   supplement: Journal?,
 }
 
-fn Shelf.load(folder: io.Folder, day: Str) -> Shelf {
+fn Shelf.load(folder: io.Folder, take day: Sealed) -> Shelf {
+  claim if succeeds { result.heading == day.heading and result.link == day.link }
+
   // It knows just the entries that were read, and a supplement that's there is always read.
   claim if succeeds {
     every entry: Entry {
       result.entries.has(entry)
-        == ((any archive.load(_, _) returned sealed { sealed.entries.has(entry) })
-          or (any entries_in(_, _, _) returned late { late.has(entry) }))
+        == (day.entries.has(entry) or (any entries_in(_, _, _) returned late { late.has(entry) }))
     }
   }
 
@@ -56,7 +57,7 @@ fn Shelf.load(folder: io.Folder, day: Str) -> Shelf {
     io.Folder.exists returned false or (entries_in returned _ and result.supplement is not none)
   }
 
-  Sealed { heading, link, orders, entries, .. } = archive.load(folder, day)
+  Sealed { heading, link, orders, entries, .. } = take day
   var shelf = Shelf { heading, link, orders, entries: Set.of(entries), supplement: none }
   name = archive.path_of(shelf.heading.supplement_name())
   if folder.exists(name) {
@@ -118,11 +119,7 @@ fn Supplements.find(edit self, folder: io.Folder, at: Instant) -> Int? {
   }
 
   if @shelves.find_where(shelf => shelf.heading.covers(at)) is some(position) { return position }
-  shelf = Shelf.load(folder, try archive.find(folder, at))
-
-  // The file was read twice, and someone may have replaced it in between.
-  if not shelf.heading.covers(at) { return none }
-  @shelves.push(shelf)
+  @shelves.push(Shelf.load(folder, try archive.find(folder, at)))
   @shelves.size - 1
 }
 
