@@ -35,6 +35,19 @@ fn parse_order(text: Str) -> Order? {
   Order { at: try parse_instant(at), zone: try parse_zone(try zone) }
 }
 
+pub proof fn reads_back(change: Change) {
+  claim Change.parse(change.line()) == change
+
+  match change {
+    :entry(logged) => entry.reads_back(logged)
+    :order(order) => {
+      ship_time.utc_reads_back(order.at)
+      ship_time.zone_reads_back(order.zone)
+    }
+    :withdrawal(at) => ship_time.utc_reads_back(at)
+  }
+}
+
 test "a change reads back" (change: Change) { expect Change.parse(change.line()) == change }
 expect Change.parse("order 2027-03-01T09:00:00Z") fails Malformed.order
 expect Change.parse("closing") fails Malformed.verb

@@ -34,3 +34,9 @@ pub fn Entry.parse(line: Str) -> Entry {
 
 // Writes "TIME ID TEXT", where the caller has written the time in a zone of its choice.
 pub fn Entry.line(self, time: Str) -> Text { "{time} {@id} {@text}" }
+
+pub proof fn reads_back(entry: Entry) {
+  claim Entry.parse(entry.line(ship_time.utc(entry.at))) == entry
+
+  ship_time.utc_reads_back(entry.at)
+}

@@ -43,6 +43,17 @@ fn parse_record(line: Str) -> (Instant, Record)? {
   (try parse_instant(written), record)
 }
 
+pub proof fn records_read_back(record: Record, written: Instant) {
+  claim parse_record(record.line(written)) == (written, record)
+
+  ship_time.utc_reads_back(written)
+  match record {
+    :change(made) => change.reads_back(made)
+    :down(time_down) => outage.reads_back(time_down)
+    else => {}
+  }
+}
+
 fn heading(book: Book) -> Text {
   calendar = book.calendar
   var text = "day {book.number} from {stamp(calendar.start, calendar.zone)}"

@@ -26,4 +26,6 @@ pub fn Outage.parse(line: Str) -> Outage? {
   if from < until { Outage { from, until, cause: try Cause.from_name(cause) } } else { none }
 }
 
+pub proof fn reads_back(outage: Outage) { claim Outage.parse(outage.line()) == outage }
+
 test "an outage reads back" (outage: Outage) { expect Outage.parse(outage.line()) == outage }

@@ -64,3 +64,9 @@ pub fn length_text(micros: Instant) -> Text {
   seconds = micros / 1_000_000
   "{seconds / 3600}h{(seconds / 60 % 60).zero_pad(2)}m{(seconds % 60).zero_pad(2)}s"
 }
+
+pub proof fn utc_reads_back(at: Instant) {
+  claim parse_instant(utc(at)) == at and not utc(at).has(' ')
+}
+
+pub proof fn zone_reads_back(zone: Zone) { claim parse_zone(zone_text(zone)) == zone }
