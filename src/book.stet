@@ -67,6 +67,13 @@ pub fn Book.apply(edit self, change: Change) -> Verdict {
       == ((old @entries).has(entry) or (change == :entry(entry) and result is not :sealed))
   }
 
+  claim @entries.keys()
+    == if change is :entry(entry) and result is :taken {
+      (old @entries).keys() + [entry]
+    } else {
+      (old @entries).keys()
+    }
+
   match change {
     :entry(entry) => {
       if entry.at < @calendar.start { return :sealed }

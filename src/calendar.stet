@@ -189,6 +189,17 @@ pub proof fn clocks_change_only_as_ordered(calendar: Calendar, at: Instant) {
       else if at == calendar.start { calendar.zone_before } else { calendar.zone_at(at - 1) })
 }
 
+pub proof fn orders_decide_the_calendar(a: Calendar, b: Calendar) {
+  require a.has_same_past(b), every at: Instant { a.ordered_at(at) == b.ordered_at(at) }
+  claim a == b
+
+  prove a.ordered_at(a.start) == b.ordered_at(a.start)
+  prove every order in a.orders { a.ordered_at(order.at) == order.zone and b.orders.has(order) }
+  prove every order in b.orders { b.ordered_at(order.at) == order.zone and a.orders.has(order) }
+
+  same_members_sorted(a.orders, b.orders, (x, y) => x.at < y.at)
+}
+
 // Seal a day and then give an order. If that's taken, the day would have had the same date and the
 // same end had the order been known all along. An order from that end on is refused only if not.
 pub proof fn orders_leave_sealed_days_alone(calendar: Calendar, order: Order) {

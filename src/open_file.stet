@@ -6,6 +6,7 @@ import ./book { Book }
 import ./calendar { Calendar }
 import ./change { Change }
 import ./day_file { Link, Number }
+import ./history { History }
 import ./journal { Contents, Damaged, Journal }
 import ./outage { Cause, Outage }
 import ./ship_time {
@@ -66,6 +67,8 @@ fn heading(book: Book) -> Text {
 }
 
 fn parse_heading(text: Str) -> Book? {
+  claim if result is some(book) { History { opening: book, records: [] }.leads_to(book) }
+
   words = text.split(' ').list()
   ["day", number, "from", from, "after", zone_before, ..] = words else return none
   (date_before, follows): (Date?, Link?) = match words[6..] {
@@ -96,10 +99,46 @@ pub data Replayed {
   is_half_closed: Bool = false,
 }
 
+spec fn records_in(lines: [Text]) -> [Record] {
+  claim every line in lines {
+    if parse_record(line) is some((_, record)) { result.has(record) }
+  }
+
+  last = lines.last() else return []
+  before = records_in(lines[..lines.size - 1])
+  if parse_record(last) is some((_, record)) { before + [record] } else { before }
+}
+
+pub spec fn history_in(contents: Contents) -> History? {
+  opening = parse_heading(contents.heading) else return none
+  History { opening, records: records_in(contents.lines) }
+}
+
 pub fn replay(contents: Contents) -> Replayed {
+  claim if succeeds {
+    history_in(contents) is some(history) and history.leads_to(result.book) and history.is_allowed()
+  }
+
+  // It refuses nothing that the logger may have written before it began to seal the day.
+  claim if history_in(contents) is some(history)
+      and history.is_allowed()
+      and (every line in contents.lines {
+        parse_record(line) is some((_, record)) and record is not :closing
+      }) {
+    succeeds
+  }
+
   book = parse_heading(contents.heading) else fail Damaged { name, problem: "it isn't an open day" }
+  spec opening = book
   var state = Replayed { last_written: book.calendar.start, book }
-  for line in contents.lines {
+  for index, line in contents.lines {
+    spec so_far = History { opening, records: records_in(contents.lines[..index]) }
+
+    invariant so_far.leads_to(state.book) and so_far.is_allowed()
+    invariant not state.is_half_closed
+      or any earlier in contents.lines { parse_record(earlier) is some((_, :closing)) }
+
+    prove if parse_record(line) is some((_, record)) { records_in(contents.lines).has(record) }
     if not (parse_record(line) is some((written, record)) and state.follow(record, written)) {
       fail Damaged { name, problem: "this line doesn't belong: {line}" }
     }
@@ -115,6 +154,18 @@ pub fn Replayed.is_older_than(self, sealed: Number) -> Bool {
 
 // Returns false if the logger can't have written this record here.
 fn Replayed.follow(edit self, record: Record, written: Instant) -> Bool {
+  claim every history: History {
+    if result and history.leads_to(old @book) { history.then(record).leads_to(@book) }
+  }
+
+  claim match record {
+    :closing => true
+    :change(change) => result == (not old @is_half_closed and (old @book).allows(change))
+    else => result == not old @is_half_closed
+  }
+
+  claim record is :closing or @is_half_closed == old @is_half_closed
+
   if @is_half_closed { return false }
   @last_written = written
   @ending = if record is :stopped { :stopped } else { :interrupted }
