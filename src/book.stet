@@ -94,11 +94,6 @@ fn Book.reorder(edit self, attempt: fn(edit Calendar) -> Bool) -> Verdict {
 
 pub fn Book.note(edit self, outage: Outage) { @outages.push(outage) }
 
-// Returns the changes that rebuild this book from a new one with the same start.
-pub fn Book.changes(self) -> List<Change> {
-  @calendar.orders.map(order => Change.order(order)) + @entries.map(entry => Change.entry(entry))
-}
-
 // A closed day, the text of its file, and the book that goes on from it.
 pub data Closed { day: Day, text: Text, next: Book }
 

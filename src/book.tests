@@ -9,7 +9,8 @@ test "a day is sealed with its own entries, in order, and the rest are carried o
   expect book.apply(:entry(at_hour(5))) == :already
 
   Closed { day, next, .. } = book.close(25 * hour)
-  expect day.entries == [at_hour(0), at_hour(5)] and next.changes() == [:entry(at_hour(24))]
+  expect day.entries == [at_hour(0), at_hour(5)] and next.entries.keys() == [at_hour(24)]
+  expect next.calendar.orders.is_empty()
   expect next.follows?.name == "0001_1970-01-01.log"
 
   book = next

@@ -6,7 +6,7 @@ import ./open_file { Record }
 import ./outage { Outage }
 import ./ship_time { Instant, Zone }
 
-// `opening` is the book that the file's heading stands for.
+// `opening` stands for the file's heading, so only its number, its link and its start count.
 pub spec data History { opening: Book, records: List<Record> }
 
 pub spec fn History.then(self, record: Record) -> History {
@@ -48,7 +48,9 @@ pub spec fn outages_in(records: [Record]) -> [Outage] {
 
 // The last order or withdrawal for an instant decides what stands there.
 pub spec fn last_order(opening: Book, records: [Record], at: Int) -> Zone? {
-  last = records.last() else return opening.calendar.ordered_at(at)
+  last = records.last()
+    else return if at == opening.calendar.start { opening.calendar.ordered_at(at) } else { none }
+
   match last {
     :change(:order(order)) if order.at == at => {
       keeps_zone = at == opening.calendar.start and order.zone == opening.calendar.zone_before

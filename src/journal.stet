@@ -81,7 +81,15 @@ pub fn names_with_damage(folder: io.Folder) -> Set<Text> {
   Set.of(text.split('\n').filter_map(line => copy (try line.strip_prefix(damage_mark)).cut(':').0))
 }
 
-pub type Journal { name: Text, heading: Text, saved_size: Size = 0, unsaved: Text }
+pub type Journal {
+  name: Text,
+  heading: Text,
+  saved_size: Size = 0,
+  unsaved: Text,
+  pub readonly lines: ProofOnly<List<Text>> = proof_only([]),  // saved or not
+}
+
+pub spec fn Journal.is_saved(self) -> Bool { @unsaved.size == 0 }
 
 // The first `commit` writes the file whole, in place of any that has its name.
 pub fn Journal.new(name: Str, heading: Str) -> Journal {
@@ -91,6 +99,8 @@ pub fn Journal.new(name: Str, heading: Str) -> Journal {
 // Goes on with a file that an earlier run wrote. It's written anew even if it's all readable, since
 // lines whose sync failed can be read back without being on the disk.
 pub fn Journal.resume(folder: io.Folder, name: Str, contents: Contents) -> Journal {
+  claim if succeeds { result.lines == contents.lines and result.is_saved() }
+
   if not contents.unreadable.is_empty() {
     lines = contents.unreadable.flat_map(line => {
       concat([if line.flaw is :damaged { damage_mark } else { "" }, "{name}: ", line.raw, "\n"])
@@ -107,10 +117,26 @@ pub fn Journal.resume(folder: io.Folder, name: Str, contents: Contents) -> Journ
   journal
 }
 
-pub fn Journal.add(edit self, line: Str) { @unsaved.add("{checksum(@heading, line)} {line}\n") }
+pub fn Journal.add(edit self, line: Str) {
+  claim @lines == old @lines + [line]
+  claim @unsaved == "{old @unsaved}{checksum(@heading, line)} {line}\n"
+
+  @unsaved.add("{checksum(@heading, line)} {line}\n")
+  @lines = proof_only(@lines + [line])
+}
 
 // Makes all that was added durable. After a failure, load the file again.
 pub fn Journal.commit(edit self, folder: io.Folder) {
+  claim @lines == old @lines
+  claim if succeeds { @is_saved() }
+
+  // It succeeds only once all that was unsaved has been written, and then synced.
+  claim if succeeds and not (old self).is_saved() {
+    (any io.Folder.save(_, name, data, _, durable) returned _ {
+      name == @name and data == (old @unsaved).bytes and durable
+    }) or (any io.Appender.sync(file) returned _ { file.added == (old @unsaved).bytes })
+  }
+
   if @unsaved.is_empty() { return }
   if @saved_size == 0 {
     folder.save(@name, @unsaved)

@@ -1,11 +1,12 @@
 // A voyage's folder, and the order in which its files are written.
 import io
 import ./archive
-import ./book { Book }
+import ./book { Book, Verdict }
 import ./change { Change }
 import ./entry { Entry }
+import ./history { History }
 import ./journal { Damaged, Journal }
-import ./open_file { Record }
+import ./open_file { Record, records_in }
 import ./outage { Cause, Outage }
 import ./ship_time { Instant, Zone }
 import ./supplements { Supplements }
@@ -22,7 +23,7 @@ pub fn begin(folder: io.Folder, start: Instant, zone: Zone) {
   if folder.exists(open_file.name) or not archive.list(folder).is_empty() { fail AlreadyBegun {} }
 
   var file = open_file.journal_of(Book.first(start, zone), start)
-  file.add(Record.stopped.line(start))
+  Record.stopped.add_to(edit file, start)
   file.commit(folder)
 }
 
@@ -33,8 +34,10 @@ pub type Logbook {
   file: Journal,
   late: Supplements = Supplements.new(),
   last_written: Instant,
-  absence: Cause?,  // why the last run ended, until that's been recorded
+  absence: Cause?,           // why the last run ended, until that's been recorded
+  opening: ProofOnly<Book>,  // what the file's heading stands for
 }
+  claim open_file.holds(@file, @opening, @book)
 
 // Picks up where the last run left off, and finishes a day that it left half closed.
 pub fn Logbook.open(folder: io.Folder) -> Logbook {
@@ -55,15 +58,25 @@ pub fn Logbook.open(folder: io.Folder) -> Logbook {
     file,
     last_written: state.last_written,
     absence: state.ending,
+    opening: state.opening,
   }
 
   if state.is_half_closed { logbook.finish_closing(state.last_written) }
   logbook
 }
 
-fn Logbook.write(edit self, record: Record, now: Instant) {
-  @file.add(record.line(now))
-  @last_written = now
+// Puts a record in both the book and the file, unless it's a change that the book doesn't take.
+fn Logbook.write(edit self, record: Record, now: Instant) -> ignorable Verdict {
+  spec history = History { opening: @opening, records: records_in(@file.lines) }
+  if record is :down(outage) { @book.note(outage) }
+  verdict: Verdict = if record is :change(change) { @book.apply(change) } else { :taken }
+  if verdict is :taken {
+    prove history.then(record).leads_to(@book)
+    record.add_to(edit @file, now)
+    @last_written = now
+  }
+
+  verdict
 }
 
 // A quiet logger leaves a sign of life this often, so a crash can be dated to within that.
@@ -111,7 +124,6 @@ pub fn Logbook.catch_up(edit self, now: Instant, policy: Policy) {
 
   absence = @absence.take()
   if outage_since(@last_written, now, absence) is some(outage) {
-    @book.note(outage)
     @write(:down(outage), now)
   } else if absence is not none or (now - @last_written).abs() >= heartbeat {
     @write(:running, now)
@@ -139,8 +151,10 @@ fn Logbook.finish_closing(edit self, at: Instant) {
 
   closed = @book.close(at)
   archive.store(@folder, closed.day.heading, closed.text)
-  @file = open_file.journal_of(closed.next, at)
-  @file.commit(@folder)
+  var file = open_file.journal_of(closed.next, at)
+  file.commit(@folder)
+  @file = file
+  @opening = proof_only(closed.next)
   @book = closed.next
   Log.line("sealed {closed.day.heading.name()}")
 }
@@ -185,11 +199,8 @@ fn Logbook.consider(edit self, change: Change, now: Instant) -> Outcome {
 
   if change is :entry(entry) and @is_premature(entry, now) { return :refused(:future) }
 
-  match @book.apply(change) {
-    :taken => {
-      @write(:change(change), now)
-      :taken
-    }
+  match @write(:change(change), now) {
+    :taken => :taken
     :already => :already
     :sealed => @consider_late(change, now)
   }

@@ -6,7 +6,7 @@ import ./book { Book }
 import ./calendar { Calendar }
 import ./change { Change }
 import ./day_file { Link, Number }
-import ./history { History }
+import ./history { History, entries_in, last_order, outages_in }
 import ./journal { Contents, Damaged, Journal }
 import ./outage { Cause, Outage }
 import ./ship_time {
@@ -32,6 +32,9 @@ pub fn Record.line(self, written: Instant) -> Text {
 }
 
 fn parse_record(line: Str) -> (Instant, Record)? {
+  claim never panics
+  claim terminates
+
   (written, what) = line.cut(' ')
   record: Record = match try what {
     "running" => :running
@@ -83,30 +86,100 @@ fn parse_heading(text: Str) -> Book? {
   Book.new(try Number.of(try number.to_int()), follows, calendar)
 }
 
+pub fn Record.add_to(self, edit file: Journal, now: Instant) {
+  claim records_in(file.lines) == records_in(old file.lines) + [self]
+  claim are_records(file.lines) == are_records(old file.lines)
+
+  line = @line(now)
+  prove parse_record(line) == (now, self) by { records_read_back(self, now) }
+  prove record_in(line) == self
+  file.add(line)
+}
+
 // Returns a journal that holds this book, and has yet to be committed.
 pub fn journal_of(book: Book, now: Instant) -> Journal {
+  claim holds(result, book, book)
+  claim before Journal.new(path, first_line) { path == name and first_line == heading(book) }
+
   var file = Journal.new(name, heading(book))
-  for change in book.changes() { file.add(Record.change(change).line(now)) }
-  for outage in book.outages { file.add(Record.down(outage).line(now)) }
-  file.add(Record.running.line(now))
+  for index, order in book.calendar.orders {
+    spec records = records_in(file.lines)
+
+    invariant History { opening: book, records }.is_allowed() and are_records(file.lines)
+    invariant entries_in(records) == [] and outages_in(records) == []
+    invariant every at: Instant {
+      last_order(book, records, at)
+        == if book.calendar.orders[index..].any(left => left.at == at) {
+          none
+        } else {
+          book.calendar.ordered_at(at)
+        }
+    }
+
+    Record.change(:order(order)).add_to(edit file, now)
+  }
+
+  for index, entry in book.entries.keys() {
+    spec records = records_in(file.lines)
+
+    invariant History { opening: book, records }.is_allowed() and are_records(file.lines)
+    invariant entries_in(records) == book.entries.keys()[..index] and outages_in(records) == []
+    invariant every at: Instant {
+      last_order(book, records, at) == book.calendar.ordered_at(at)
+    }
+
+    Record.change(:entry(entry)).add_to(edit file, now)
+  }
+
+  for index, outage in book.outages {
+    spec records = records_in(file.lines)
+
+    invariant History { opening: book, records }.is_allowed() and are_records(file.lines)
+    invariant entries_in(records) == book.entries.keys()
+      and outages_in(records) == book.outages[..index]
+    invariant every at: Instant {
+      last_order(book, records, at) == book.calendar.ordered_at(at)
+    }
+
+    Record.down(outage).add_to(edit file, now)
+  }
+
+  Record.running.add_to(edit file, now)
   file
 }
 
 pub data Replayed {
+  opening: ProofOnly<Book>,  // what the heading says
   book: Book,
   last_written: Instant,
   ending: Cause = :interrupted,  // why the journal ends here, if its logger is gone
   is_half_closed: Bool = false,
 }
 
-spec fn records_in(lines: [Text]) -> [Record] {
+// A list that only proofs keep has no limit on its lines' sizes, and `parse_record` does.
+spec fn record_in(line: Text) -> Record? {
+  if line.size <= Size.max_items() { parse_record(line)?.1 } else { none }
+}
+
+pub spec fn records_in(lines: [Text]) -> [Record] {
   claim every line in lines {
-    if parse_record(line) is some((_, record)) { result.has(record) }
+    if record_in(line) is some(record) { result.has(record) }
   }
 
   last = lines.last() else return []
   before = records_in(lines[..lines.size - 1])
-  if parse_record(last) is some((_, record)) { before + [record] } else { before }
+  if record_in(last) is some(record) { before + [record] } else { before }
+}
+
+spec fn are_records(lines: [Text]) -> Bool {
+  every line in lines { record_in(line) is not none }
+}
+
+// Whether a replay would take each of the journal's lines, and come to just this book. `opening`
+// stands for its heading.
+pub spec fn holds(file: Journal, opening: Book, book: Book) -> Bool {
+  history = History { opening, records: records_in(file.lines) }
+  are_records(file.lines) and history.is_allowed() and history.leads_to(book)
 }
 
 pub spec fn history_in(contents: Contents) -> History? {
@@ -119,24 +192,27 @@ pub fn replay(contents: Contents) -> Replayed {
     history_in(contents) is some(history) and history.leads_to(result.book) and history.is_allowed()
   }
 
+  claim if succeeds {
+    are_records(contents.lines) and identical(history_in(contents)?.opening, some(result.opening))
+  }
+
   // It refuses nothing that the logger may have written before it began to seal the day.
   claim if history_in(contents) is some(history)
       and history.is_allowed()
-      and (every line in contents.lines {
-        parse_record(line) is some((_, record)) and record is not :closing
-      }) {
+      and are_records(contents.lines)
+      and not history.records.has(:closing) {
     succeeds
   }
 
   book = parse_heading(contents.heading) else fail Damaged { name, problem: "it isn't an open day" }
   spec opening = book
-  var state = Replayed { last_written: book.calendar.start, book }
+  var state = Replayed { opening: proof_only(book), last_written: book.calendar.start, book }
   for index, line in contents.lines {
     spec so_far = History { opening, records: records_in(contents.lines[..index]) }
 
     invariant so_far.leads_to(state.book) and so_far.is_allowed()
-    invariant not state.is_half_closed
-      or any earlier in contents.lines { parse_record(earlier) is some((_, :closing)) }
+    invariant not state.is_half_closed or records_in(contents.lines).has(:closing)
+    invariant are_records(contents.lines[..index]) and identical(state.opening, opening)
 
     prove if parse_record(line) is some((_, record)) { records_in(contents.lines).has(record) }
     if not (parse_record(line) is some((written, record)) and state.follow(record, written)) {
@@ -165,6 +241,7 @@ fn Replayed.follow(edit self, record: Record, written: Instant) -> Bool {
   }
 
   claim record is :closing or @is_half_closed == old @is_half_closed
+  claim identical(@opening, old @opening)
 
   if @is_half_closed { return false }
   @last_written = written

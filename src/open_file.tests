@@ -11,6 +11,10 @@ fn saved_and_replayed(book: Book, records: [Record], now: Instant) -> Replayed {
   replay(journal.load(folder, name))
 }
 
+fn Replayed.parts(self) -> (Book, Instant, Cause, Bool) {
+  (@book, @last_written, @ending, @is_half_closed)
+}
+
 test "a book reads back, on its first day and on the next" (
   zone: Zone,
   changes: List<Change>,
@@ -19,11 +23,10 @@ test "a book reads back, on its first day and on the next" (
   var book = Book.first(0, zone)
   for change in changes { _ = book.apply(change) }
   for outage in outages { book.note(outage) }
-  expect saved_and_replayed(book, [], 0) == Replayed { book, last_written: 0 }
+  expect saved_and_replayed(book, [], 0).parts() == (book, 0, :interrupted, false)
 
   next = book.close(9 * full_day).next
-  expect saved_and_replayed(next, [:stopped], 7)
-    == Replayed { book: next, last_written: 7, ending: :stopped }
+  expect saved_and_replayed(next, [:stopped], 7).parts() == (next, 7, :stopped, false)
 }
 
 test "a day is closed only once it's over, and nothing comes after that" {

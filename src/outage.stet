@@ -20,7 +20,8 @@ pub fn Outage.within(self, start: Instant, end: Instant) -> Outage? {
 pub fn Outage.line(self) -> Text { "{utc(@from)} {utc(@until)} {@cause.name}" }
 
 pub fn Outage.parse(line: Str) -> Outage? {
-  [first, second, cause] = line.split(' ').list() else return none
+  (first, some(rest)) = line.cut(' ') else return none
+  (second, some(cause)) = rest.cut(' ') else return none
   from = try parse_instant(first)
   until = try parse_instant(second)
   if from < until { Outage { from, until, cause: try Cause.from_name(cause) } } else { none }
