@@ -47,7 +47,11 @@ pub fn Calendar.of(start: Instant, zone: Zone, zone_before: Zone, date_before: D
   Calendar { start, zone, zone_before, date_before }
 }
 
-pub fn Calendar.date(self) -> Date { date_at(@start, @zone) }
+pub fn Calendar.date(self) -> Date {
+  claim result * full_day <= @start + @zone * minute < (result + 1) * full_day
+
+  date_at(@start, @zone)
+}
 
 pub fn Calendar.zone_at(self, at: Int) -> Zone { zone_under(@zone, @orders, at) }
 

@@ -180,14 +180,58 @@ fn Logbook.is_premature(self, entry: Entry, now: Instant) -> Bool {
 // Makes the changes that it can, in order. They're durable when this returns.
 pub fn Logbook.submit(edit self, changes: [Change], now: Instant) -> List<Outcome> {
   claim if succeeds { Journal.commit returned _ and Supplements.commit returned _ }
+  claim if succeeds { @file.is_saved() and result.size == changes.size }
 
-  outcomes = changes.map(change => @consider(change, now) catch e { :failed("{e}") })
+  // Each entry for the open day or a later one is in the book, unless it's too far ahead.
+  claim if succeeds {
+    every i, change in changes {
+      if change is :entry(entry)
+          and entry.at >= @book.calendar.start
+          and result[i] is not :refused(:future) {
+        @book.entries.has(entry)
+      }
+    }
+  }
+
+  claim every entry in old @book.entries { @book.entries.has(entry) }
+
+  var outcomes = List<Outcome>()
+  for index, change in changes {
+    invariant outcomes.size == index
+    invariant every entry in old @book.entries { @book.entries.has(entry) }
+    invariant every i in 0..index {
+      if changes[i] is :entry(entry)
+          and entry.at >= @book.calendar.start
+          and outcomes[i] is not :refused(:future) {
+        @book.entries.has(entry)
+      }
+    }
+
+    outcomes.push(@consider(change, now) catch e { :failed("{e}") })
+  }
+
   @file.commit(@folder)
   @late.commit(@folder)
   outcomes
 }
 
 fn Logbook.consider(edit self, change: Change, now: Instant) -> Outcome {
+  // A change that leaves the sealed days alone is acknowledged and stands, unless it's an entry
+  // from over an hour ahead. No other changes the book.
+  claim if (old @book).allows(change) {
+    succeeds and match result {
+      :taken | :already => @book.has(change)
+      :refused(:future) => change is :entry(entry) and entry.at > now + 3_600_000_000
+      else => false
+    }
+  } else {
+    fails or result is not :taken
+  }
+
+  claim (succeeds and result is :taken) or identical(@book, old @book)
+  claim @book.calendar.start == old @book.calendar.start
+  claim every entry in old @book.entries { @book.entries.has(entry) }
+
   // An entry goes to a supplement just when its time is sealed, and so never to the open day too.
   claim before Supplements.file(_, _, late, _) {
     change == :entry(late) and late.at < (old @book).calendar.start
