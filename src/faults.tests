@@ -3,7 +3,9 @@
 import time
 import server/scenarios { HostProcess, move_clock, power_loss, read_file, start_command, wait }
 import ./main
-import ./voyage { ask, day_text, feed, file_names, set_sail, shiplog, start_logger, time_until }
+import ./voyage {
+  ask, day_text, feed, file_names, places_of, set_sail, shiplog, start_logger, time_in, time_until,
+}
 
 with scenarios
 
@@ -11,25 +13,6 @@ fn aboard(scene: fn()) { scenarios.run(main.main, autostart: false, scene) }
 
 fn sealed_names() -> List<Text> {
   file_names().filter(name => name.ends_with(".log") and not name.contains("supplement"))
-}
-
-fn time_in(text: Str, label: Str) -> Moment {
-  (_, some(rest)) = text.cut_text(label) else panic("there's no {label}")
-  time.parse(rest.lines()[0].cut(' ').0) else panic("{label} has no time")
-}
-
-// Returns the names of the files that have an entry with this id, once for each time they have it.
-fn places_of(id: Str) -> List<Text> {
-  var places = List<Text>()
-  for name in file_names().filter(each => each.ends_with(".log")) {
-    for _ in 0..day_text(name).count(" {id} Fog\n") { places.push(name) }
-  }
-
-  for _ in 0..(read_file("voyage/open.log") else "").count(" {id} Fog\n") {
-    places.push("open.log")
-  }
-
-  places
 }
 
 fn expect_continuous(start: Str) {

@@ -44,3 +44,22 @@ pub fn ask(arguments: Str) -> Text {
   expect result.exit_code == 0 and result.stderr == ""
   copy result.stdout.trim_end()
 }
+
+pub fn time_in(text: Str, label: Str) -> Moment {
+  (_, some(rest)) = text.cut_text(label) else panic("there's no {label}")
+  time.parse(rest.lines()[0].cut(' ').0) else panic("{label} has no time")
+}
+
+// Returns the names of the files that have an entry with this id, once for each time they have it.
+pub fn places_of(id: Str) -> List<Text> {
+  var places = List<Text>()
+  for name in file_names().filter(each => each.ends_with(".log")) {
+    for _ in 0..day_text(name).count(" {id} Fog\n") { places.push(name) }
+  }
+
+  for _ in 0..(read_file("voyage/open.log") else "").count(" {id} Fog\n") {
+    places.push("open.log")
+  }
+
+  places
+}
