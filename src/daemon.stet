@@ -26,6 +26,10 @@ type Keeper { folder: read io.Folder, policy: Policy, logbook: Logbook? = none }
 
 // Brings the logbook up to date, and then makes the changes.
 fn Keeper.submit(edit self, changes: [Change]) -> List<Outcome> {
+  claim before Logbook.submit(_, _, time) {
+    any Logbook.catch_up(_, until, _) returned _ { until == time }
+  }
+
   var current = @logbook.take() else Logbook.open(@folder)
   time = now()
   current.catch_up(time, @policy)

@@ -142,3 +142,10 @@ test "a day that's unreadable, or edited to claim the next one's time, doesn't h
   outcomes = logbook.submit([entry_at(25), entry_at(1)], now)
   expect outcomes[0] == :late("0002_1970-01-02.supplement.log") and outcomes[1] is :failed(_)
 }
+
+test "an entry may be an hour ahead, and no more" {
+  folder = new_voyage()
+  var logbook = Logbook.open(folder)
+  expect logbook.submit([entry_at(2)], hour - 1) == [:refused(:future)]
+  expect logbook.submit([entry_at(2)], hour) == [:taken]
+}

@@ -37,3 +37,17 @@ test "a day is closed only once it's over, and nothing comes after that" {
     ..,
   }
 }
+
+test "a heading or a line that the logger can't have written is refused" {
+  day = "day 2 from 1970-01-02T00:00:00+00:00"
+  sound = "{day} after +00:00 1970-01-01 0001_1970-01-01.log abc"
+  expect replay(Contents { heading: sound }).book.number == 2
+
+  bad_heading = each(day, sound + " more", sound.replace("00 1970-01-01", "00 1970-01-02"))
+  expect replay(Contents { heading: bad_heading }) fails Damaged { .. }
+
+  what = each("dancing", "down 1970-01-02T00:00:00Z", "entry 1970-01-01T23:59:59Z a Fog")
+  expect replay(Contents { heading: sound, lines: ["1970-01-02T00:00:00Z {what}"] }) fails Damaged {
+    ..,
+  }
+}

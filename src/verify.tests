@@ -158,6 +158,19 @@ test "the check stops short of a supplement that's deleted, or a journal that lo
   expect check(folder).problems.is_empty()
 }
 
+test "a day under another's name is found" {
+  expect problems_after(folder => folder.rename(second, "days/0002_1970-01-01.log"))[0]
+    == "0002_1970-01-01.log: it was sealed as 0002_1970-01-02.log"
+}
+
+test "a supplement's line that isn't an entry is found, though its checksum is right" {
+  expect problems_after(folder => {
+    var file = Journal.resume(folder, supplement, journal.load(folder, supplement))
+    file.add("Fog")
+    file.commit(folder)
+  }) == ["0001_1970-01-01.supplement.log: this line doesn't belong: Fog"]
+}
+
 test "stray files are found" {
   expect problems_after(folder => {
     folder.save("days/0002_1970-01-03.log", "")
