@@ -11,7 +11,9 @@ pub const folder_name = "days"
 pub fn path_of(name: Str) -> Text { "{folder_name}/{name}" }
 
 // A file in the folder that's named as a day or as a supplement.
-pub data Listed { number: Number, date: time.Date, name: Text, is_supplement: Bool }
+pub data Listed { number: Number, date: time.Date, name: Text }
+
+pub fn Listed.is_supplement(self) -> Bool { @name.ends_with(".supplement.log") }
 
 // Lists the files by their days' numbers.
 pub fn list(folder: io.Folder) -> List<Listed> {
@@ -22,7 +24,7 @@ fn listed(name: Str) -> Listed? {
   (digits, rest) = (try name.strip_suffix(".log")).cut('_')
   number = try Number.of(try digits.parse_digits(10))
   date = try time.Date.parse((try rest).trim_suffix(".supplement"))
-  Listed { number, date, name, is_supplement: name.ends_with(".supplement.log") }
+  Listed { number, date, name }
 }
 
 // A day begins and ends within 14 hours of its date in UTC, since no zone is further off.
@@ -39,7 +41,7 @@ pub fn find(folder: io.Folder, at: Instant) -> Sealed? {
 
   var trouble: Damaged? = none
   for file in list(folder) {
-    if file.is_supplement or not could_have(file.date.day_number(), at) { continue }
+    if file.is_supplement() or not could_have(file.date.day_number(), at) { continue }
     found = load_if_it_has(folder, file.name, at) catch e {
       trouble = match e {
         Damaged(damage) => damage
@@ -77,6 +79,11 @@ pub fn load(folder: io.Folder, name: Str) -> Sealed {
   }
 
   day
+}
+
+pub proof fn no_day_is_a_journal(heading: Heading) {
+  claim not journal.is_journal_name(path_of(heading.name()))
+    and path_of(heading.name()) != journal.unreadable_name
 }
 
 // Saves a day's file as read-only. It may be there already, if a crash left the day half closed.

@@ -88,33 +88,45 @@ pub type Journal {
   unsaved: Text,
   pub readonly lines: ProofOnly<List<Text>> = proof_only([]),  // saved or not
 }
+  claim is_journal_name(@name)
+
+pub spec fn is_journal_name(name: Str) -> Bool {
+  name == "open.log" or name.ends_with(".supplement.log")
+}
 
 pub spec fn Journal.is_saved(self) -> Bool { @unsaved.size == 0 }
 
 // The first `commit` writes the file whole, in place of any that has its name.
 pub fn Journal.new(name: Str, heading: Str) -> Journal {
+  proved require is_journal_name(name)
+
   Journal { name, heading, unsaved: "{checksum("", heading)} {heading}\n" }
 }
 
 // Goes on with a file that an earlier run wrote. It's written anew even if it's all readable, since
 // lines whose sync failed can be read back without being on the disk.
 pub fn Journal.resume(folder: io.Folder, name: Str, contents: Contents) -> Journal {
+  proved require is_journal_name(name)
   claim if succeeds { result.lines == contents.lines and result.is_saved() }
 
-  if not contents.unreadable.is_empty() {
-    lines = contents.unreadable.flat_map(line => {
-      concat([if line.flaw is :damaged { damage_mark } else { "" }, "{name}: ", line.raw, "\n"])
-    })
-
-    folder.append_lines(unreadable_name, lines)
-    count = contents.unreadable.size
-    Log.line("moved {count} torn or damaged lines from {name} to {unreadable_name}")
-  }
-
+  if not contents.unreadable.is_empty() { set_aside(folder, name, contents.unreadable) }
   var journal = Journal.new(name, contents.heading)
   for line in contents.lines { journal.add(line) }
   journal.commit(folder)
   journal
+}
+
+fn set_aside(folder: io.Folder, name: Str, unreadable: [Unreadable]) {
+  claim never uses files except [io.Folder.append_lines]
+  claim before io.Folder.append_lines(_, path, _, _) { path == "unreadable.log" }
+
+  lines = unreadable.flat_map(line => {
+    concat([if line.flaw is :damaged { damage_mark } else { "" }, "{name}: ", line.raw, "\n"])
+  })
+
+  folder.append_lines(unreadable_name, lines)
+  count = unreadable.size
+  Log.line("moved {count} torn or damaged lines from {name} to {unreadable_name}")
 }
 
 pub fn Journal.add(edit self, line: Str) {
@@ -129,6 +141,16 @@ pub fn Journal.add(edit self, line: Str) {
 pub fn Journal.commit(edit self, folder: io.Folder) {
   claim @lines == old @lines
   claim if succeeds { @is_saved() }
+
+  // It writes no file but its own.
+  claim never uses files except [
+    io.Folder.save,
+    io.Folder.open_appender,
+    io.Appender.add,
+    io.Appender.sync,
+  ]
+  claim before io.Folder.save(_, path, _, _, _) { path == old @name }
+  claim before io.Folder.open_appender(_, path, _, _, _, _) { path == old @name }
 
   // It succeeds only once all that was unsaved has been written, and then synced.
   claim if succeeds and not (old self).is_saved() {

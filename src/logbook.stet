@@ -48,7 +48,7 @@ pub fn Logbook.open(folder: io.Folder) -> Logbook {
       fail Damaged { name: open_file.name, problem: "it's older than {archive.path_of(file.name)}" }
     }
 
-    if file.is_supplement { supplements.tidy(folder, archive.path_of(file.name)) }
+    if file.is_supplement() { supplements.tidy(folder, archive.path_of(file.name)) }
   }
 
   file = Journal.resume(folder, open_file.name, contents)

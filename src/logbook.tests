@@ -82,7 +82,7 @@ test "late entries for more days than are kept in memory are each filed once" {
   expect logbook.submit(late, now).all(outcome => outcome is :late(_))
   expect logbook.submit(late, now).all(outcome => outcome is :already)
 
-  supplements_made = archive.list(folder).filter(file => file.is_supplement)
+  supplements_made = archive.list(folder).filter(file => file.is_supplement())
   counts = supplements_made.map(file => folder.read_text("days/{file.name}").count(" a Fog\n"))
   expect counts == [2; 8]
 }

@@ -6,15 +6,30 @@ import codec
 import error
 import io
 import system
+import ./archive
 import ./calendar { Order }
 import ./change { Change }
 import ./client
 import ./daemon
 import ./entry { Entry }
+import ./journal
 import ./logbook
 import ./ship_time { Instant, Zone }
 import ./status
 import ./verify
+
+// Only `archive.store` writes a day's file, and it can't replace one. The other files that are
+// written are the journals, which never have a day's name, and unreadable.log.
+claim never uses files except [
+  files.read,
+  archive.store,
+  journal.Journal.commit,
+  journal.set_aside,
+  io.Folder.open_or_create,
+  io.Folder.open_to_edit,
+  io.Folder.make_folders,
+  io.Folder.lock,
+]
 
 // Keeps a ship's log, with a file for each day by the ship's clocks.
 data Shiplog { folder: cli.File, command: Command }

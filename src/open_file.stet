@@ -128,6 +128,9 @@ pub fn journal_of(book: Book, now: Instant) -> Journal {
       last_order(book, records, at) == book.calendar.ordered_at(at)
     }
 
+    // These two steps make the proof much quicker.
+    prove not entries_in(records).has(entry)
+    prove entries_in(records + [:change(:entry(entry))]) == book.entries.keys()[..index + 1]
     Record.change(:entry(entry)).add_to(edit file, now)
   }
 

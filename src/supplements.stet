@@ -25,6 +25,8 @@ pub fn entries_in(name: Str, contents: Contents, day: Link) -> List<Entry> {
 
 // Sets aside the lines that a crash tore. Trouble with an old day mustn't stop today's log.
 pub fn tidy(folder: io.Folder, name: Str) {
+  proved require journal.is_journal_name(name)
+
   _ = {
     contents = journal.load(folder, name)
     if not contents.unreadable.is_empty() { _ = Journal.resume(folder, name, contents) }

@@ -56,7 +56,7 @@ fn Report.fault(edit self, name: Str, problem: Str) { @problems.push("{name}: {p
 
 // `files` are all those that have one day's number.
 fn Report.check_day(edit self, folder: io.Folder, files: [Listed], edit tail: Tail?) {
-  file = files.first_where(each => not each.is_supplement)
+  file = files.first_where(each => not each.is_supplement())
     else return @fault(files[0].name, "its day's file is missing")
 
   day = archive.load(folder, file.name) catch Damaged(damage) {
