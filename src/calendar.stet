@@ -197,10 +197,6 @@ pub proof fn orders_decide_the_calendar(a: Calendar, b: Calendar) {
   require a.has_same_past(b), every at: Instant { a.ordered_at(at) == b.ordered_at(at) }
   claim a == b
 
-  prove a.ordered_at(a.start) == b.ordered_at(a.start)
-  prove every order in a.orders { a.ordered_at(order.at) == order.zone and b.orders.has(order) }
-  prove every order in b.orders { b.ordered_at(order.at) == order.zone and a.orders.has(order) }
-
   same_members_sorted(a.orders, b.orders, (x, y) => x.at < y.at)
 }
 

@@ -37,6 +37,7 @@ pub proof fn names_are_distinct(a: Heading, b: Heading) {
   claim if a.number != b.number { a.supplement_name() != b.supplement_name() }
   claim a.name() != b.supplement_name()
 
+  // Each name gives its day's number back, so names for different numbers differ.
   names_begin_with_number(a)
   names_begin_with_number(b)
 }
@@ -44,8 +45,6 @@ pub proof fn names_are_distinct(a: Heading, b: Heading) {
 proof fn names_begin_with_number(heading: Heading) {
   claim parsed_int(heading.name().cut('_').0) == heading.number
   claim parsed_int(heading.supplement_name().cut('_').0) == heading.number
-
-  int_reads_back(heading.number, 4)
 }
 
 // All that goes into a day's file.

@@ -198,7 +198,6 @@ pub fn Logbook.submit(edit self, changes: [Change], now: Instant) -> List<Outcom
   var outcomes = List<Outcome>()
   for index, change in changes {
     invariant outcomes.size == index
-    invariant every entry in old @book.entries { @book.entries.has(entry) }
     invariant every i in 0..index {
       if changes[i] is :entry(entry)
           and entry.at >= @book.calendar.start

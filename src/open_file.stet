@@ -92,7 +92,6 @@ pub fn Record.add_to(self, edit file: Journal, now: Instant) {
 
   line = @line(now)
   prove parse_record(line) == (now, self) by { records_read_back(self, now) }
-  prove record_in(line) == self
   file.add(line)
 }
 
@@ -215,7 +214,6 @@ pub fn replay(contents: Contents) -> Replayed {
 
     invariant so_far.leads_to(state.book) and so_far.is_allowed()
     invariant not state.is_half_closed or records_in(contents.lines).has(:closing)
-    invariant are_records(contents.lines[..index]) and identical(state.opening, opening)
 
     prove if parse_record(line) is some((_, record)) { records_in(contents.lines).has(record) }
     if not (parse_record(line) is some((written, record)) and state.follow(record, written)) {
