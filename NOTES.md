@@ -36,7 +36,8 @@ SPEC.md is a brief, so these were decided without the owner.
   who may write to the socket may give orders, so set the umask or the folder's mode to suit.
 - The logger leaves a sign of life every ten minutes, and an outage runs from the last one. An hour
   with none, as when the machine sleeps or its clock jumps, is an outage too. So is the time between
-  `begin --from TIME` and the first run.
+  `begin --from TIME` and the first run. A shorter sleep isn't recorded, even if it spans a day that
+  the date line cut to under an hour.
 - A day is marked `DOWNTIME` only if one outage spans it. It's empty, unless entries for it came
   before it was sealed: within the grace, or stamped ahead of time.
 - If the system's clock is over 366 days past the open day's end, the logger seals nothing and takes
