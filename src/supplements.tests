@@ -1,0 +1,56 @@
+import system { FakeDisk, FakeLog }
+import ./logbook { Logbook, Outcome, Policy }
+import ./ship_time { full_day, hour }
+
+with Fs, Disk, FileInfo, FileControl = FakeDisk.new(), Log = FakeLog.new()
+
+const day_path = "days/0001_1970-01-01.log"
+const supplement_path = "days/0001_1970-01-01.supplement.log"
+const filed: Outcome = :late("0001_1970-01-01.supplement.log")
+
+// Returns a logger that has sealed the first day, with entry 0 in it.
+fn after_first_day(folder: io.Folder) -> Logbook {
+  logbook.begin(folder, 0, 0)
+  var log = Logbook.open(folder)
+  expect send(edit log, [0]) == [:taken]
+  log.catch_up(full_day, Policy { grace: 0s, max_gap_days: 9 })
+  log
+}
+
+fn send(edit log: Logbook, ids: [Int]) -> List<Outcome> {
+  log.submit(ids.map(id => :entry(Entry { at: hour, id: "e{id}", text: "Fog" })), full_day)
+}
+
+fn text_of(folder: io.Folder, path: Str) -> Text {
+  folder.read_text(path) catch io.Error { reason: :missing, .. } { "" }
+}
+
+test "a supplement that's put back while the logger runs isn't written over" {
+  folder = io.Folder.open_or_create("log")
+  var log = after_first_day(folder)
+  expect send(edit log, [1]) == [filed]
+  folder.rename(supplement_path, "backup")
+
+  log = Logbook.open(folder)
+  expect send(edit log, [0]) == [:already]
+  folder.rename("backup", supplement_path)
+  expect send(edit log, [2]) == [filed]
+  expect text_of(folder, supplement_path).count(" Fog\n") == 2
+}
+
+test "the entries of a deleted supplement can be sent again without a restart" {
+  folder = io.Folder.open_or_create("log")
+  var log = after_first_day(folder)
+  expect send(edit log, [1]) == [filed]
+  folder.remove(supplement_path)
+  expect send(edit log, [each(1, 2)]) == [filed]
+  expect text_of(folder, supplement_path).count(" Fog\n") == 1
+}
+
+test "a day that's moved away takes no late entries, even if it has just had one" {
+  folder = io.Folder.open_or_create("log")
+  var log = after_first_day(folder)
+  expect send(edit log, [1]) == [filed]
+  folder.rename(day_path, "backup")
+  expect send(edit log, [0, 2]) == [:refused(:no_such_day), :refused(:no_such_day)]
+}
