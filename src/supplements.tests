@@ -54,3 +54,48 @@ test "a day that's moved away takes no late entries, even if it has just had one
   folder.rename(day_path, "backup")
   expect send(edit log, [0, 2]) == [:refused(:no_such_day), :refused(:no_such_day)]
 }
+
+type EntryId = Int where 0 <= it <= 3
+type Target = day | supplement
+
+// `back_up` keeps a copy of the file, and `put_back` writes the latest copy under its name.
+type Event = batch(List<EntryId>) | restart | back_up(Target) | put_back(Target) | delete(Target)
+
+test "whatever the crew does to a day's files, the replies are true of them and none is lost" (
+  events: List<Event>,
+) {
+  folder = io.Folder.open_or_create("log")
+  var log = after_first_day(folder)
+  expect send(edit log, [1]) == [filed]
+  paths = [day_path, supplement_path]
+  var copies = paths.map(path => folder.read(path))
+  for event in events {
+    match event {
+      :restart => log = Logbook.open(folder)
+      :back_up(target) => if folder.exists(paths[Int(target)]) {
+        copies[Int(target)] = folder.read(paths[Int(target)])
+      }
+      :put_back(target) => {
+        folder.remove(paths[Int(target)])
+        folder.save(paths[Int(target)], copies[Int(target)])
+      }
+      :delete(target) => folder.remove(paths[Int(target)])
+      :batch(ids) => {
+        before = text_of(folder, supplement_path)
+        outcomes = send(edit log, ids)
+        after = text_of(folder, supplement_path)
+        expect after.starts_with(before)
+        if not folder.exists(day_path) {
+          expect outcomes.all(outcome => outcome is :refused(_)) and after == before
+          continue
+        }
+
+        for index, id in ids {
+          is_new = id != 0 and not before.contains(" e{id} ") and not ids[..index].has(id)
+          expect outcomes[index] == if is_new { filed } else { :already }
+          expect (text_of(folder, day_path) + after).count(" e{id} ") == 1
+        }
+      }
+    }
+  }
+}
