@@ -84,7 +84,9 @@ pub fn names_with_damage(folder: io.Folder) -> Set<Text> {
 pub type Journal {
   name: Text,
   heading: Text,
+  pub readonly may_replace: Bool,
   saved_size: Size = 0,
+  saved_as: io.Stat? = none,  // the file, as the last commit left it
   unsaved: Text,
   pub readonly lines: ProofOnly<List<Text>> = proof_only([]),  // saved or not
 }
@@ -96,11 +98,11 @@ pub spec fn is_journal_name(name: Str) -> Bool {
 
 pub spec fn Journal.is_saved(self) -> Bool { @unsaved.size == 0 }
 
-// The first `commit` writes the file whole, in place of any that has its name.
-pub fn Journal.new(name: Str, heading: Str) -> Journal {
+// The first `commit` writes the file whole. Its name has to be free then, unless `may_replace`.
+pub fn Journal.new(name: Str, heading: Str, may_replace: Bool = false) -> Journal {
   proved require is_journal_name(name)
 
-  Journal { name, heading, unsaved: "{checksum("", heading)} {heading}\n" }
+  Journal { name, heading, may_replace, unsaved: "{checksum("", heading)} {heading}\n" }
 }
 
 // Goes on with a file that an earlier run wrote. It's written anew even if it's all readable, since
@@ -110,7 +112,7 @@ pub fn Journal.resume(folder: io.Folder, name: Str, contents: Contents) -> Journ
   claim if succeeds { result.lines == contents.lines and result.is_saved() }
 
   if not contents.unreadable.is_empty() { set_aside(folder, name, contents.unreadable) }
-  var journal = Journal.new(name, contents.heading)
+  var journal = Journal.new(name, contents.heading, may_replace: true)
   for line in contents.lines { journal.add(line) }
   journal.commit(folder)
   journal
@@ -137,38 +139,56 @@ pub fn Journal.add(edit self, line: Str) {
   @lines = proof_only(@lines + [line])
 }
 
-// Makes all that was added durable. After a failure, load the file again.
+// Whether the file is still as the last commit left it.
+pub fn Journal.is_untouched(self, folder: io.Folder) -> Bool {
+  folder.stat(@name) is some(found) and found == @saved_as and found.size == @saved_size
+}
+
+// Makes all that was added durable. It fails with `changed` if someone else has touched the file,
+// even if there's nothing to add. After a failure, load the file again.
 pub fn Journal.commit(edit self, folder: io.Folder) {
   claim @lines == old @lines
   claim if succeeds { @is_saved() }
 
   // It writes no file but its own.
   claim never uses files except [
+    files.read,
     io.Folder.save,
+    io.Folder.save_new,
     io.Folder.open_appender,
     io.Appender.add,
     io.Appender.sync,
   ]
-  claim before io.Folder.save(_, path, _, _, _) { path == old @name }
+  claim before io.Folder.save(_, path, _, _, _) { path == old @name and old @may_replace }
+  claim before io.Folder.save_new(_, path, _, _, _) { path == old @name }
   claim before io.Folder.open_appender(_, path, _, _, _, _) { path == old @name }
 
   // It succeeds only once all that was unsaved has been written, and then synced.
   claim if succeeds and not (old self).is_saved() {
     (any io.Folder.save(_, name, data, _, durable) returned _ {
       name == @name and data == (old @unsaved).bytes and durable
-    }) or (any io.Appender.sync(file) returned _ { file.added == (old @unsaved).bytes })
+    })
+      or (any io.Folder.save_new(_, name, data, _, durable) returned _ {
+        name == @name and data == (old @unsaved).bytes and durable
+      })
+      or (any io.Appender.sync(file) returned _ { file.added == (old @unsaved).bytes })
   }
 
+  if @saved_size > 0 and not @is_untouched(folder) { fail folder.error(@name, :changed) }
   if @unsaved.is_empty() { return }
-  if @saved_size == 0 {
-    folder.save(@name, @unsaved)
-  } else {
+
+  if @saved_size > 0 {
     var file = folder.open_appender(@name, wait: 10s)
     if file.size != @saved_size { fail folder.error(@name, :changed) }
     file.add(@unsaved)
     file.sync()
+  } else if @may_replace {
+    folder.save(@name, @unsaved)
+  } else {
+    folder.save_new(@name, @unsaved)
   }
 
+  @saved_as = folder.stat(@name)
   @saved_size += @unsaved.size
   @unsaved = ""
 }

@@ -58,6 +58,14 @@ test "zeros are damage once two later commits show that the line was synced" {
   expect load(folder, "a").unreadable.map(line => line.flaw) == [flaw]
 }
 
+test "a new journal doesn't take the place of a file that has come meanwhile" {
+  folder = io.Folder.open_or_create("log")
+  var journal = Journal.new("a", "heading")
+  folder.save("a", "put back")
+  expect journal.commit(folder) fails io.Error { reason: :exists, .. }
+  expect folder.read_text("a") == "put back"
+}
+
 test "a file that someone else has cut isn't added to" {
   folder = io.Folder.open_or_create("log")
   var journal = write(folder, "a", ["one"])

@@ -98,9 +98,9 @@ pub fn Record.add_to(self, edit file: Journal, now: Instant) {
 // Returns a journal that holds this book, and has yet to be committed.
 pub fn journal_of(book: Book, now: Instant) -> Journal {
   claim holds(result, book, book)
-  claim before Journal.new(path, first_line) { path == name and first_line == heading(book) }
+  claim before Journal.new(path, first_line, _) { path == name and first_line == heading(book) }
 
-  var file = Journal.new(name, heading(book))
+  var file = Journal.new(name, heading(book), may_replace: true)
   for index, order in book.calendar.orders {
     spec records = records_in(file.lines)
 

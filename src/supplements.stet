@@ -42,6 +42,7 @@ type Shelf {
   orders: List<Order>,
   entries: Set<Entry>,
   supplement: Journal?,
+  day_stat: io.Stat?,
 }
 
 fn Shelf.load(folder: io.Folder, take day: Sealed) -> Shelf {
@@ -60,7 +61,8 @@ fn Shelf.load(folder: io.Folder, take day: Sealed) -> Shelf {
   }
 
   Sealed { heading, link, orders, entries, .. } = take day
-  var shelf = Shelf { heading, link, orders, entries: Set.of(entries), supplement: none }
+  day_stat = folder.stat(archive.path_of(link.name))
+  var shelf = Shelf { heading, link, orders, entries: Set.of(entries), supplement: none, day_stat }
   name = archive.path_of(shelf.heading.supplement_name())
   if folder.exists(name) {
     contents = journal.load(folder, name)
@@ -69,6 +71,13 @@ fn Shelf.load(folder: io.Folder, take day: Sealed) -> Shelf {
   }
 
   shelf
+}
+
+// Whether the day's file and its supplement are still the ones that the shelf knows.
+fn Shelf.is_current(self, folder: io.Folder) -> Bool {
+  if @day_stat is none or folder.stat(archive.path_of(@link.name)) != @day_stat { return false }
+  if @supplement is some(file) { return file.is_untouched(folder) }
+  not folder.exists(archive.path_of(@heading.supplement_name()))
 }
 
 // Returns false if the day already has this entry.
@@ -86,8 +95,9 @@ fn Shelf.add(edit self, entry: Entry, now: Instant) -> Bool {
   claim before Journal.add(_, line) { line == (old self).line_for(entry, now) }
 
   // A new supplement has its day's name and digest, and never takes the place of an old one.
-  claim before Journal.new(name, heading) {
+  claim before Journal.new(name, heading, may_replace) {
     old @supplement is none
+      and not may_replace
       and name == archive.path_of((old @heading).supplement_name())
       and heading == heading_for(old @link)
   }
@@ -108,11 +118,13 @@ fn Shelf.line_for(self, entry: Entry, now: Instant) -> Text {
 // Late entries come in runs for the same few days, so that many stay in memory.
 const shelves_kept = 4
 
-pub type Supplements { shelves: List<Shelf> }
+// `shelves` are in use until the next commit. `idle` ones are from earlier batches, oldest first,
+// and someone may have changed their files since.
+pub type Supplements { shelves: List<Shelf>, idle: List<Shelf> }
   // Two shelves for one day wouldn't know of each other's entries.
   claim every i in 0..@shelves.size, j in 0..i { @shelves[i].heading != @shelves[j].heading }
 
-pub fn Supplements.new() -> Supplements { Supplements { shelves: [] } }
+pub fn Supplements.new() -> Supplements { Supplements { shelves: [], idle: [] } }
 
 // Returns the position of the shelf for this instant, or none if no day's file has it.
 fn Supplements.find(edit self, folder: io.Folder, at: Instant) -> Int? {
@@ -121,8 +133,15 @@ fn Supplements.find(edit self, folder: io.Folder, at: Instant) -> Int? {
   }
 
   if @shelves.find_where(shelf => shelf.heading.covers(at)) is some(position) { return position }
-  @shelves.push(Shelf.load(folder, try archive.find(folder, at)))
+  shelf = @take_idle(folder, at) else Shelf.load(folder, try archive.find(folder, at))
+  @shelves.push(shelf)
   @shelves.size - 1
+}
+
+// Returns the idle shelf for this instant, unless its files have changed.
+fn Supplements.take_idle(edit self, folder: io.Folder, at: Instant) -> Shelf? {
+  shelf = @idle.remove(try @idle.find_where(each => each.heading.covers(at)))
+  if shelf.is_current(folder) { shelf } else { none }
 }
 
 pub type Filing = filed(supplement: Text) | already | no_such_day
@@ -163,5 +182,6 @@ pub fn Supplements.commit(edit self, folder: io.Folder) {
     if edit shelf.supplement is some(file) { file.commit(folder) }
   }
 
-  if @shelves.size > shelves_kept { @shelves.remove_range(0, @shelves.size - shelves_kept) }
+  @idle.append(replace(edit @shelves, []))
+  if @idle.size > shelves_kept { @idle.remove_range(0, @idle.size - shelves_kept) }
 }
