@@ -149,3 +149,19 @@ test "an entry may be an hour ahead, and no more" {
   expect logbook.submit([entry_at(2)], hour - 1) == [:refused(:future)]
   expect logbook.submit([entry_at(2)], hour) == [:taken]
 }
+
+test "the logger still has today's entries if open.log is deleted or rolled back under it" {
+  folder = new_voyage()
+  var logbook = Logbook.open(folder)
+  old_copy = folder.read(open_file.name)
+  expect logbook.submit([entry_at(1)], hour) == [:taken]
+  if each(false, true) {
+    folder.remove(open_file.name)
+  } else {
+    folder.save(open_file.name, old_copy)
+  }
+
+  expect logbook.submit([entry_at(2)], hour) == [:taken]
+  expect Logbook.open(folder).book.entries.size == 2
+  expect not folder.exists(journal.unreadable_name)
+}
