@@ -165,3 +165,46 @@ test "the logger still has today's entries if open.log is deleted or rolled back
   expect Logbook.open(folder).book.entries.size == 2
   expect not folder.exists(journal.unreadable_name)
 }
+
+type Hour = Int where 0 <= it <= 24
+
+type Mishap = delete | cut(Size) | overwrite(Size, u8) | add(List<u8>) | older_copy(Size)
+
+// Returns what a mishap leaves of open.log, given all its versions so far.
+fn after_mishap(mishap: Mishap, versions: [List<u8>]) -> List<u8>? {
+  var bytes = copy versions[versions.size - 1]
+  match mishap {
+    :delete => return none
+    :cut(at) => bytes.truncate(at % bytes.size)
+    :overwrite(at, byte) => bytes[at % bytes.size] = byte
+    :add(more) => bytes.extend(more)
+    :older_copy(version) => bytes = versions[version % versions.size]
+  }
+
+  bytes
+}
+
+test "whatever is done to open.log while the logger runs, all that was acknowledged is kept" (
+  steps: List<(Mishap, Hour?)>,
+) {
+  folder = new_voyage()
+  var logbook = Logbook.open(folder), versions = List<List<u8>>()
+  now = 23 * hour
+  _ = logbook.submit([entry_at(0), :order(Order { at: 2 * full_day, zone: 60 })], now)
+  logbook.catch_up(now, prompt)
+  for (mishap, entry) in steps {
+    versions.push(folder.read(open_file.name))
+    folder.remove(open_file.name)
+    if after_mishap(mishap, versions) is some(bytes) { folder.save(open_file.name, bytes) }
+
+    var expected = copy logbook.book
+    if entry is some(hours) {
+      _ = expected.apply(entry_at(hours))
+      expect logbook.submit([entry_at(hours)], now)[0] is :taken | :already
+    } else {
+      logbook.catch_up(now, prompt)
+    }
+
+    expect open_file.replay(journal.load(folder, open_file.name)).book == expected
+  }
+}
