@@ -44,5 +44,8 @@ SPEC.md is a brief, so these were decided without the owner.
   nothing until the clock is right, or it's run with a larger `--max-gap DAYS`.
 - While the disk is full or failing, a running logger answers `failed` and keeps trying. At startup it
   exits instead, as it does if open.log is older than the sealed days. It ignores SIGHUP.
+- If open.log is deleted, changed or replaced while the logger runs, it's written anew from memory
+  within a minute, and before the next `ok`. Lines that the logger didn't have go to unreadable.log.
+  So stop the logger before you put a copy of open.log back.
 - A day whose file was edited or moved away takes no late entries until it's put back, and `verify`
   reports it. Other days aren't held up.

@@ -111,17 +111,18 @@ pub fn Journal.resume(folder: io.Folder, name: Str, contents: Contents) -> Journ
   proved require is_journal_name(name)
   claim if succeeds { result.lines == contents.lines and result.is_saved() }
 
-  if not contents.unreadable.is_empty() { set_aside(folder, name, contents.unreadable) }
+  set_aside(folder, name, contents.unreadable)
   var journal = Journal.new(name, contents.heading, may_replace: true)
   for line in contents.lines { journal.add(line) }
   journal.commit(folder)
   journal
 }
 
-fn set_aside(folder: io.Folder, name: Str, unreadable: [Unreadable]) {
+pub fn set_aside(folder: io.Folder, name: Str, unreadable: [Unreadable]) {
   claim never uses files except [io.Folder.append_lines]
   claim before io.Folder.append_lines(_, path, _, _) { path == "unreadable.log" }
 
+  if unreadable.is_empty() { return }
   lines = unreadable.flat_map(line => {
     concat([if line.flaw is :damaged { damage_mark } else { "" }, "{name}: ", line.raw, "\n"])
   })

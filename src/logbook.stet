@@ -79,6 +79,23 @@ fn Logbook.write(edit self, record: Record, now: Instant) -> ignorable Verdict {
   verdict
 }
 
+// Makes what was written durable. If someone has changed open.log, the book may be the only whole
+// copy of the day, so the file is written anew from it.
+fn Logbook.save(edit self, now: Instant) {
+  claim identical(@book, old @book)
+  claim if succeeds { Journal.commit returned _ and @file.is_saved() }
+
+  @file.commit(@folder) catch io.Error { reason: :changed, .. } {
+    found = @folder.read(open_file.name) catch io.Error { reason: :missing, .. } { [] }
+    journal.set_aside(@folder, open_file.name, open_file.strange_lines(found, @book))
+    var file = open_file.journal_of(@book, now)
+    file.commit(@folder)
+    @file = file
+    @opening = proof_only(@book)
+    Log.line("someone changed {open_file.name}, so it was written anew from memory")
+  }
+}
+
 // A quiet logger leaves a sign of life this often, so a crash can be dated to within that.
 const heartbeat = 10 * ship_time.minute
 
@@ -129,7 +146,7 @@ pub fn Logbook.catch_up(edit self, now: Instant, policy: Policy) {
     @write(:running, now)
   }
 
-  @file.commit(@folder)
+  @save(now)
   while @book.calendar.end() + policy.grace.micros() <= now {
     // The day's file is decided by the journal up to this record. So after a crash the next run
     // writes the same bytes, even if the clock has gone back.
@@ -209,7 +226,7 @@ pub fn Logbook.submit(edit self, changes: [Change], now: Instant) -> List<Outcom
     outcomes.push(@consider(change, now) catch e { :failed("{e}") })
   }
 
-  @file.commit(@folder)
+  @save(now)
   @late.commit(@folder)
   outcomes
 }

@@ -208,3 +208,15 @@ test "whatever is done to open.log while the logger runs, all that was acknowled
     expect open_file.replay(journal.load(folder, open_file.name)).book == expected
   }
 }
+
+test "what someone else put in a running logger's open.log is set aside, and not lost" {
+  folder = new_voyage()
+  var logbook = Logbook.open(folder)
+  _ = logbook.submit([entry_at(1)], hour)
+  stranger = each("a note", "0123abcd {Record.change(entry_at(2)).line(hour)}")
+  folder.append_lines(open_file.name, "{stranger}\n")
+
+  expect logbook.submit([entry_at(1)], hour) == [:already]
+  expect folder.read_text(journal.unreadable_name) == "DAMAGED open.log: {stranger}\n"
+  expect not folder.read_text(open_file.name).contains(stranger)
+}

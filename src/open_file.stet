@@ -7,7 +7,7 @@ import ./calendar { Calendar }
 import ./change { Change }
 import ./day_file { Link, Number }
 import ./history { History, entries_in, last_order, outages_in }
-import ./journal { Contents, Damaged, Journal }
+import ./journal { Contents, Damaged, Journal, Unreadable }
 import ./outage { Cause, Outage }
 import ./ship_time {
   Date, Instant, date_text, parse_instant, parse_stamp, parse_zone, stamp, utc, zone_text,
@@ -148,6 +148,30 @@ pub fn journal_of(book: Book, now: Instant) -> Journal {
 
   Record.running.add_to(edit file, now)
   file
+}
+
+// Given a file that someone else has left in open.log's place, returns the lines that may say
+// something that the book doesn't.
+pub fn strange_lines(found: [u8], take book: Book) -> List<Unreadable> {
+  var strange = List<Unreadable>()
+  for raw in found.split('\n') {
+    (_, line) = raw.cut(' ')
+    if not raw.is_empty() and is_news((line else []).utf8_lossy(), edit book) {
+      strange.push(Unreadable { raw: copy raw, flaw: :damaged })
+    }
+  }
+
+  strange
+}
+
+// A change is applied, so that a later line which undoes it is news too.
+fn is_news(line: Str, edit book: Book) -> Bool {
+  (_, record) = parse_record(line) else return parse_heading(line)?.number != book.number
+  match record {
+    :change(change) => book.apply(change) is not :already
+    :down(outage) => not book.outages.has(outage)
+    :running | :stopped | :closing => false
+  }
 }
 
 pub data Replayed {
