@@ -352,3 +352,21 @@ test "a sealed entry is still recognized after the system's clock has gone back 
     expect ask(line) == "ok already"
   })
 }
+
+test "a machine that starts with its clock far behind doesn't turn a day's work into downtime" {
+  aboard(() => {
+    logger = set_sail("+00:00")
+    wait_until("2027-03-02T22:00:00Z")
+    expect ask("log Fog") == "ok"
+    logger.signal(:kill)
+
+    move_clock(time_until("2000-01-01T00:00:00Z"))
+    _ = start_logger()
+    move_clock(time_until(each("2027-03-02T22:30:00Z", "2027-03-03T02:00:00Z")))
+    wait_until("2027-03-03T02:10:00Z")
+
+    day = day_text("0002_2027-03-02.log")
+    expect not day.contains("DOWNTIME") and day.count("\ndown ") == 1
+    expect day.contains("\ndown 2027-03-02T22:00:") and day.contains(": a crash")
+  })
+}
