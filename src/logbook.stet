@@ -38,6 +38,8 @@ pub type Logbook {
   opening: ProofOnly<Book>,  // what the file's heading stands for
 }
   claim open_file.holds(@file, @opening, @book)
+  // Whatever the system's clock does, time in which the logger was alive never becomes an outage.
+  claim every method { @last_written >= old @last_written }
 
 // Picks up where the last run left off, and finishes a day that it left half closed.
 pub fn Logbook.open(folder: io.Folder) -> Logbook {

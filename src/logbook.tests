@@ -220,3 +220,37 @@ test "what someone else put in a running logger's open.log is set aside, and not
   expect folder.read_text(journal.unreadable_name) == "DAMAGED open.log: {stranger}\n"
   expect not folder.read_text(open_file.name).contains(stranger)
 }
+
+type Minute = Int where 0 <= it <= 3 * 24 * 60
+type Gap = awake | stopped | crashed
+
+test "however the clock jumps, an outage runs from about the latest time the logger has seen" (
+  steps: List<(Gap, Minute, Bool)>,
+) {
+  folder = new_voyage()
+  var logbook = Logbook.open(folder), now: Instant = 0, latest = 0
+  logbook.catch_up(now, prompt)
+  for (gap, minutes, crosses_date_line) in steps {
+    if gap is :stopped {
+      logbook.stop(now)
+      logbook = Logbook.open(folder)
+    }
+
+    if gap is :crashed { logbook = Logbook.open(folder) }
+    known = copy logbook.book.outages
+    now = minutes * minute
+    logbook.catch_up(now, Policy { ..prompt, grace: 1us })
+
+    found = logbook.book.outages.filter(outage => not known.has(outage))
+    expect found.all(outage => latest - 10 * minute < outage.from <= latest and outage.until == now)
+    if now >= latest + hour or (now > latest and gap is not :awake) { expect found.size == 1 }
+    latest = max(latest, now)
+
+    // This may seal a day while the clock is behind.
+    if crosses_date_line {
+      zone = if logbook.book.calendar.zone_at(now) > 0 { -13 * 60 } else { 13 * 60 }
+      _ = logbook.submit([:order(Order { at: now, zone })], now)
+      logbook.catch_up(now, prompt)
+    }
+  }
+}
