@@ -38,6 +38,9 @@ SPEC.md is a brief, so these were decided without the owner.
   with none, as when the machine sleeps or its clock jumps, is an outage too. So is the time between
   `begin --from TIME` and the first run. A shorter sleep isn't recorded, even if it spans a day that
   the date line cut to under an hour.
+- If the system's clock goes back, the latest sign of life still counts, so time that the logger has
+  lived through is never made into an outage. A restart is recorded once the clock has passed that
+  sign again, and runs from it.
 - A day is marked `DOWNTIME` only if one outage spans it. It's empty, unless entries for it came
   before it was sealed: within the grace, or stamped ahead of time.
 - If the system's clock is over 366 days past the open day's end, the logger seals nothing and takes

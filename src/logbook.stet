@@ -33,13 +33,13 @@ pub type Logbook {
   pub readonly book: Book,
   file: Journal,
   late: Supplements = Supplements.new(),
-  last_written: Instant,
+  last_sign: Instant,        // the latest time at which the logger is known to have been alive
   absence: Cause?,           // why the last run ended, until that's been recorded
   opening: ProofOnly<Book>,  // what the file's heading stands for
 }
   claim open_file.holds(@file, @opening, @book)
   // Whatever the system's clock does, time in which the logger was alive never becomes an outage.
-  claim every method { @last_written >= old @last_written }
+  claim every method { @last_sign >= old @last_sign }
 
 // Picks up where the last run left off, and finishes a day that it left half closed.
 pub fn Logbook.open(folder: io.Folder) -> Logbook {
@@ -58,7 +58,7 @@ pub fn Logbook.open(folder: io.Folder) -> Logbook {
     folder,
     book: state.book,
     file,
-    last_written: state.last_written,
+    last_sign: state.last_sign,
     absence: state.ending,
     opening: state.opening,
   }
@@ -75,7 +75,7 @@ fn Logbook.write(edit self, record: Record, now: Instant) -> ignorable Verdict {
   if verdict is :taken {
     prove history.then(record).leads_to(@book)
     record.add_to(edit @file, now)
-    @last_written = now
+    @last_sign = max(@last_sign, now)
   }
 
   verdict
@@ -83,14 +83,14 @@ fn Logbook.write(edit self, record: Record, now: Instant) -> ignorable Verdict {
 
 // Makes what was written durable. If someone has changed open.log, the book may be the only whole
 // copy of the day, so the file is written anew from it.
-fn Logbook.save(edit self, now: Instant) {
+fn Logbook.save(edit self) {
   claim identical(@book, old @book)
   claim if succeeds { Journal.commit returned _ and @file.is_saved() }
 
   @file.commit(@folder) catch io.Error { reason: :changed, .. } {
     found = @folder.read(open_file.name) catch io.Error { reason: :missing, .. } { [] }
     journal.set_aside(@folder, open_file.name, open_file.strange_lines(found, @book))
-    var file = open_file.journal_of(@book, now)
+    var file = open_file.journal_of(@book, @last_sign)
     file.commit(@folder)
     @file = file
     @opening = proof_only(@book)
@@ -141,14 +141,15 @@ pub fn Logbook.catch_up(edit self, now: Instant, policy: Policy) {
   days = (now - @book.calendar.end()) / ship_time.full_day
   if days > policy.max_gap_days { fail ClockTooFarAhead { now, days } }
 
-  absence = @absence.take()
-  if outage_since(@last_written, now, absence) is some(outage) {
+  // A clock that's behind the last sign of life can't tell how long the logger was away.
+  absence = if now < @last_sign { none } else { @absence.take() }
+  if outage_since(@last_sign, now, absence) is some(outage) {
     @write(:down(outage), now)
-  } else if absence is not none or (now - @last_written).abs() >= heartbeat {
+  } else if absence is not none or now - @last_sign >= heartbeat {
     @write(:running, now)
   }
 
-  @save(now)
+  @save()
   while @book.calendar.end() + policy.grace.micros() <= now {
     // The day's file is decided by the journal up to this record. So after a crash the next run
     // writes the same bytes, even if the clock has gone back.
@@ -170,7 +171,7 @@ fn Logbook.finish_closing(edit self, at: Instant) {
 
   closed = @book.close(at)
   archive.store(@folder, closed.day.heading, closed.text)
-  var file = open_file.journal_of(closed.next, at)
+  var file = open_file.journal_of(closed.next, @last_sign)
   file.commit(@folder)
   @file = file
   @opening = proof_only(closed.next)
@@ -228,7 +229,7 @@ pub fn Logbook.submit(edit self, changes: [Change], now: Instant) -> List<Outcom
     outcomes.push(@consider(change, now) catch e { :failed("{e}") })
   }
 
-  @save(now)
+  @save()
   @late.commit(@folder)
   outcomes
 }

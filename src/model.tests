@@ -7,7 +7,7 @@ import ./voyage { ask, day_text, feed, file_names, places_of, shiplog, start_log
 
 with scenarios
 
-// The model counts minutes since 1970. The machine's clock is kept half a minute past one and moves
+// The model counts minutes since 1970. The machine's clock is kept some seconds past one and moves
 // in ticks, so the milliseconds that commands take never carry it over one of the rules' limits.
 const tick = 13
 const day_length = 24 * 60
@@ -27,8 +27,10 @@ data Model {
   first_zone: Int,
   grace: Int,
   now: Int,
+  latest: Int,  // the furthest that the clock has been
   open_from: Int,
   outages: List<(Int, Int)>,
+  was_away: Bool = false,  // whether a restart has yet to be recorded
   orders: Map<Int, Int> = Map(),
   days: List<ModelDay> = [],
   entries: List<ModelEntry> = [],
@@ -72,6 +74,14 @@ fn Model.seal_what_is_due(edit self) {
     // At a day's start, an order that keeps the zone is the same as none.
     if @zone_at(end) == @zone_at(end - 1) { _ = @orders.swap_remove(end) }
   }
+}
+
+fn Model.pass(edit self, gap: Gap, minutes: Int) {
+  @now += minutes
+  if gap is not :asleep { @was_away = true }
+  if @now < @latest { return }
+  if @was_away or @now - @latest >= 60 { @outages.push((@latest, @now)) }
+  (@latest, @was_away) = (@now, false)
 }
 
 fn Model.day_of(self, at: Moment) -> ModelDay? {
@@ -144,10 +154,11 @@ fn zone_for(setting: Setting, before: Int) -> Int? {
   }
 }
 
-type Trial { model: Model, logger: HostProcess }
+type Trial { model: Model, logger: HostProcess, passes: Int = 0 }
 
-fn set_clock(minute: Int) {
-  move_clock(moment_of(minute) + 30s - Moment.from_ms(scenarios.checkpoint().at))
+// A minute that the clock comes back to is met a little later each time.
+fn set_clock(minute: Int, passes: Int = 0) {
+  move_clock(moment_of(minute) + 1s + 3s * passes - Moment.from_ms(scenarios.checkpoint().at))
 }
 
 fn Trial.pass(edit self, gap: Gap, ticks: Int) {
@@ -158,12 +169,10 @@ fn Trial.pass(edit self, gap: Gap, ticks: Int) {
     :power_cut => power_loss()
   }
 
-  from = @model.now
-  @model.now += ticks * tick
-  if gap is not :asleep or ticks * tick >= 60 { @model.outages.push((from, @model.now)) }
-
+  @model.pass(gap, ticks * tick)
+  @passes += 1
   if gap is not :asleep { _ = @logger.wait_for_exit(5s) }
-  set_clock(@model.now)
+  set_clock(@model.now, @passes)
   if gap is not :asleep { @logger = start_logger("--grace {@model.grace}m") }
 }
 
@@ -226,7 +235,14 @@ fn sail(zone: Zone, grace: Grace, lead: Lead, actions: [Action]) -> List<Text> {
     set_clock(now)
     _ = ask("begin {zone_text(zone)} --from {moment_of(start)}")
     var trial = Trial {
-      model: Model { first_zone: zone, grace, now, open_from: start, outages: [(start - 1, now)] },
+      model: Model {
+        first_zone: zone,
+        grace,
+        now,
+        latest: now,
+        open_from: start,
+        outages: [(start - 1, now)],
+      },
       logger: start_logger("--grace {grace}m"),
     }
 

@@ -178,6 +178,8 @@ pub data Replayed {
   opening: ProofOnly<Book>,  // what the heading says
   book: Book,
   last_written: Instant,
+  // the latest of the records' times, which a clock that went back may not end with
+  last_sign: Instant,
   ending: Cause = :interrupted,  // why the journal ends here, if its logger is gone
   is_half_closed: Bool = false,
 }
@@ -232,7 +234,8 @@ pub fn replay(contents: Contents) -> Replayed {
 
   book = parse_heading(contents.heading) else fail Damaged { name, problem: "it isn't an open day" }
   spec opening = book
-  var state = Replayed { opening: proof_only(book), last_written: book.calendar.start, book }
+  start = book.calendar.start
+  var state = Replayed { opening: proof_only(book), last_written: start, last_sign: start, book }
   for index, line in contents.lines {
     spec so_far = History { opening, records: records_in(contents.lines[..index]) }
 
@@ -270,6 +273,7 @@ fn Replayed.follow(edit self, record: Record, written: Instant) -> Bool {
 
   if @is_half_closed { return false }
   @last_written = written
+  @last_sign = max(@last_sign, written)
   @ending = if record is :stopped { :stopped } else { :interrupted }
   match record {
     :change(change) => @book.apply(change) is not :sealed
