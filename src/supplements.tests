@@ -99,3 +99,55 @@ test "whatever the crew does to a day's files, the replies are true of them and 
     }
   }
 }
+
+// Returns a logger that has sealed this many days.
+fn after_days(folder: io.Folder, count: Int) -> Logbook {
+  logbook.begin(folder, full_day, 0)
+  var log = Logbook.open(folder)
+  log.catch_up((count + 1) * full_day, Policy { grace: 0s, max_gap_days: 99 })
+  log
+}
+
+// Sends an entry for each of these days, where 0 is before the voyage.
+fn send_to_days(edit log: Logbook, days: [Int], id: Int) -> List<Outcome> {
+  entries = days.map(day => Entry { at: day * full_day, id: "e{id}", text: "Fog" })
+  log.submit(entries.map(entry => :entry(entry)), log.book.calendar.start)
+}
+
+fn path_for(day: Int, kind: Str) -> Text {
+  "days/{day.zero_pad(4)}_{ship_time.date_text(day)}{kind}.log"
+}
+
+fn edit_day(folder: io.Folder, day: Int) {
+  path = path_for(day, "")
+  edited = folder.read_text(path).replace("entries 0", "entries 1")
+  folder.remove(path)
+  folder.save(path, edited)
+}
+
+// Counts the files that have been read whole, and the listings of a folder.
+fn reads_so_far() -> Int { Fs.read.calls.size + Fs.list.calls.size }
+
+test "a batch of entries for a damaged day doesn't read that day for each of them" {
+  folder = io.Folder.open_or_create("log")
+  var log = after_days(folder, 1)
+  if each(false, true) {
+    folder.save(path_for(1, ".supplement"), "ruined")
+  } else {
+    edit_day(folder, 1)
+  }
+
+  before = reads_so_far()
+  expect send_to_days(edit log, [1; 20], 0).all(outcome => outcome is :failed(_))
+  expect 2 <= reads_so_far() - before <= 3
+}
+
+test "a backlog that's spread over a week doesn't read those days again for each batch" {
+  folder = io.Folder.open_or_create("log")
+  var log = after_days(folder, 7)
+  week = [1, 2, 3, 4, 5, 6, 7]
+  _ = send_to_days(edit log, week, 0)
+  before = reads_so_far()
+  expect send_to_days(edit log, week, 1).all(outcome => outcome is :late(_))
+  expect reads_so_far() == before
+}
