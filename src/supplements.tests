@@ -151,3 +151,41 @@ test "a backlog that's spread over a week doesn't read those days again for each
   expect send_to_days(edit log, week, 1).all(outcome => outcome is :late(_))
   expect reads_so_far() == before
 }
+
+type DayState = sound | edited | gone | ruined_supplement
+type DayNumber = Int where 0 <= it <= 8
+
+test "a batch reads each file at most once, and a sound day is read for only one batch" (
+  states: [DayState; 8],
+  batches: List<List<DayNumber>>,
+) {
+  folder = io.Folder.open_or_create("log")
+  var log = after_days(folder, states.size), known = Set<DayNumber>()
+  for index, state in states {
+    match state {
+      :sound => {}
+      :edited => edit_day(folder, index + 1)
+      :gone => folder.remove(path_for(index + 1, ""))
+      :ruined_supplement => folder.save(path_for(index + 1, ".supplement"), "ruined")
+    }
+  }
+
+  for id, days in batches {
+    before = reads_so_far()
+    outcomes = send_to_days(edit log, days, id)
+
+    // That's one listing, and two files for each day that has to be looked for.
+    unknown = Set.of(days).difference(known).size
+    expect reads_so_far() - before <= min(unknown, 1) + 2 * unknown
+    for index, day in days {
+      match if day == 0 { DayState.gone } else { states[day - 1] } {
+        :sound => {
+          expect outcomes[index] is :late(_) | :already
+          _ = known.add(day)
+        }
+        :gone => expect outcomes[index] is :refused(:no_such_day)
+        :edited | :ruined_supplement => expect outcomes[index] is :failed(_)
+      }
+    }
+  }
+}
