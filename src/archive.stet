@@ -30,24 +30,37 @@ fn listed(name: Str) -> Listed? {
 // A day begins and ends within 14 hours of its date in UTC, since no zone is further off.
 fn could_have(date: Int, at: Instant) -> Bool { (date - date_at(at, 0)).abs() <= 1 }
 
-// Whatever was ordered, `find` doesn't pass over the day that has an instant because of its date.
+// Whatever was ordered, a search doesn't pass over the day that has an instant because of its date.
 pub proof fn no_day_is_passed_over(calendar: Calendar, at: Instant) {
   claim if calendar.start <= at < calendar.end() { could_have(calendar.date(), at) }
 }
 
+// The folder as one batch of changes finds it. It's listed once, and a day that's damaged is read
+// once, however many entries are for it.
+pub type Search { days: List<Listed>, damage: Map<Text, Damaged> = Map() }
+
+pub fn Search.new(folder: io.Folder) -> Search {
+  Search { days: list(folder).filter(file => not file.is_supplement()) }
+}
+
+// Notes why the day with this name can't take late entries.
+pub fn Search.rule_out(edit self, name: Str, damage: Damaged) { @damage[name] = damage }
+
 // Returns the day that has this instant. Trouble with a file is reported only if no other has it.
-pub fn find(folder: io.Folder, at: Instant) -> Sealed? {
+pub fn Search.find(edit self, folder: io.Folder, at: Instant) -> Sealed? {
   claim if succeeds and result is some(day) { day.heading.covers(at) }
 
   var trouble: Damaged? = none
-  for file in list(folder) {
-    if file.is_supplement() or not could_have(file.date.day_number(), at) { continue }
-    found = load_if_it_has(folder, file.name, at) catch e {
-      trouble = match e {
-        Damaged(damage) => damage
+  for file in @days {
+    if not could_have(file.date.day_number(), at) { continue }
+    found = load_if_it_has(folder, file.name, at, @damage.get(file.name)) catch e {
+      damage = match e {
+        Damaged(known) => known
         io.Error(error) => Damaged { name: path_of(file.name), problem: "{error.reason}" }
       }
 
+      @damage[file.name] = damage
+      trouble = damage
       continue
     }
 
@@ -59,10 +72,11 @@ pub fn find(folder: io.Folder, at: Instant) -> Sealed? {
 }
 
 // A day's file may be large, so this looks at its heading first.
-fn load_if_it_has(folder: io.Folder, name: Str, at: Instant) -> Sealed? {
+fn load_if_it_has(folder: io.Folder, name: Str, at: Instant, known: read Damaged?) -> Sealed? {
   var start = List.filled(day_file.heading_bytes, u8(0))
   size = folder.open(path_of(name)).read_at(0, edit start)
   if not (try Heading.parse(start[..size].utf8_lossy())).covers(at) { return none }
+  if known is some(damage) { fail damage }
 
   // Someone may have replaced the file between the two reads.
   day = load(folder, name)

@@ -73,7 +73,7 @@ test "a file that has the day's name is never replaced" {
   expect folder.read_text("days/0001_1970-01-01.log") == "someone else's"
 }
 
-test "late entries for more days than are kept in memory are each filed once" {
+test "late entries for many days are each filed once" {
   folder = new_voyage()
   var logbook = Logbook.open(folder)
   now = 8 * full_day

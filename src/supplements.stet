@@ -115,16 +115,18 @@ fn Shelf.line_for(self, entry: Entry, now: Instant) -> Text {
   "{utc(now)} entry {entry.line(stamp(entry.at, zone))}"
 }
 
-// Late entries come in runs for the same few days, so that many stay in memory.
+// A backlog keeps coming back to the same days. So this many stay in memory whatever their size,
+// and more while they have no more entries in all than one very busy day.
 const shelves_kept = 4
+const entries_kept = 1_000_000
 
 // `shelves` are in use until the next commit. `idle` ones are from earlier batches, oldest first,
 // and someone may have changed their files since.
-pub type Supplements { shelves: List<Shelf>, idle: List<Shelf> }
+pub type Supplements { shelves: List<Shelf>, idle: List<Shelf>, search: archive.Search? }
   // Two shelves for one day wouldn't know of each other's entries.
   claim every i in 0..@shelves.size, j in 0..i { @shelves[i].heading != @shelves[j].heading }
 
-pub fn Supplements.new() -> Supplements { Supplements { shelves: [], idle: [] } }
+pub fn Supplements.new() -> Supplements { Supplements { shelves: [], idle: [], search: none } }
 
 // Returns the position of the shelf for this instant, or none if no day's file has it.
 fn Supplements.find(edit self, folder: io.Folder, at: Instant) -> Int? {
@@ -133,7 +135,7 @@ fn Supplements.find(edit self, folder: io.Folder, at: Instant) -> Int? {
   }
 
   if @shelves.find_where(shelf => shelf.heading.covers(at)) is some(position) { return position }
-  shelf = @take_idle(folder, at) else Shelf.load(folder, try archive.find(folder, at))
+  shelf = @take_idle(folder, at) else try @load(folder, at)
   @shelves.push(shelf)
   @shelves.size - 1
 }
@@ -142,6 +144,23 @@ fn Supplements.find(edit self, folder: io.Folder, at: Instant) -> Int? {
 fn Supplements.take_idle(edit self, folder: io.Folder, at: Instant) -> Shelf? {
   shelf = @idle.remove(try @idle.find_where(each => each.heading.covers(at)))
   if shelf.is_current(folder) { shelf } else { none }
+}
+
+fn Supplements.load(edit self, folder: io.Folder, at: Instant) -> Shelf? {
+  if @search is none { @search = archive.Search.new(folder) }
+  edit search = @search else panic("it has just been made")
+  day = try search.find(folder, at)
+  name = day.heading.name()
+  supplement = archive.path_of(day.heading.supplement_name())
+  Shelf.load(folder, day) catch e {
+    damage = match e {
+      Damaged(known) => known
+      io.Error(error) => Damaged { name: supplement, problem: "{error.reason}" }
+    }
+
+    search.rule_out(name, damage)
+    fail damage
+  }
 }
 
 pub type Filing = filed(supplement: Text) | already | no_such_day
@@ -182,6 +201,13 @@ pub fn Supplements.commit(edit self, folder: io.Folder) {
     if edit shelf.supplement is some(file) { file.commit(folder) }
   }
 
+  @search = none
   @idle.append(replace(edit @shelves, []))
-  if @idle.size > shelves_kept { @idle.remove_range(0, @idle.size - shelves_kept) }
+  @let_go(entries_kept)
+}
+
+fn Supplements.let_go(edit self, max_entries: Int) {
+  while @idle.size > shelves_kept and @idle.sum(shelf => shelf.entries.size) > max_entries {
+    _ = @idle.remove(0)
+  }
 }

@@ -189,3 +189,17 @@ test "a batch reads each file at most once, and a sound day is read for only one
     }
   }
 }
+
+test "the days that were used longest ago are let go, and read again when they're wanted" {
+  folder = io.Folder.open_or_create("log")
+  _ = after_days(folder, 7)
+  entries = List.filled_by(7, day => Entry { at: (day + 1) * full_day, id: "a", text: "Fog" })
+  var late = Supplements.new()
+  for entry in entries { expect late.file(folder, entry, 0) is :filed(_) }
+  late.commit(folder)
+
+  (max_entries, oldest_kept) = each((7, 1), (5, 3), (0, 4))
+  late.let_go(max_entries)
+  expect late.idle.map(shelf => shelf.heading.number) == [1, 2, 3, 4, 5, 6, 7][oldest_kept - 1..]
+  for entry in entries { expect late.file(folder, entry, 0) is :already }
+}
