@@ -181,3 +181,16 @@ test "stray files are found" {
       "0002_1970-01-03.log: it has the same number as 0002_1970-01-02.log",
     ]
 }
+
+test "a day is found changed if a replacement character in it becomes bytes that aren't UTF-8" {
+  folder = io.Folder.open_or_create("log")
+  logbook.begin(folder, 0, 0)
+  var log = Logbook.open(folder)
+  _ = log.submit([:entry(Entry { ..fog(0), text: "36\u{fffd}S" })], 0)
+  log.catch_up(full_day, Policy { grace: 0s, max_gap_days: 9 })
+
+  changed = folder.read(first).replace("\u{fffd}", [u8(0xff)])
+  folder.remove(first)
+  folder.save(first, changed)
+  expect check(folder).problems.has("0001_1970-01-01.log: it has changed since it was sealed")
+}
