@@ -85,7 +85,8 @@ fn load_if_it_has(folder: io.Folder, name: Str, at: Instant, known: read Damaged
 
 pub fn load(folder: io.Folder, name: Str) -> Sealed {
   path = path_of(name)
-  day = Sealed.parse(folder.read(path).utf8_lossy())
+  bytes = folder.read(path)
+  day = (if bytes.utf8() is some(text) { Sealed.parse(text) } else { none })
     else fail Damaged { name: path, problem: "it has changed since it was sealed" }
 
   if day.link.name != name {
