@@ -124,6 +124,8 @@ pub fn Book.close(self, now: Instant) -> Closed {
     if at >= result.day.heading.end { result.next.calendar.zone_at(at) == @calendar.zone_at(at) }
   }
 
+  claim result.text == result.day.render().0 and result.next.follows == result.day.render().1
+
   // Each entry is in the day once if it's from that day. Otherwise it's kept for a later one.
   claim result.day.entries.all_distinct(entry => entry)
   claim every entry: Entry {

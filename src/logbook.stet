@@ -168,6 +168,9 @@ pub fn Logbook.stop(take self, now: Instant) {
 fn Logbook.finish_closing(edit self, at: Instant) {
   // The day's entries leave the journal only once they're in its file.
   claim before Journal.commit(_, _) { archive.store returned _ }
+  claim before archive.store(_, heading, text) {
+    last Book.close returned closed and heading == closed.day.heading and text == closed.text
+  }
 
   closed = @book.close(at)
   archive.store(@folder, closed.day.heading, closed.text)

@@ -80,6 +80,10 @@ fn Shelf.is_current(self, folder: io.Folder) -> Bool {
   not folder.exists(archive.path_of(@heading.supplement_name()))
 }
 
+spec fn Shelf.lines(self) -> [Text] {
+  if @supplement is some(file) { file.lines } else { [] }
+}
+
 // Returns false if the day already has this entry.
 fn Shelf.add(edit self, entry: Entry, now: Instant) -> Bool {
   require @heading.covers(entry.at)
@@ -93,6 +97,7 @@ fn Shelf.add(edit self, entry: Entry, now: Instant) -> Bool {
   claim result == not (old @entries).has(entry)
   claim Journal.add.calls.size == Int(result)
   claim before Journal.add(_, line) { line == (old self).line_for(entry, now) }
+  claim @lines() == (old self).lines() + if result { [(old self).line_for(entry, now)] } else { [] }
 
   // A new supplement has its day's name and digest, and never takes the place of an old one.
   claim before Journal.new(name, heading, may_replace) {
