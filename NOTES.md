@@ -2,26 +2,15 @@
 
 ## Open questions
 SPEC.md is a brief, so these were decided without the owner.
-- **What if the date line is crossed in the middle of a day?** The files follow the clocks: the day
-  ends there, and a short one begins under the new date. An order for midnight gives whole days.
 - **Should a date be marked each time that it comes again?** The marks compare a day only with the
   one before it. So an eastward crossing at noon on March 2 gives March 2, March 1 and March 2, and
   only that March 1 says `REPEATED DATE`. To mark the rest, open.log would have to keep earlier dates.
-- **May an order fall inside a sealed day, if it leaves the boundaries alone?** It's refused too,
-  since it would make the ship's times in that file wrong.
-- **Should the crew get a chance to give orders for the downtime?** They don't. Orders need a running
-  logger, and it seals the days that are due as it starts, by the orders that stood.
 - **How far may the system's clock jump ahead?** Up to `--max-gap`, it's believed at once, and the days
   that it passes are sealed for good. If it was wrong, their entries all go into supplements and their
   orders are refused. A smaller default would need a person after each long lay-up.
-- **What makes two entries the same?** Their time, id and text all match. So a sender can repeat an
-  entry that wasn't acknowledged, and two different entries are never taken for one.
-- **Should `verify` notice a supplement that's deleted, or a journal that has lost whole lines?** It
+- **Should `verify` notice a supplement that's deleted, or one that has lost whole lines?** It
   doesn't, and README.md says so. Another file would have to count each supplement's entries, which
   changes the files' format and costs a second sync for each late entry.
-- **Should zeros near a journal's end count as damage?** After a restart they don't, since a power cut
-  leaves the same. They can hide any number of entries. Counting them would make `verify` fail after
-  some power cuts, until a person had looked.
 
 ## Rules that must always hold
 1. Every instant of the voyage belongs to exactly one day: there's no gap and no overlap.
@@ -35,12 +24,18 @@ SPEC.md is a brief, so these were decided without the owner.
 ## Other rules
 - A day ends when the clocks show a later date, or are put back by over 12 hours. Clocks that are
   retarded across midnight lengthen the open day, and don't bring yesterday back.
+- A date line that's crossed in the middle of a day ends the day there, and a short one begins under
+  the new date. An order for midnight gives whole days.
+- Any order inside a sealed day is refused, even one that would leave its boundaries alone.
+- The logger seals the downtime as it starts, by the orders that stood. Orders need a running logger,
+  so none can be given for the downtime first.
 - An order for exactly midnight takes effect first, so a retard then lengthens the day that's ending.
 - An order may be given after the fact while its day is open, and a new one for the same instant
   replaces the old. Withdrawing an order that isn't there answers `ok already`.
 - Zones run from -14:00 to +14:00. Times are RFC 3339, to the microsecond, from 1970 to 9998.
   Further digits are dropped, so they don't tell two entries apart. A leap second's :60 is refused.
 - A day is sealed a minute after it ends, or after `run --grace DURATION`, which is at most 24 hours.
+- Entries are the same when their time, id and text match.
 - An entry is refused if it's from before the voyage, or over an hour ahead of the system's clock.
 - An entry's text is one line of UTF-8, with no control character but tab. A line on the socket has
   at most 65,536 bytes. A last line with no newline isn't logged, since it may have been cut short.
@@ -63,5 +58,6 @@ SPEC.md is a brief, so these were decided without the owner.
 - If open.log is deleted, changed or replaced while the logger runs, it's written anew from memory
   within a minute, and before the next `ok`. Lines that the logger didn't have go to unreadable.log.
   So stop the logger before you put a copy of open.log back.
+- `verify` needn't notice lines that open.log lost while the logger was down, or zeros near its end.
 - A day whose file was edited or moved away takes no late entries until it's put back, and `verify`
   reports it. Other days aren't held up.
