@@ -5,7 +5,8 @@ import server/scenarios {
 import tasks
 import ./outage
 import ./voyage {
-  ask, day_text, feed, moment, time_until, start_logger, file_names, set_sail, shiplog, wait_until,
+  ask, begin_at, stop, day_text, feed, moment, time_until, start_logger, file_names, set_sail,
+  shiplog, wait_until,
 }
 
 with scenarios
@@ -258,6 +259,41 @@ test "by default 366 days of downtime are believed, and a grace is at most 24 ho
     logger = scenarios.start_command("voyage run")
     expect scenarios.becomes_true(2m, () => logger.stderr().contains("ready"))
     expect file_names().size == 367
+  })
+}
+
+test "a clock that's a year ahead for five minutes seals nothing" {
+  set_time_limit(120s)
+  aboard(() => {
+    begin_at("2030-03-01T08:00:00Z")
+    _ = start_logger()
+    move_clock(time_until("2031-03-01T08:00:00Z"))
+    reply = shiplog("log Fog").stdout
+    expect reply.starts_with("failed ") and reply.ends_with("--max-gap 364\n")
+    expect file_names().is_empty()
+
+    move_clock(time_until("2030-03-01T08:05:00Z"))
+    expect ask("log Fog --at 2030-03-01T08:05:00Z") == "ok"
+    expect ask("order 2030-03-02T02:00:00Z +01:00") == "ok"
+  })
+}
+
+test "a lay-up of 14 days past the open day is believed, and a longer one needs --max-gap" {
+  aboard(() => {
+    begin_at("2030-03-01T08:00:00Z")
+    stop(start_logger())
+    if each(false, true) {
+      move_clock(time_until("2030-03-16T23:59:00Z"))
+      _ = start_logger()
+    } else {
+      move_clock(time_until("2030-03-17T00:00:00Z"))
+      refusal = scenarios.start_command("voyage run")
+      expect refusal.wait_for_exit(10s) == 1 and refusal.stderr().ends_with("--max-gap 15\n")
+      expect file_names().is_empty()
+      _ = start_logger("--max-gap 15")
+    }
+
+    expect file_names().size == 15
   })
 }
 

@@ -21,6 +21,17 @@ pub fn set_sail(zone: Str) -> HostProcess {
   start_logger()
 }
 
+// Begins a voyage at this time, with the system's clock set to it.
+pub fn begin_at(when: Str, zone: Str = "+00:00") {
+  move_clock(time_until(when))
+  expect shiplog("begin {zone} --from {when}") == CommandResult {}
+}
+
+pub fn stop(logger: HostProcess) {
+  logger.signal(:term)
+  expect logger.wait_for_exit(10s) == 0
+}
+
 pub fn moment(when: Str) -> Moment { time.parse(when) else panic("not a time") }
 
 pub fn time_until(when: Str) -> Duration {
