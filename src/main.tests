@@ -297,6 +297,43 @@ test "a lay-up of 14 days past the open day is believed, and a longer one needs 
   })
 }
 
+// How long after the open day's end the clock comes to. `near` is counted from the limit.
+type Jump = near(NearMinutes) | days(JumpDays)
+type NearMinutes = Int where -3000 <= it <= 3000
+type JumpDays = Int where 0 <= it <= 800
+type Meeting = while_running | at_restart | at_first_run
+
+test "with no options, a jump seals at most 15 days, and a longer one leaves the open day open" (
+  jump: Jump,
+  meeting: Meeting,
+) {
+  set_time_limit(120s)
+  past_end = match jump {
+    :near(minutes) => 24h * 15 + 1m * minutes
+    :days(days) => 24h * days + 1h
+  }
+
+  aboard(() => {
+    begin_at("2030-03-01T08:00:00Z")
+    if meeting is :at_restart { stop(start_logger()) }
+    if meeting is :while_running { _ = start_logger() }
+    move_clock(time_until("2030-03-02T00:00:00Z") + past_end)
+    if meeting is not :while_running {
+      _ = scenarios.start_command("voyage run").wait_for_exit(10s)
+    }
+
+    is_believed = past_end < 24h * 15
+    expect (shiplog("log Fog").exit_code == 0) == is_believed
+    if is_believed {
+      expect 1 <= file_names().size <= 15
+    } else {
+      move_clock(time_until("2030-03-01T08:05:00Z"))
+      if meeting is not :while_running { _ = start_logger() }
+      expect ask("log Fog") == "ok" and file_names().is_empty()
+    }
+  })
+}
+
 test "a system clock that goes back reopens nothing and loses nothing" {
   aboard(() => {
     _ = set_sail("+12:00")
