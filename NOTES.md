@@ -5,9 +5,6 @@ SPEC.md is a brief, so these were decided without the owner.
 - **Should a date be marked each time that it comes again?** The marks compare a day only with the
   one before it. So an eastward crossing at noon on March 2 gives March 2, March 1 and March 2, and
   only that March 1 says `REPEATED DATE`. To mark the rest, open.log would have to keep earlier dates.
-- **How far may the system's clock jump ahead?** Up to `--max-gap`, it's believed at once, and the days
-  that it passes are sealed for good. If it was wrong, their entries all go into supplements and their
-  orders are refused. A smaller default would need a person after each long lay-up.
 - **Should `verify` notice a supplement that's deleted, or one that has lost whole lines?** It
   doesn't, and README.md says so. Another file would have to count each supplement's entries, which
   changes the files' format and costs a second sync for each late entry.
@@ -51,8 +48,9 @@ SPEC.md is a brief, so these were decided without the owner.
   sign again, and runs from it.
 - A day is marked `DOWNTIME` only if one outage spans it. It's empty, unless entries for it came
   before it was sealed: within the grace, or stamped ahead of time.
-- If the system's clock is over 366 days past the open day's end, the logger seals nothing and takes
-  nothing until the clock is right, or it's run with a larger `--max-gap DAYS`.
+- If the system's clock is more than `--max-gap` whole days past the open day's end, the logger seals
+  nothing and takes nothing until the clock is right, or it's run with a larger `--max-gap DAYS`.
+  That's 14 unless it's given, also on the first run after `begin --from`. A smaller jump is believed.
 - While the disk is full or failing, a running logger answers `failed` and keeps trying. At startup it
   exits instead, as it does if open.log is older than the sealed days. It ignores SIGHUP.
 - If open.log is deleted, changed or replaced while the logger runs, it's written anew from memory

@@ -112,7 +112,9 @@ test "on any voyage, each entry is in the day that has its time, and sealed days
 ) {
   set_time_limit(120s)
   aboard(() => {
-    _ = set_sail("+00:00")
+    // The voyage ends with a jump of up to five weeks.
+    options = "--max-gap 366"
+    _ = set_sail("+00:00", options)
     var logged = List<Moment>(), sealed = Map<Text, Text>()
     for action in actions {
       match action {
@@ -132,7 +134,7 @@ test "on any voyage, each entry is in the day that has its time, and sealed days
         :power_cut(hours) => {
           power_loss()
           move_clock(1h * hours * 2)
-          _ = start_logger()
+          _ = start_logger(options)
         }
       }
 

@@ -50,7 +50,7 @@ data Begin {
 
 data Run {
   grace: logbook.Grace = 1m,  // how long a day stays open after its end
-  max_gap: u32 = 366,         // the most days of downtime to believe
+  max_gap: u32 = 14,          // the most days of downtime to believe
 }
 
 data NewEntry {

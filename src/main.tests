@@ -246,17 +246,18 @@ test "a system clock that's far ahead seals nothing, unless the operator vouches
   })
 }
 
-test "by default 366 days of downtime are believed, and a grace is at most 24 hours" {
+test "a year of downtime is believed if --max-gap allows it, and a grace is at most 24 hours" {
   set_time_limit(120s)
   aboard(() => {
     expect shiplog("begin +00:00") == CommandResult {}
     expect shiplog("run --grace 24h1s").exit_code == 2
     move_clock(time_until("2027-03-02T00:00:01Z") + 24h * 367)
-    expect shiplog("run").stderr.ends_with("run with --max-gap 367\n") and file_names().is_empty()
+    expect shiplog("run --max-gap 366").stderr.ends_with("run with --max-gap 367\n")
+    expect file_names().is_empty()
     move_clock(-1h)
 
     // The simulated disk needs more time for a year of files than `start_logger` allows.
-    logger = scenarios.start_command("voyage run")
+    logger = scenarios.start_command("voyage run --max-gap 366")
     expect scenarios.becomes_true(2m, () => logger.stderr().contains("ready"))
     expect file_names().size == 367
   })

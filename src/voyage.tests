@@ -16,9 +16,9 @@ pub fn start_logger(options: Str = "") -> HostProcess {
 }
 
 // Begins a voyage at the midnight before, and starts its logger.
-pub fn set_sail(zone: Str) -> HostProcess {
+pub fn set_sail(zone: Str, options: Str = "") -> HostProcess {
   expect shiplog("begin {zone} --from 2027-03-01T00:00:00{zone}") == CommandResult {}
-  start_logger()
+  start_logger(options)
 }
 
 // Begins a voyage at this time, with the system's clock set to it.
