@@ -194,3 +194,73 @@ test "a day is found changed if a replacement character in it becomes bytes that
   folder.save(first, changed)
   expect check(folder).problems.has("0001_1970-01-01.log: it has changed since it was sealed")
 }
+
+type LateId = Int where 0 <= it <= 4
+type SealedDay = Int where 0 <= it <= 1
+
+// `put_back` picks any version that the supplement has had. `cut` spares its first line.
+type Mishap = delete | cut(Size) | drop_line(Size) | put_back(Size)
+type Step = send(List<(SealedDay, LateId)>) | restart | seal | harm(SealedDay, Mishap)
+
+const supplement_names = ["0001_1970-01-01.supplement.log", "0002_1970-01-02.supplement.log"]
+
+fn supplement_text(folder: io.Folder, day: SealedDay) -> Text {
+  folder.read_text("days/{supplement_names[day]}") catch io.Error { reason: :missing, .. } { "" }
+}
+
+// Returns what a mishap leaves of a supplement, given all its versions so far.
+fn after_mishap(mishap: Mishap, text: Str, versions: [Text]) -> Text? {
+  (heading, some(rest)) = text.cut('\n') else {
+    return if mishap is :put_back(version) { versions[version % versions.size] } else { none }
+  }
+
+  match mishap {
+    :delete => none
+    :cut(at) => "{heading}\n{rest.first_bytes(at % (rest.size + 1))}"
+    :drop_line(line) => {
+      var lines = rest.split('\n').list()
+      _ = lines.remove(line % lines.size)
+      "{heading}\n{lines.join("\n")}"
+    }
+    :put_back(version) => versions[version % versions.size]
+  }
+}
+
+test "whatever befalls the supplements, just those that lack an acknowledged entry are reported" (
+  steps: List<Step>,
+) {
+  policy = Policy { grace: 0s, max_gap_days: 9 }
+  folder = io.Folder.open_or_create("log")
+  logbook.begin(folder, 0, 0)
+  var log = Logbook.open(folder), now = 2 * full_day
+  log.catch_up(now, policy)
+
+  var acknowledged = List<(SealedDay, LateId)>(), versions = List.filled(2, List<Text>())
+  for step in [Step.send([(0, 0), (1, 0)])] + steps {
+    match step {
+      :send(batch) => {
+        entries = batch.map(((day, id)) => Entry { ..fog(day * full_day), id: "e{id}" })
+        outcomes = log.submit(entries.map(entry => :entry(entry)), now)
+        expect outcomes.all(outcome => outcome is :late(_) | :already)
+        acknowledged.extend(batch)
+        for (day, _) in batch { versions[day].push(supplement_text(folder, day)) }
+      }
+      :restart => log = Logbook.open(folder)
+      :seal => {
+        now += full_day
+        log.catch_up(now, policy)
+      }
+      :harm(day, mishap) => {
+        path = "days/{supplement_names[day]}"
+        left = after_mishap(mishap, supplement_text(folder, day), versions[day])
+        folder.remove(path)
+        if left is some(text) { folder.save(path, text) }
+      }
+    }
+
+    lost =
+      acknowledged.filter(((day, id)) => not supplement_text(folder, day).contains(" e{id} Fog"))
+    expect Set.of(check(folder).problems.map(problem => copy problem.cut(':').0))
+      == Set.of(lost.map(((day, _)) => copy supplement_names[day]))
+  }
+}
