@@ -93,7 +93,7 @@ pub type Journal {
   claim is_journal_name(@name)
 
 pub spec fn is_journal_name(name: Str) -> Bool {
-  name == "open.log" or name.ends_with(".supplement.log")
+  name == "open.log" or name == "receipts.log" or name.ends_with(".supplement.log")
 }
 
 pub spec fn Journal.is_saved(self) -> Bool { @unsaved.size == 0 }

@@ -1,0 +1,131 @@
+// The journal that says which entries each supplement has to have. It has a receipt for each entry,
+// since a count couldn't tell a lost entry that's sent again from a new one.
+import io
+import sha256
+import ./journal { Contents, Damaged, Journal, Unreadable }
+import ./ship_time { Instant, utc }
+
+pub const name = "receipts.log"
+const heading = "receipts for late entries"
+
+pub type Fingerprint = Int where 0 <= it < 1 << 60
+
+// Identifies the entry on a supplement's line, whenever that was written.
+pub fn fingerprint(line: Str) -> Fingerprint {
+  (_, entry) = line.cut(' ')
+  Int((sha256.sha256(entry else "").be64(0) else panic("a digest has 32 bytes")) >> 4)
+}
+
+// An entry is `filed` once it's durable in its supplement, until a person accepts that it's `lost`.
+pub type Standing = filed | lost
+
+// What the receipts say, by the supplements' names.
+pub type Ledger { standings: Map<Text, Map<Fingerprint, Standing>> = Map() }
+
+pub fn Ledger.supplements(self) -> List<Text> { @standings.keys() }
+
+pub fn Ledger.standing(self, supplement: Str, entry: Fingerprint) -> Standing? {
+  try (try @standings.get(supplement)).get(entry)
+}
+
+// Returns the entries with this standing that aren't `present`.
+pub fn Ledger.absent(
+  self,
+  supplement: Str,
+  standing: Standing,
+  present: Set<Fingerprint>,
+) -> List<Fingerprint> {
+  standings = @standings.get(supplement) else return []
+  standings.filter((entry, its) => its == standing and not present.has(entry)).keys()
+}
+
+fn Ledger.set(edit self, supplement: Str, standing: Standing, entries: [Fingerprint]) {
+  edit standings = @standings.get_or_insert(supplement, Map())
+  for entry in entries { standings[entry] = standing }
+}
+
+// A line is TIME STANDING SUPPLEMENT FINGERPRINT...
+fn parse_line(line: Str) -> (Standing, Str, List<Fingerprint>)? {
+  words = line.split(' ').list()
+  [_, standing, supplement, ..] = words else return none
+  var entries = List<Fingerprint>()
+  for word in words[3..] { entries.push(try Fingerprint.of(try word.parse_digits(16))) }
+  (try Standing.from_name(standing), supplement, entries)
+}
+
+pub data Found { contents: Contents, ledger: Ledger }
+
+// A folder that's from before there were receipts has no such file.
+pub fn load(folder: io.Folder) -> Found {
+  contents = journal.load(folder, name) catch io.Error { reason: :missing, .. } {
+    Contents { heading }
+  }
+
+  if contents.heading != heading { fail Damaged { name, problem: "it's another file" } }
+  var ledger = Ledger {}
+  for line in contents.lines {
+    (standing, supplement, entries) = parse_line(line)
+      else fail Damaged { name, problem: "this line doesn't belong: {line}" }
+    ledger.set(supplement, standing, entries)
+  }
+
+  Found { contents, ledger }
+}
+
+// After any failure this may be ahead of the disk, so drop it and open the file again.
+pub type Receipts { pub readonly ledger: Ledger, file: Journal }
+
+pub fn Receipts.open(folder: io.Folder) -> Receipts {
+  var receipts = Receipts.take_up(folder)
+  receipts.file.commit(folder)
+  receipts
+}
+
+// Returns what can be read of the file, to be written anew at the next commit. A ruined file
+// mustn't stop today's log, so it's set aside, and `verify` reports it there.
+fn Receipts.take_up(folder: io.Folder) -> Receipts {
+  found = load(folder) catch Damaged(_) {
+    lines = folder.read(name).split('\n').filter(raw => not raw.is_empty())
+    unreadable = lines.map(raw => Unreadable { raw: copy raw, flaw: :damaged })
+    Found { contents: Contents { heading, unreadable }, ledger: Ledger {} }
+  }
+
+  journal.set_aside(folder, name, found.contents.unreadable)
+  var file = Journal.new(name, heading, may_replace: true)
+  for line in found.contents.lines { file.add(line) }
+  Receipts { ledger: take found.ledger, file }
+}
+
+// Gives these entries this standing, and adds a line for those that didn't have it.
+pub fn Receipts.record(
+  edit self,
+  supplement: Str,
+  standing: Standing,
+  entries: [Fingerprint],
+  now: Instant,
+) {
+  news = entries.filter(entry => @ledger.standing(supplement, entry) != standing)
+  if news.is_empty() { return }
+
+  @file.add("{utc(now)} {standing.name} {supplement} {news.map(entry => entry.hex(15)).join(" ")}")
+  @ledger.set(supplement, standing, news)
+}
+
+// Makes all that was recorded durable. If someone has changed the file, it's written anew with both
+// what it has now and what's in memory.
+pub fn Receipts.commit(edit self, folder: io.Folder, now: Instant) {
+  claim if succeeds { Journal.commit returned _ and @file.is_saved() }
+
+  @file.commit(folder) catch io.Error { reason: :changed, .. } {
+    var mended = Receipts.take_up(folder)
+    for supplement in @ledger.supplements() {
+      for standing in Standing.all {
+        mended.record(supplement, standing, @ledger.absent(supplement, standing, Set()), now)
+      }
+    }
+
+    mended.file.commit(folder)
+    self = mended
+    Log.line("someone changed {name}, so it was mended from memory")
+  }
+}

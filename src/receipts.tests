@@ -1,0 +1,69 @@
+import system { FakeDisk, FakeLog }
+
+with Fs, Disk, FileInfo, FileControl = FakeDisk.new(), Log = FakeLog.new()
+
+test "a fingerprint is of the entry, and not of when it came" {
+  entry = "entry 2030-03-01T10:00:00.000+00:00 a Fire drill"
+
+  // This is on the disk, so it has to stay as it is.
+  expect fingerprint("{each("noon", "dusk")} {entry}").hex(15) == "122a6e747b8ed23"
+  expect fingerprint("noon {entry}s") != fingerprint("noon {entry}")
+}
+
+type Few = Int where 0 <= it <= 2
+
+// `put_back` picks any version that the file has had.
+type Step = record(Few, Standing, List<Few>) | restart | delete | cut(Size) | put_back(Size)
+
+test "the file says what was last recorded of each entry, whatever befalls it in a run" (
+  steps: List<Step>,
+) {
+  folder = io.Folder.open_or_create("log")
+  var receipts = Receipts.open(folder), model = Map<(Few, Few), Standing>()
+  var versions = List<List<u8>>()
+  for step in steps {
+    bytes = folder.read(name)
+    versions.push(bytes)
+    match step {
+      :record(day, standing, entries) => {
+        receipts.record("day{day}", standing, entries.map(entry => Fingerprint(entry)), 0)
+        for entry in entries { model[(day, entry)] = standing }
+      }
+      :restart => receipts = Receipts.open(folder)
+      :delete => folder.remove(name)
+      :cut(at) => folder.save(name, bytes[..at % bytes.size])
+      :put_back(version) => folder.save(name, versions[version % versions.size])
+    }
+
+    receipts.commit(folder, 0)
+    ledger = load(folder).ledger
+    for day in 0..=2 {
+      for entry in 0..=2 {
+        expect ledger.standing("day{day}", entry) == model.get((day, entry))
+      }
+    }
+  }
+}
+
+test "a copy that's put back in a run keeps the receipts that the logger didn't have" {
+  folder = io.Folder.open_or_create("log")
+  var receipts = Receipts.open(folder)
+  receipts.record("day", :filed, [1], 0)
+  receipts.commit(folder, 0)
+  folder.rename(name, "backup")
+
+  receipts = Receipts.open(folder)
+  receipts.record("day", :filed, [2], 0)
+  folder.rename("backup", name)
+  receipts.commit(folder, 0)
+  expect load(folder).ledger.absent("day", :filed, Set()) == [1, 2]
+}
+
+test "a ruined file is set aside" {
+  folder = io.Folder.open_or_create("log")
+  folder.save(name, "ruined\n")
+  expect load(folder) fails Damaged { .. }
+  _ = Receipts.open(folder)
+  expect folder.read_text(journal.unreadable_name) == "DAMAGED receipts.log: ruined\n"
+  expect load(folder).ledger.supplements().is_empty()
+}
