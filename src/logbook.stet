@@ -8,6 +8,7 @@ import ./history { History }
 import ./journal { Damaged, Journal }
 import ./open_file { Record, records_in }
 import ./outage { Cause, Outage }
+import ./receipts { Receipts }
 import ./ship_time { Instant, Zone }
 import ./supplements { Supplements }
 
@@ -33,6 +34,7 @@ pub type Logbook {
   pub readonly book: Book,
   file: Journal,
   late: Supplements = Supplements.new(),
+  receipts: Receipts,
   last_sign: Instant,        // the latest time at which the logger is known to have been alive
   absence: Cause?,           // why the last run ended, until that's been recorded
   opening: ProofOnly<Book>,  // what the file's heading stands for
@@ -58,6 +60,7 @@ pub fn Logbook.open(folder: io.Folder) -> Logbook {
     folder,
     book: state.book,
     file,
+    receipts: Receipts.open(folder),
     last_sign: state.last_sign,
     absence: state.ending,
     opening: state.opening,
@@ -233,7 +236,8 @@ pub fn Logbook.submit(edit self, changes: [Change], now: Instant) -> List<Outcom
   }
 
   @save()
-  @late.commit(@folder)
+  @late.commit(@folder, edit @receipts, now)
+  @receipts.commit(@folder, now)
   outcomes
 }
 

@@ -20,7 +20,11 @@ pub fn fingerprint(line: Str) -> Fingerprint {
 pub type Standing = filed | lost
 
 // What the receipts say, by the supplements' names.
-pub type Ledger { standings: Map<Text, Map<Fingerprint, Standing>> = Map() }
+pub type Ledger { standings: Map<Text, Map<Fingerprint, Standing>> }
+
+pub fn Ledger.new() -> Ledger { Ledger { standings: Map() } }
+
+pub fn Ledger.has(self, supplement: Str) -> Bool { @standings.has(supplement) }
 
 pub fn Ledger.supplements(self) -> List<Text> { @standings.keys() }
 
@@ -62,7 +66,7 @@ pub fn load(folder: io.Folder) -> Found {
   }
 
   if contents.heading != heading { fail Damaged { name, problem: "it's another file" } }
-  var ledger = Ledger {}
+  var ledger = Ledger.new()
   for line in contents.lines {
     (standing, supplement, entries) = parse_line(line)
       else fail Damaged { name, problem: "this line doesn't belong: {line}" }
@@ -87,7 +91,7 @@ fn Receipts.take_up(folder: io.Folder) -> Receipts {
   found = load(folder) catch Damaged(_) {
     lines = folder.read(name).split('\n').filter(raw => not raw.is_empty())
     unreadable = lines.map(raw => Unreadable { raw: copy raw, flaw: :damaged })
-    Found { contents: Contents { heading, unreadable }, ledger: Ledger {} }
+    Found { contents: Contents { heading, unreadable }, ledger: Ledger.new() }
   }
 
   journal.set_aside(folder, name, found.contents.unreadable)

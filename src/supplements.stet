@@ -5,6 +5,7 @@ import ./calendar { Order, zone_under }
 import ./day_file { Heading, Link, Sealed }
 import ./entry { Entry }
 import ./journal { Contents, Damaged, Journal }
+import ./receipts { Fingerprint, Receipts, fingerprint }
 import ./ship_time { Instant, stamp, utc }
 
 fn heading_for(day: Link) -> Text { "supplement to {day.line()}" }
@@ -21,6 +22,20 @@ pub fn entries_in(name: Str, contents: Contents, day: Link) -> List<Entry> {
       fail Damaged { name, problem: "this line doesn't belong: {line}" }
     }
   })
+}
+
+// Returns the entries that can be read in a supplement, without a look at its day.
+pub fn present_in(folder: io.Folder, supplement: Str) -> Set<Fingerprint> {
+  contents = journal.load(folder, archive.path_of(supplement)) catch e {
+    if e is Damaged(_) | io.Error(io.Error { reason: :missing, .. }) { return Set() }
+    fail e
+  }
+
+  Set.of(fingerprints_in(contents))
+}
+
+fn fingerprints_in(contents: Contents) -> List<Fingerprint> {
+  contents.lines.map(line => fingerprint(line))
 }
 
 // Sets aside the lines that a crash tore. Trouble with an old day mustn't stop today's log.
@@ -43,6 +58,7 @@ type Shelf {
   entries: Set<Entry>,
   supplement: Journal?,
   day_stat: io.Stat?,
+  needs_receipt: List<Fingerprint> = [],  // what the supplement was found with, or has gained since
 }
 
 fn Shelf.load(folder: io.Folder, take day: Sealed) -> Shelf {
@@ -68,6 +84,7 @@ fn Shelf.load(folder: io.Folder, take day: Sealed) -> Shelf {
     contents = journal.load(folder, name)
     shelf.entries.extend(entries_in(name, contents, shelf.link))
     shelf.supplement = Journal.resume(folder, name, contents)
+    shelf.needs_receipt = fingerprints_in(contents)
   }
 
   shelf
@@ -110,7 +127,9 @@ fn Shelf.add(edit self, entry: Entry, now: Instant) -> Bool {
   if not @entries.add(entry) { return false }
   var file = @supplement.take()
     else Journal.new(archive.path_of(@heading.supplement_name()), heading_for(@link))
-  file.add(@line_for(entry, now))
+  line = @line_for(entry, now)
+  file.add(line)
+  @needs_receipt.push(fingerprint(line))
   @supplement = file
   true
 }
@@ -194,8 +213,9 @@ pub fn Supplements.has_order(edit self, folder: io.Folder, order: Order) -> Bool
   @find(folder, order.at) is some(position) and @shelves[position].orders.has(order)
 }
 
-// Makes all that was filed durable. After a failure, start again with a new Supplements.
-pub fn Supplements.commit(edit self, folder: io.Folder) {
+// Makes all that was filed durable, and then records it in `receipts`, for the caller to commit.
+// After a failure, start again with a new Supplements.
+pub fn Supplements.commit(edit self, folder: io.Folder, edit receipts: Receipts, now: Instant) {
   // Every supplement is committed, even one whose shelf is then let go.
   claim if succeeds {
     Journal.commit.calls.size == (old @shelves).count(shelf => shelf.supplement is not none)
@@ -204,6 +224,8 @@ pub fn Supplements.commit(edit self, folder: io.Folder) {
 
   for edit shelf in @shelves {
     if edit shelf.supplement is some(file) { file.commit(folder) }
+    entries = replace(edit shelf.needs_receipt, [])
+    receipts.record(shelf.heading.supplement_name(), :filed, entries, now)
   }
 
   @search = none

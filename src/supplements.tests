@@ -196,7 +196,8 @@ test "the days that were used longest ago are let go, and read again when they'r
   entries = List.filled_by(7, day => Entry { at: (day + 1) * full_day, id: "a", text: "Fog" })
   var late = Supplements.new()
   for entry in entries { expect late.file(folder, entry, 0) is :filed(_) }
-  late.commit(folder)
+  var receipts = Receipts.open(folder)
+  late.commit(folder, edit receipts, 0)
 
   (max_entries, oldest_kept) = each((7, 1), (5, 3), (0, 4))
   late.let_go(max_entries)

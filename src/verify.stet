@@ -6,6 +6,7 @@ import ./day_file { Link, Number, Sealed }
 import ./entry { Entry }
 import ./journal { Contents, Damaged }
 import ./open_file
+import ./receipts { Ledger }
 import ./ship_time { Instant, length_text }
 import ./supplements
 
@@ -28,15 +29,18 @@ pub fn check(folder: io.Folder) -> Report {
     if state.is_older_than(file.number) { report.fault(file.name, "it's newer than the open day") }
   }
 
+  // An entry is in its supplement before it has a receipt, so the receipts are read first.
+  ledger = report.read_receipts(folder)
   var tail: Tail? = none
   for day_files in files.chunks_by(file => file.number) {
-    report.check_day(folder, day_files, edit tail)
+    report.check_day(folder, day_files, ledger, edit tail)
   }
 
   book = state.book
   report.check_follows(open_file.name, book.number, book.calendar.start, book.follows, tail)
   report.check_readable(open_file.name, contents)
   report.rows.push("{open_file.name}  day {book.number}  entries {book.entries.size}")
+  for name in ledger.supplements() { report.check_complete(folder, name, ledger) }
 
   // This comes last, since a logger that's starting moves lines here from the other files.
   if folder.exists(journal.unreadable_name) {
@@ -55,7 +59,13 @@ pub fn check(folder: io.Folder) -> Report {
 fn Report.fault(edit self, name: Str, problem: Str) { @problems.push("{name}: {problem}") }
 
 // `files` are all those that have one day's number.
-fn Report.check_day(edit self, folder: io.Folder, files: [Listed], edit tail: Tail?) {
+fn Report.check_day(
+  edit self,
+  folder: io.Folder,
+  files: [Listed],
+  ledger: Ledger,
+  edit tail: Tail?,
+) {
   file = files.first_where(each => not each.is_supplement())
     else return @fault(files[0].name, "its day's file is missing")
 
@@ -70,7 +80,7 @@ fn Report.check_day(edit self, folder: io.Folder, files: [Listed], edit tail: Ta
   var late = List<Entry>()
   for other in files {
     if other.name == heading.supplement_name() {
-      late = @read_supplement(folder, other.name, day.link)
+      late = @read_supplement(folder, other.name, day.link, ledger)
     } else if other.name != file.name {
       @fault(other.name, "it has the same number as {file.name}")
     }
@@ -114,20 +124,49 @@ fn Report.check_entries(edit self, day: Sealed, late: [Entry]) {
   }
 }
 
-fn Report.read_supplement(edit self, folder: io.Folder, name: Str, day: Link) -> List<Entry> {
+fn Report.read_supplement(
+  edit self,
+  folder: io.Folder,
+  name: Str,
+  day: Link,
+  ledger: Ledger,
+) -> List<Entry> {
   {
     contents = journal.load(folder, archive.path_of(name))
     @check_readable(name, contents)
 
-    // A supplement is first saved whole, with the entry that called for it.
-    if contents.lines.is_empty() and contents.unreadable.all(line => line.flaw is :unfinished) {
-      @fault(name, "its entries are gone")
-    }
+    // A supplement is first saved whole, with the entry that called for it. If it has receipts,
+    // they tell what's lost.
+    is_empty =
+      contents.lines.is_empty() and contents.unreadable.all(line => line.flaw is :unfinished)
+    if is_empty and not ledger.has(name) { @fault(name, "its entries are gone") }
 
     supplements.entries_in(name, contents, day)
   } catch Damaged(damage) {
     @fault(name, damage.problem)
     []
+  }
+}
+
+fn Report.read_receipts(edit self, folder: io.Folder) -> Ledger {
+  found = receipts.load(folder) catch Damaged(damage) {
+    @fault(damage.name, damage.problem)
+    return Ledger.new()
+  }
+
+  // A receipt that a crash tore was for entries that hadn't been acknowledged.
+  if found.contents.unreadable.any(line => line.flaw is :damaged) {
+    @fault(receipts.name, "it has a line that fails its checksum")
+  }
+
+  take found.ledger
+}
+
+// This goes by the name and not by the listing, which may be from before the supplement was made.
+fn Report.check_complete(edit self, folder: io.Folder, name: Str, ledger: Ledger) {
+  missing = ledger.absent(name, :filed, supplements.present_in(folder, name)).size
+  if missing > 0 {
+    @fault(name, "it lacks {missing} of the entries that were filed in it")
   }
 }
 

@@ -10,6 +10,9 @@ const first = "days/0001_1970-01-01.log"
 const second = "days/0002_1970-01-02.log"
 const supplement = "days/0001_1970-01-01.supplement.log"
 
+const one_is_lost =
+  "0001_1970-01-01.supplement.log: it lacks 1 of the entries that were filed in it"
+
 fn fog(at: Instant) -> Entry { Entry { at, id: "a", text: "Fog" } }
 
 // Returns a voyage with two sealed days, and a late entry for the first.
@@ -92,8 +95,9 @@ test "a damaged line is a problem, and an unfinished one isn't" {
   folder.save(name, folder.read_text(name) + "0123abcd 1970")
   expect check(folder).problems.is_empty()
   replace_in(folder, name, "Fog", "Sun")
-  expect check(folder).problems
-    == ["{name.trim_prefix("days/")}: it has a line that fails its checksum"]
+  var expected: List<Text> = ["{name.trim_prefix("days/")}: it has a line that fails its checksum"]
+  if name == supplement { expected.push(one_is_lost) }
+  expect check(folder).problems == expected
 }
 
 test "a damaged line is still a problem after a restart, until a person has dealt with it" {
@@ -138,6 +142,9 @@ test "a supplement that's cut back to its first line is found" {
   folder = sound_voyage()
   folder.save(supplement, folder.read_text(supplement).lines()[0] + each("", "\n", "\n0123"))
   if each(false, true) { _ = Logbook.open(folder) }
+  expect check(folder).problems == [one_is_lost]
+
+  folder.remove(receipts.name)
   expect check(folder).problems == ["0001_1970-01-01.supplement.log: its entries are gone"]
 }
 
@@ -146,15 +153,10 @@ test "a supplement whose day is gone is found" {
     == "0001_1970-01-01.supplement.log: its day's file is missing"
 }
 
-// No other file says how long a journal should be. README.md tells the user so.
-test "the check stops short of a supplement that's deleted, or a journal that loses whole lines" {
+// No other file says how long open.log should be. README.md tells the user so.
+test "the check stops short of an open.log that loses whole lines" {
   folder = sound_voyage()
-  if each(false, true) {
-    folder.remove(supplement)
-  } else {
-    folder.save("open.log", folder.read_text("open.log").lines()[0] + "\n")
-  }
-
+  folder.save("open.log", folder.read_text("open.log").lines()[0] + "\n")
   expect check(folder).problems.is_empty()
 }
 
