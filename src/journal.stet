@@ -34,8 +34,15 @@ fn checked(heading: Str, raw: [u8]) -> Text? {
   if sum == checksum(heading, line) { line } else { none }
 }
 
-pub fn load(folder: io.Folder, name: Str) -> Contents {
+fn first_line(heading: Str) -> Text { "{checksum("", heading)} {heading}\n" }
+
+// A file that was cut within its first line is read as having no lines, if that's `expected`.
+pub fn load(folder: io.Folder, name: Str, expected: Str? = none) -> Contents {
   bytes = folder.read(name)
+  if expected is some(known) and first_line(known).bytes.starts_with(bytes) {
+    return Contents { heading: known }
+  }
+
   (first, rest) = bytes.cut('\n')
   heading = checked("", first) else fail Damaged { name, problem: "its first line is damaged" }
 
@@ -102,7 +109,7 @@ pub spec fn Journal.is_saved(self) -> Bool { @unsaved.size == 0 }
 pub fn Journal.new(name: Str, heading: Str, may_replace: Bool = false) -> Journal {
   proved require is_journal_name(name)
 
-  Journal { name, heading, may_replace, unsaved: "{checksum("", heading)} {heading}\n" }
+  Journal { name, heading, may_replace, unsaved: first_line(heading) }
 }
 
 // Goes on with a file that an earlier run wrote. It's written anew even if it's all readable, since

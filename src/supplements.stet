@@ -10,6 +10,11 @@ import ./ship_time { Instant, stamp, utc }
 
 fn heading_for(day: Link) -> Text { "supplement to {day.line()}" }
 
+// Reads a day's supplement, however short it's been cut.
+pub fn load(folder: io.Folder, name: Str, day: Link) -> Contents {
+  journal.load(folder, name, heading_for(day))
+}
+
 // Returns the entries in a supplement, which has to be the one for this day.
 pub fn entries_in(name: Str, contents: Contents, day: Link) -> List<Entry> {
   if contents.heading != heading_for(day) {
@@ -81,7 +86,7 @@ fn Shelf.load(folder: io.Folder, take day: Sealed) -> Shelf {
   var shelf = Shelf { heading, link, orders, entries: Set.of(entries), supplement: none, day_stat }
   name = archive.path_of(shelf.heading.supplement_name())
   if folder.exists(name) {
-    contents = journal.load(folder, name)
+    contents = load(folder, name, shelf.link)
     shelf.entries.extend(entries_in(name, contents, shelf.link))
     shelf.supplement = Journal.resume(folder, name, contents)
     shelf.needs_receipt = fingerprints_in(contents)

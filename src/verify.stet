@@ -132,7 +132,7 @@ fn Report.read_supplement(
   ledger: Ledger,
 ) -> List<Entry> {
   {
-    contents = journal.load(folder, archive.path_of(name))
+    contents = supplements.load(folder, archive.path_of(name), day)
     @check_readable(name, contents)
 
     // A supplement is first saved whole, with the entry that called for it. If it has receipts,

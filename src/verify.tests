@@ -148,6 +148,16 @@ test "a supplement that's cut back to its first line is found" {
   expect check(folder).problems == ["0001_1970-01-01.supplement.log: its entries are gone"]
 }
 
+test "a supplement that's cut within its first line is reported, and still takes entries" {
+  folder = sound_voyage()
+  folder.save(supplement, folder.read(supplement)[..each(0, 1, 40)])
+  expect check(folder).problems == [one_is_lost]
+
+  var log = Logbook.open(folder)
+  expect log.submit([:entry(fog(1))], 2 * full_day)[0] is :late(_)
+  expect check(folder).problems == [one_is_lost]
+}
+
 test "a supplement whose day is gone is found" {
   expect problems_after(folder => folder.remove(first))[0]
     == "0001_1970-01-01.supplement.log: its day's file is missing"
@@ -200,7 +210,7 @@ test "a day is found changed if a replacement character in it becomes bytes that
 type LateId = Int where 0 <= it <= 4
 type SealedDay = Int where 0 <= it <= 1
 
-// `put_back` picks any version that the supplement has had. `cut` spares its first line.
+// `put_back` picks any version that the supplement has had.
 type Mishap = delete | cut(Size) | drop_line(Size) | put_back(Size)
 type Step = send(List<(SealedDay, LateId)>) | restart | seal | harm(SealedDay, Mishap)
 
@@ -212,17 +222,13 @@ fn supplement_text(folder: io.Folder, day: SealedDay) -> Text {
 
 // Returns what a mishap leaves of a supplement, given all its versions so far.
 fn after_mishap(mishap: Mishap, text: Str, versions: [Text]) -> Text? {
-  (heading, some(rest)) = text.cut('\n') else {
-    return if mishap is :put_back(version) { versions[version % versions.size] } else { none }
-  }
-
   match mishap {
     :delete => none
-    :cut(at) => "{heading}\n{rest.first_bytes(at % (rest.size + 1))}"
+    :cut(at) => text.first_bytes(at % (text.size + 1))
     :drop_line(line) => {
-      var lines = rest.split('\n').list()
-      _ = lines.remove(line % lines.size)
-      "{heading}\n{lines.join("\n")}"
+      var lines = text.split('\n').list()
+      if lines.size > 1 { _ = lines.remove(1 + line % (lines.size - 1)) }
+      lines.join("\n")
     }
     :put_back(version) => versions[version % versions.size]
   }
