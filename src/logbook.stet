@@ -47,20 +47,24 @@ pub type Logbook {
 pub fn Logbook.open(folder: io.Folder) -> Logbook {
   contents = journal.load(folder, open_file.name)
   state = open_file.replay(contents)
+  var receipts = Receipts.open(folder)
   for file in archive.list(folder) {
     if state.is_older_than(file.number) {
       fail Damaged { name: open_file.name, problem: "it's older than {archive.path_of(file.name)}" }
     }
 
-    if file.is_supplement() { supplements.tidy(folder, archive.path_of(file.name)) }
+    if file.is_supplement() {
+      supplements.tidy(folder, file.name, edit receipts, state.last_sign)
+    }
   }
 
+  receipts.commit(folder, state.last_sign)
   file = Journal.resume(folder, open_file.name, contents)
   var logbook = Logbook {
     folder,
     book: state.book,
     file,
-    receipts: Receipts.open(folder),
+    receipts,
     last_sign: state.last_sign,
     absence: state.ending,
     opening: state.opening,

@@ -43,15 +43,28 @@ fn fingerprints_in(contents: Contents) -> List<Fingerprint> {
   contents.lines.map(line => fingerprint(line))
 }
 
-// Sets aside the lines that a crash tore. Trouble with an old day mustn't stop today's log.
-pub fn tidy(folder: io.Folder, name: Str) {
-  proved require journal.is_journal_name(name)
+// Sets aside the lines that a crash tore, and records the entries that have no receipt, for the
+// caller to commit. A supplement that can't be read mustn't stop today's log.
+pub fn tidy(folder: io.Folder, supplement: Str, edit receipts: Receipts, now: Instant) {
+  proved require journal.is_journal_name(archive.path_of(supplement))
 
-  _ = {
-    contents = journal.load(folder, name)
-    if not contents.unreadable.is_empty() { _ = Journal.resume(folder, name, contents) }
-  } catch e {
-    Log.line("can't check a supplement: {e}")
+  name = archive.path_of(supplement)
+  contents = journal.load(folder, name) catch e { return Log.line("can't check a supplement: {e}") }
+
+  // Another day's file under this name mustn't get receipts that the right one would then lack.
+  day = Link { name: supplement.replace(".supplement", ""), digest: "" }
+  entries = if contents.heading.starts_with(heading_for(day)) {
+    fingerprints_in(contents)
+  } else {
+    []
+  }
+
+  if entries.any(entry => receipts.ledger.standing(supplement, entry) != :filed) {
+    // They have to be on the disk first. A file that the logger may not write has none in doubt.
+    _ = Journal.resume(folder, name, contents) catch io.Error { reason: :denied, .. } {}
+    receipts.record(supplement, :filed, entries, now)
+  } else if not contents.unreadable.is_empty() {
+    _ = Journal.resume(folder, name, contents) catch e { Log.line("can't mend a supplement: {e}") }
   }
 }
 
