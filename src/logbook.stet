@@ -23,6 +23,7 @@ pub fn begin(folder: io.Folder, start: Instant, zone: Zone) {
   folder.make_folders(archive.folder_name)
   if folder.exists(open_file.name) or not archive.list(folder).is_empty() { fail AlreadyBegun {} }
 
+  receipts.begin(folder)
   var file = open_file.journal_of(Book.first(start, zone), start)
   Record.stopped.add_to(edit file, start)
   file.commit(folder)
@@ -45,9 +46,11 @@ pub type Logbook {
 
 // Picks up where the last run left off, and finishes a day that it left half closed.
 pub fn Logbook.open(folder: io.Folder) -> Logbook {
-  contents = journal.load(folder, open_file.name)
+  found = journal.load(folder, open_file.name)
+  had_receipts = not open_file.is_old_format(found)
+  contents = open_file.upgraded(found)
   state = open_file.replay(contents)
-  var receipts = Receipts.open(folder)
+  var receipts = Receipts.open(folder, is_needed: had_receipts)
   for file in archive.list(folder) {
     if state.is_older_than(file.number) {
       fail Damaged { name: open_file.name, problem: "it's older than {archive.path_of(file.name)}" }

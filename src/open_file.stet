@@ -58,6 +58,21 @@ pub proof fn records_read_back(record: Record, written: Instant) {
   }
 }
 
+// Ends the heading once the folder has receipts.log, so that deleting that file can't pass for
+// having an older folder.
+const format_mark = " format 2"
+
+pub fn is_old_format(contents: Contents) -> Bool { not contents.heading.ends_with(format_mark) }
+
+// Returns the same records, under a heading in today's format.
+pub fn upgraded(take contents: Contents) -> Contents {
+  if is_old_format(contents) and parse_heading(contents.heading) is some(book) {
+    contents.heading = heading(book)
+  }
+
+  contents
+}
+
 fn heading(book: Book) -> Text {
   calendar = book.calendar
   var text = "day {book.number} from {stamp(calendar.start, calendar.zone)}"
@@ -66,13 +81,13 @@ fn heading(book: Book) -> Text {
     text.add(" {date_text(date)} {link.line()}")
   }
 
-  text
+  text + format_mark
 }
 
 fn parse_heading(text: Str) -> Book? {
   claim if result is some(book) { History { opening: book, records: [] }.leads_to(book) }
 
-  words = text.split(' ').list()
+  words = text.trim_suffix(format_mark).split(' ').list()
   ["day", number, "from", from, "after", zone_before, ..] = words else return none
   (date_before, follows): (Date?, Link?) = match words[6..] {
     [] => (none, none)

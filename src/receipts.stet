@@ -59,9 +59,15 @@ fn parse_line(line: Str) -> (Standing, Str, List<Fingerprint>)? {
 
 pub data Found { contents: Contents, ledger: Ledger }
 
-// A folder that's from before there were receipts has no such file.
-pub fn load(folder: io.Folder) -> Found {
+pub fn begin(folder: io.Folder) {
+  var file = Journal.new(name, heading, may_replace: true)
+  file.commit(folder)
+}
+
+// The file is needed, unless the folder is from before there were receipts or they're in memory.
+pub fn load(folder: io.Folder, is_needed: Bool = true) -> Found {
   contents = journal.load(folder, name) catch io.Error { reason: :missing, .. } {
+    if is_needed { fail Damaged { name, problem: "it's missing" } }
     Contents { heading }
   }
 
@@ -79,17 +85,19 @@ pub fn load(folder: io.Folder) -> Found {
 // After any failure this may be ahead of the disk, so drop it and open the file again.
 pub type Receipts { pub readonly ledger: Ledger, file: Journal }
 
-pub fn Receipts.open(folder: io.Folder) -> Receipts {
-  var receipts = Receipts.take_up(folder)
+pub fn Receipts.open(folder: io.Folder, is_needed: Bool = true) -> Receipts {
+  var receipts = Receipts.take_up(folder, is_needed)
   receipts.file.commit(folder)
   receipts
 }
 
-// Returns what can be read of the file, to be written anew at the next commit. A ruined file
-// mustn't stop today's log, so it's set aside, and `verify` reports it there.
-fn Receipts.take_up(folder: io.Folder) -> Receipts {
-  found = load(folder) catch Damaged(_) {
-    lines = folder.read(name).split('\n').filter(raw => not raw.is_empty())
+// Returns what can be read of the file, to be written anew at the next commit. One that's ruined or
+// gone mustn't stop today's log, so word of it is set aside, and `verify` reports it there.
+fn Receipts.take_up(folder: io.Folder, is_needed: Bool) -> Receipts {
+  found = load(folder, is_needed) catch Damaged(damage) {
+    remains = folder.read(name) catch io.Error { reason: :missing, .. } { [] }
+    text = concat([if is_needed { damage.problem } else { "" }, "\n", remains])
+    lines = text.split('\n').filter(raw => not raw.is_empty())
     unreadable = lines.map(raw => Unreadable { raw: copy raw, flaw: :damaged })
     Found { contents: Contents { heading, unreadable }, ledger: Ledger.new() }
   }
@@ -121,7 +129,7 @@ pub fn Receipts.commit(edit self, folder: io.Folder, now: Instant) {
   claim if succeeds { Journal.commit returned _ and @file.is_saved() }
 
   @file.commit(folder) catch io.Error { reason: :changed, .. } {
-    var mended = Receipts.take_up(folder)
+    var mended = Receipts.take_up(folder, is_needed: false)
     for supplement in @ledger.supplements() {
       for standing in Standing.all {
         mended.record(supplement, standing, @ledger.absent(supplement, standing, Set()), now)

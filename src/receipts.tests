@@ -19,6 +19,7 @@ test "the file says what was last recorded of each entry, whatever befalls it in
   steps: List<Step>,
 ) {
   folder = io.Folder.open_or_create("log")
+  begin(folder)
   var receipts = Receipts.open(folder), model = Map<(Few, Few), Standing>()
   var versions = List<List<u8>>()
   for step in steps {
@@ -47,6 +48,7 @@ test "the file says what was last recorded of each entry, whatever befalls it in
 
 test "a copy that's put back in a run keeps the receipts that the logger didn't have" {
   folder = io.Folder.open_or_create("log")
+  begin(folder)
   var receipts = Receipts.open(folder)
   receipts.record("day", :filed, [1], 0)
   receipts.commit(folder, 0)
@@ -64,6 +66,7 @@ test "a ruined file is set aside" {
   folder.save(name, "ruined\n")
   expect load(folder) fails Damaged { .. }
   _ = Receipts.open(folder)
-  expect folder.read_text(journal.unreadable_name) == "DAMAGED receipts.log: ruined\n"
+  expect folder.read_text(journal.unreadable_name)
+    == "DAMAGED receipts.log: its first line is damaged\nDAMAGED receipts.log: ruined\n"
   expect load(folder).ledger.supplements().is_empty()
 }

@@ -58,6 +58,8 @@ fn expect_protected(folder: io.Folder) {
   folder.remove(supplement)
   expect verify.check(folder).problems
     == ["0001_1970-01-02.supplement.log: it lacks 2 of the entries that were filed in it"]
+  folder.remove("receipts.log")
+  expect verify.check(folder).problems == ["receipts.log: it's missing"]
 }
 
 test "an old folder verifies, and its supplements are protected from the logger's first run" {

@@ -30,7 +30,7 @@ pub fn check(folder: io.Folder) -> Report {
   }
 
   // An entry is in its supplement before it has a receipt, so the receipts are read first.
-  ledger = report.read_receipts(folder)
+  ledger = report.read_receipts(folder, is_needed: not open_file.is_old_format(contents))
   var tail: Tail? = none
   for day_files in files.chunks_by(file => file.number) {
     report.check_day(folder, day_files, ledger, edit tail)
@@ -148,8 +148,8 @@ fn Report.read_supplement(
   }
 }
 
-fn Report.read_receipts(edit self, folder: io.Folder) -> Ledger {
-  found = receipts.load(folder) catch Damaged(damage) {
+fn Report.read_receipts(edit self, folder: io.Folder, is_needed: Bool) -> Ledger {
+  found = receipts.load(folder, is_needed) catch Damaged(damage) {
     @fault(damage.name, damage.problem)
     return Ledger.new()
   }

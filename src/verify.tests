@@ -115,7 +115,7 @@ test "a damaged line is still a problem after a restart, until a person has deal
 
 test "a change to any byte of a journal is found, before a restart and after it" {
   folder = sound_voyage()
-  name = each(supplement, "open.log")
+  name = each(supplement, "open.log", "receipts.log")
   whole = folder.read(name)
   for index in 0..whole.size {
     var bytes = copy whole
@@ -144,7 +144,7 @@ test "a supplement that's cut back to its first line is found" {
   if each(false, true) { _ = Logbook.open(folder) }
   expect check(folder).problems == [one_is_lost]
 
-  folder.remove(receipts.name)
+  receipts.begin(folder)
   expect check(folder).problems == ["0001_1970-01-01.supplement.log: its entries are gone"]
 }
 
@@ -156,6 +156,23 @@ test "a supplement that's cut within its first line is reported, and still takes
   var log = Logbook.open(folder)
   expect log.submit([:entry(fog(1))], 2 * full_day)[0] is :late(_)
   expect check(folder).problems == [one_is_lost]
+}
+
+test "losing the receipts too doesn't hide a loss, whether or not the logger is running" {
+  folder = sound_voyage()
+  var log = Logbook.open(folder)
+  folder.remove(supplement)
+  if each(false, true) { folder.remove(receipts.name) } else { folder.save(receipts.name, "") }
+  expect check(folder).problems[0].starts_with("receipts.log: ")
+
+  if each(false, true) {
+    _ = log.submit([], 2 * full_day)
+    expect check(folder).problems == [one_is_lost]
+  } else {
+    _ = Logbook.open(folder)
+    expect check(folder).problems
+      == ["unreadable.log: it has a line of receipts.log that may have been acknowledged"]
+  }
 }
 
 test "a supplement whose day is gone is found" {
