@@ -47,7 +47,7 @@ pub fn Client.exchange(edit self, lines: [u8]) {
   io.write_stdout(output)
 }
 
-fn exit_code_for(reply: [u8]) -> u8 {
+pub fn exit_code_for(reply: [u8]) -> u8 {
   if reply.starts_with("ok") {
     acknowledged
   } else if reply.starts_with("refused") {

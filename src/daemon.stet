@@ -38,6 +38,21 @@ fn Keeper.submit(edit self, changes: [Change]) -> List<Outcome> {
   outcomes
 }
 
+fn Keeper.accept_loss(edit self, supplement: Str) -> Outcome {
+  var current = @logbook.take() else return :failed("the logger can't keep the log just now")
+  outcome = current.accept_loss(supplement, now())
+  @logbook = current
+  outcome
+}
+
+// Does the same while no logger is running, and returns the reply.
+pub fn accept_loss_alone(top: Path, supplement: Str) -> Text {
+  folder = io.Folder.open_to_edit(top)
+  _lock = lock(folder)
+  var current = Logbook.open(folder)
+  reply_to(current.accept_loss(supplement, now()))
+}
+
 // The limit is for a system clock that's set, and for a disk that recovers.
 fn Keeper.time_to_wait(self) -> Duration {
   current = @logbook else return 5s
@@ -45,11 +60,12 @@ fn Keeper.time_to_wait(self) -> Duration {
   (due - Clock.now()).clamp(0s, 1m)
 }
 
-type Parsed = change(Change) | malformed(Text)
+type Parsed = change(Change) | loss(supplement: Text) | malformed(Text)
 
 fn parse(request: Request) -> Parsed {
   line = request.line else return :malformed("the line is over {senders.max_line_bytes} bytes")
   text = line.utf8() else return :malformed("the line isn't UTF-8")
+  if text.strip_prefix("accept-loss ") is some(supplement) { return :loss(supplement) }
   :change(Change.parse(text) catch e {
     return match e {
       change.Malformed(problem) => :malformed(problem.message)
@@ -86,6 +102,7 @@ fn Keeper.answer(edit self, requests: [Request]) -> List<Text> {
   var answered = 0
   parsed.map(each => match each {
     :malformed(problem) => "refused {problem}"
+    :loss(supplement) => reply_to(@accept_loss(supplement)) catch e { "failed {e}" }
     :change(_) => {
       answered += 1
       replies[answered - 1]

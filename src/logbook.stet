@@ -199,6 +199,7 @@ pub table Refusal | message: Str {
   sealed          | "that would change a sealed day"
   no_such_day     | "that's before the voyage, or its day's file is missing or damaged"
   future          | "that's over an hour from now"
+  no_receipts     | "no entry is known to have been filed in that supplement"
 }
 
 // A sender's clock may be a little fast. An entry that's further ahead is a mistake, and if it were
@@ -293,4 +294,16 @@ fn Logbook.consider_late(edit self, change: Change, now: Instant) -> Outcome {
     :order(order) if @late.has_order(@folder, order) => :already
     :order(_) | :withdrawal(_) => :refused(:sealed)
   }
+}
+
+// A person accepts that the entries which this supplement now lacks are gone.
+pub fn Logbook.accept_loss(edit self, supplement: Str, now: Instant) -> Outcome {
+  if not @receipts.ledger.has(supplement) { return :refused(:no_receipts) }
+  missing = @receipts.ledger.absent(supplement, :filed, supplements.present_in(@folder, supplement))
+  @receipts.record(supplement, :lost, missing, now)
+  @receipts.commit(@folder, now)
+
+  // The file may come back just as it was, and its entries then need their receipts again.
+  @late.forget(supplement)
+  if missing.is_empty() { :already } else { :taken }
 }

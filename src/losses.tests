@@ -59,10 +59,38 @@ test "a supplement's lost last line is still reported after a restart and anothe
   })
 }
 
-test "new late entries don't hide that a supplement was deleted" {
-  with_two_late_entries(_ => {
+test "new late entries don't hide a loss, and accepting it covers no later one" {
+  with_two_late_entries(logger => {
     remove_file(path)
     for id in ["c", "d", "e"] { expect_filed("2030-03-01T12:00:00Z {id} Fog") }
     expect_loss()
+
+    if each(false, true) { stop(logger) }
+    expect ask("accept-loss {supplement}") == "ok"
+    expect ask("accept-loss {supplement}") == "ok already"
+    expect_sound(3)
+    expect ask("verify")
+      .contains("\nreceipts.log  a person accepted the loss of 2 from {supplement}\n")
+    remove_file(path)
+    expect_loss()
+  })
+}
+
+test "a loss is mended by sending the entries again, in any order" {
+  with_two_late_entries(_ => {
+    remove_file(path)
+    expect_filed("2030-03-01T11:00:00Z b Bilge pumped")
+    expect_loss()
+    expect_filed("2030-03-01T22:00:00+12:00 a Fire drill")
+    expect_sound(2)
+  })
+}
+
+test "a loss is accepted only for a supplement that has had entries" {
+  with_two_late_entries(logger => {
+    if each(false, true) { stop(logger) }
+    expect shiplog("accept-loss 0001_2030-03-01.log").exit_code == 2
+    result = shiplog("accept-loss 0002_2030-03-02.supplement.log")
+    expect result.exit_code == 1 and result.stdout.starts_with("refused ")
   })
 }

@@ -43,6 +43,7 @@ type Command =
   | withdraw(time: TimeText)  // withdraw the order for a time
   | status  // show the open day, and the orders that stand
   | verify  // list the days, and check that the record is continuous
+  | accept_loss(supplement: SupplementName)  // accept that the entries a supplement lacks are gone
 
 data Begin {
   from: TimeText?,  // when the voyage began, if not now
@@ -62,6 +63,9 @@ type ZoneText = Text where ship_time.parse_zone(it) is not none, "must be from -
 
 type TimeText = Text
   where ship_time.parse_instant(it) is not none, "must be like 2027-03-01T09:00:00+12:00"
+
+type SupplementName = Text
+  where archive.is_supplement_name(it), "must be like 0001_2027-03-01.supplement.log"
 
 Shiplog is cli.Cli { folder as "FOLDER", command as "COMMAND" }
 Begin is cli.Cli { from as "--from TIME" }
@@ -110,6 +114,16 @@ fn check_record(top: Path) -> u8 {
   if report.problems.is_empty() { 0 } else { 1 }
 }
 
+fn accept_loss(top: Path, socket: Path, supplement: SupplementName) -> u8 {
+  if client.can_reach(socket) {
+    return client.session(socket, logger => logger.exchange("accept-loss {supplement}\n"))
+  }
+
+  reply = daemon.accept_loss_alone(top, supplement)
+  io.write_stdout("{reply}\n")
+  client.exit_code_for(reply)
+}
+
 fn perform(top: Path, command: Command) -> u8 {
   socket: Path = "{top}/socket"
   match command {
@@ -126,6 +140,7 @@ fn perform(top: Path, command: Command) -> u8 {
       status.report(io.Folder.open_to_read(top), client.can_reach(socket), daemon.now())
     )
     :verify => return check_record(top)
+    :accept_loss(supplement) => return accept_loss(top, socket, supplement)
     :withdraw(time) => return send(socket, :withdrawal(instant_of(time)))
   }
 

@@ -251,6 +251,11 @@ pub fn Supplements.commit(edit self, folder: io.Folder, edit receipts: Receipts,
   @let_go(entries_kept)
 }
 
+// The next use of this supplement reads it again, and gives a receipt to each entry that it has.
+pub fn Supplements.forget(edit self, supplement: Str) {
+  @idle.retain(shelf => shelf.heading.supplement_name() != supplement)
+}
+
 fn Supplements.let_go(edit self, max_entries: Int) {
   while @idle.size > shelves_kept and @idle.sum(shelf => shelf.entries.size) > max_entries {
     _ = @idle.remove(0)

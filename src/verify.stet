@@ -164,9 +164,15 @@ fn Report.read_receipts(edit self, folder: io.Folder, is_needed: Bool) -> Ledger
 
 // This goes by the name and not by the listing, which may be from before the supplement was made.
 fn Report.check_complete(edit self, folder: io.Folder, name: Str, ledger: Ledger) {
-  missing = ledger.absent(name, :filed, supplements.present_in(folder, name)).size
+  present = supplements.present_in(folder, name)
+  missing = ledger.absent(name, :filed, present).size
   if missing > 0 {
     @fault(name, "it lacks {missing} of the entries that were filed in it")
+  }
+
+  lost = ledger.absent(name, :lost, present).size
+  if lost > 0 {
+    @rows.push("{receipts.name}  a person accepted the loss of {lost} from {name}")
   }
 }
 

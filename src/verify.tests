@@ -175,6 +175,19 @@ test "losing the receipts too doesn't hide a loss, whether or not the logger is 
   }
 }
 
+test "a supplement that comes back after its loss was accepted is protected once it's used" {
+  folder = sound_voyage()
+  var log = Logbook.open(folder)
+  expect log.submit([:entry(fog(0))], 2 * full_day) == [:already]
+  folder.rename(supplement, "backup")
+  expect log.accept_loss(supplement_names[0], 2 * full_day) == :taken
+  folder.rename("backup", supplement)
+
+  expect log.submit([:entry(fog(0))], 2 * full_day) == [:already]
+  folder.remove(supplement)
+  expect check(folder).problems == [one_is_lost]
+}
+
 test "a supplement whose day is gone is found" {
   expect problems_after(folder => folder.remove(first))[0]
     == "0001_1970-01-01.supplement.log: its day's file is missing"
@@ -229,12 +242,22 @@ type SealedDay = Int where 0 <= it <= 1
 
 // `put_back` picks any version that the supplement has had.
 type Mishap = delete | cut(Size) | drop_line(Size) | put_back(Size)
-type Step = send(List<(SealedDay, LateId)>) | restart | seal | harm(SealedDay, Mishap)
+
+type Step =
+  | send(List<(SealedDay, LateId)>)
+  | restart
+  | seal
+  | harm(SealedDay, Mishap)
+  | accept(SealedDay)
 
 const supplement_names = ["0001_1970-01-01.supplement.log", "0002_1970-01-02.supplement.log"]
 
 fn supplement_text(folder: io.Folder, day: SealedDay) -> Text {
   folder.read_text("days/{supplement_names[day]}") catch io.Error { reason: :missing, .. } { "" }
+}
+
+fn is_there(folder: io.Folder, day: SealedDay, id: LateId) -> Bool {
+  supplement_text(folder, day).contains(" e{id} Fog")
 }
 
 // Returns what a mishap leaves of a supplement, given all its versions so far.
@@ -260,17 +283,34 @@ test "whatever befalls the supplements, just those that lack an acknowledged ent
   var log = Logbook.open(folder), now = 2 * full_day
   log.catch_up(now, policy)
 
-  var acknowledged = List<(SealedDay, LateId)>(), versions = List.filled(2, List<Text>())
+  // An entry leaves `acknowledged` when its loss is accepted, and is back once the logger has seen
+  // it.
+  var ever_sent = List<(SealedDay, LateId)>(), acknowledged = List<(SealedDay, LateId)>()
+  var versions = List.filled(2, List<Text>())
   for step in [Step.send([(0, 0), (1, 0)])] + steps {
     match step {
       :send(batch) => {
         entries = batch.map(((day, id)) => Entry { ..fog(day * full_day), id: "e{id}" })
         outcomes = log.submit(entries.map(entry => :entry(entry)), now)
         expect outcomes.all(outcome => outcome is :late(_) | :already)
-        acknowledged.extend(batch)
+        ever_sent.extend(batch)
+        acknowledged.extend(ever_sent.filter(((day, id)) => {
+          batch.any(sent => sent.0 == day) and is_there(folder, day, id)
+        }))
+
+        expect batch.all(sent => acknowledged.has(sent))
         for (day, _) in batch { versions[day].push(supplement_text(folder, day)) }
       }
-      :restart => log = Logbook.open(folder)
+      :restart => {
+        log = Logbook.open(folder)
+        acknowledged.extend(ever_sent.filter(((day, id)) => is_there(folder, day, id)))
+      }
+      :accept(day) => {
+        before = acknowledged.size
+        acknowledged.retain(((its_day, id)) => its_day != day or is_there(folder, day, id))
+        expect log.accept_loss(supplement_names[day], now)
+          == if acknowledged.size < before { :taken } else { :already }
+      }
       :seal => {
         now += full_day
         log.catch_up(now, policy)
@@ -283,8 +323,7 @@ test "whatever befalls the supplements, just those that lack an acknowledged ent
       }
     }
 
-    lost =
-      acknowledged.filter(((day, id)) => not supplement_text(folder, day).contains(" e{id} Fog"))
+    lost = acknowledged.filter(((day, id)) => not is_there(folder, day, id))
     expect Set.of(check(folder).problems.map(problem => copy problem.cut(':').0))
       == Set.of(lost.map(((day, _)) => copy supplement_names[day]))
   }
