@@ -1,5 +1,6 @@
 // Late entries that go missing, on the real program.
-import server/scenarios { HostProcess, move_clock, remove_file, write_file }
+import tasks
+import server/scenarios { HostProcess, move_clock, power_loss, remove_file, write_file }
 import ./main
 import ./voyage {
   ask, begin_at, day_text, feed, file_names, shiplog, start_logger, stop, time_until,
@@ -92,5 +93,42 @@ test "a loss is accepted only for a supplement that has had entries" {
     expect shiplog("accept-loss 0001_2030-03-01.log").exit_code == 2
     result = shiplog("accept-loss 0002_2030-03-02.supplement.log")
     expect result.exit_code == 1 and result.stdout.starts_with("refused ")
+  })
+}
+
+test "whatever fails while a late entry is stored, no loss is reported, and a real one would be" {
+  set_time_limit(120s)
+  with_two_late_entries(logger => {
+    third = "2030-03-01T12:00:00Z c Fog\n"
+    before = day_text(supplement)
+    first_reply = simulate(() => feed(third).stdout)
+    expect not shiplog("verify").stdout.contains(" it lacks ")
+
+    if each(false, true) { power_loss() } else { logger.signal(:kill) }
+    _ = start_logger()
+    expect shiplog("verify").exit_code == 0
+    reply = feed(third).stdout
+    expect reply == "ok already\n" or (reply == "ok late {supplement}\n" and first_reply != reply)
+    expect_sound(3)
+
+    power_loss()
+    write_file(path, before)
+    expect_loss()
+  })
+}
+
+test "verify finds no loss while senders add to old supplements and make new ones" {
+  with_two_late_entries(_ => {
+    move_clock(time_until("2030-03-03T08:00:00Z"))
+    exit_codes = simulate(only: [], () => tasks.map_index(4, turn => {
+      if turn < 2 {
+        return feed("2030-03-0{turn + 1}T12:00:00Z c Fog\n").exit_code
+      }
+
+      shiplog("verify").exit_code
+    }))
+
+    expect exit_codes == [0, 0, 0, 0]
+    expect_sound(3)
   })
 }

@@ -204,3 +204,17 @@ test "the days that were used longest ago are let go, and read again when they'r
   expect late.idle.map(shelf => shelf.heading.number) == [1, 2, 3, 4, 5, 6, 7][oldest_kept - 1..]
   for entry in entries { expect late.file(folder, entry, 0) is :already }
 }
+
+// Syncing a journal takes two calls: one for its bytes, and one for its name.
+fn sync_calls() -> Int { Disk.sync.calls.size + Disk.sync_yielding.calls.size }
+
+test "a batch costs a sync for each supplement that it adds to, and one for all their receipts" {
+  folder = io.Folder.open_or_create("log")
+  var log = after_days(folder, 3)
+  _ = send_to_days(edit log, [1, 2, 3], 0)
+  before = sync_calls()
+  _ = send_to_days(edit log, [1, 2, 3], 1)
+  expect sync_calls() == before + 2 * 4
+  _ = send_to_days(edit log, [1, 2, 3], 1)
+  expect sync_calls() == before + 2 * 4
+}

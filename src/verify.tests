@@ -1,4 +1,5 @@
 import system { FakeDisk, FakeLog }
+import ./change { Change }
 import ./day_file { Day, Heading }
 import ./journal { Journal }
 import ./logbook { Logbook, Policy }
@@ -327,4 +328,26 @@ test "whatever befalls the supplements, just those that lack an acknowledged ent
     expect Set.of(check(folder).problems.map(problem => copy problem.cut(':').0))
       == Set.of(lost.map(((day, _)) => copy supplement_names[day]))
   }
+}
+
+test "wherever a batch fails, an `ok` has its receipt and no loss is made up" {
+  folder = sound_voyage()
+  var log = Logbook.open(folder)
+  step = each(0..20)
+  if each(false, true) { Disk.power_loss_after = step } else { Fs.failing_changes = [step] }
+  batch = [fog(1), fog(full_day)].map(entry => Change.entry(entry))
+  outcomes = log.submit(batch, 2 * full_day) catch _ { [] }
+  Fs.failing_changes = []
+  Disk.restart(each(0..6))
+
+  reopened = io.Folder.open_to_edit("log")
+  expect check(reopened).problems.all(problem => not problem.contains("it lacks"))
+  if outcomes.get(1) is some(:late(name)) {
+    reopened.rename("days/{name}", "backup")
+    expect check(reopened).problems.any(problem => problem.starts_with("{name}: it lacks 1"))
+    reopened.rename("backup", "days/{name}")
+  }
+
+  _ = Logbook.open(reopened)
+  expect check(reopened).problems.is_empty()
 }

@@ -1,6 +1,6 @@
 #!/usr/bin/env python3
-# Kills the built program, $PROGRAM, again and again while four senders write to its socket and days
-# are sealed. It runs in an empty folder.
+# Kills the built program, $PROGRAM, again and again while four senders write to its socket, days are
+# sealed and verify is run. It runs in an empty folder.
 import collections, datetime, glob, os, random, socket, subprocess, threading, time
 
 PROGRAM = os.environ["PROGRAM"]
@@ -44,6 +44,13 @@ def zigzag_across_the_date_line():
         time.sleep(0.1)
 
 
+def keep_verifying():
+    while not done.is_set():
+        result = subprocess.run([PROGRAM, "voyage", "verify"], capture_output=True, text=True)
+        if result.returncode != 0:
+            alarms.append(result.stdout[-500:] + result.stderr)
+
+
 def start_logger():
     return subprocess.Popen([PROGRAM, "voyage", "run", "--grace", "0s"], stderr=subprocess.DEVNULL)
 
@@ -51,8 +58,10 @@ def start_logger():
 subprocess.run([PROGRAM, "voyage", "begin", "+12:00", "--from", stamp(time.time() - 3 * 86400)], check=True)
 done = threading.Event()
 replies = [{} for _ in range(4)]
+alarms = []
 threads = [threading.Thread(target=send_entries, args=(n,), daemon=True) for n in range(4)]
 threads.append(threading.Thread(target=zigzag_across_the_date_line, daemon=True))
+threads.append(threading.Thread(target=keep_verifying, daemon=True))
 logger = start_logger()
 try:
     for thread in threads:
@@ -72,6 +81,7 @@ try:
 finally:
     logger.kill()
 
+assert not alarms, alarms[0]
 sent = {tag: reply for sender in replies for tag, reply in sender.items()}
 assert all(reply.startswith("ok") for reply in sent.values()), set(sent.values())
 found = collections.Counter(

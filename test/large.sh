@@ -46,3 +46,9 @@ if echo "$at a x$text" | "$PROGRAM" voyage feed; then echo "a line over the limi
 
 "$PROGRAM" voyage verify > report
 grep -q "^0001_.* entries $count  late $((count + 1))  DOWNTIME$" report
+
+rm voyage/days/0001_*.supplement.log
+if "$PROGRAM" voyage verify > report; then echo "a deleted supplement passed"; exit 1; fi
+supplement=$(sed -n "s/^PROBLEM \(.*\): it lacks $((count + 1)) .*/\1/p" report)
+"$PROGRAM" voyage accept-loss "$supplement"
+"$PROGRAM" voyage verify > report
