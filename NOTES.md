@@ -5,9 +5,9 @@ SPEC.md is a brief, so these were decided without the owner.
 - **Should a date be marked each time that it comes again?** The marks compare a day only with the
   one before it. So an eastward crossing at noon on March 2 gives March 2, March 1 and March 2, and
   only that March 1 says `REPEATED DATE`. To mark the rest, open.log would have to keep earlier dates.
-- **Should `verify` notice a supplement that's deleted, or one that has lost whole lines?** It
-  doesn't, and README.md says so. Another file would have to count each supplement's entries, which
-  changes the files' format and costs a second sync for each late entry.
+- **Should `verify` notice receipts.log and a supplement going back together?** If both lose the same
+  entries while the logger is down, as when both are put back from one old copy, it can't. That would
+  take a third file and a third sync, and a copy of the whole folder would still pass.
 
 ## Rules that must always hold
 1. Every instant of the voyage belongs to exactly one day: there's no gap and no overlap.
@@ -17,6 +17,10 @@ SPEC.md is a brief, so these were decided without the owner.
 5. A clock order that would move a sealed day's boundaries is refused.
 6. After a crash the record is continuous: a half-closed day is finished, and each day of the
    downtime has a file that's marked as such.
+7. `verify` never calls the record continuous while an acknowledged late entry is missing, unless a
+   person has accepted that loss. No crash, power cut, failing write or feed causes that report.
+8. A folder that an earlier version wrote still opens and verifies, even if it was left half closed,
+   and its sealed days don't change.
 
 ## Other rules
 - A day ends when the clocks show a later date, or are put back by over 12 hours. Clocks that are
@@ -59,3 +63,12 @@ SPEC.md is a brief, so these were decided without the owner.
 - `verify` needn't notice lines that open.log lost while the logger was down, or zeros near its end.
 - A day whose file was edited or moved away takes no late entries until it's put back, and `verify`
   reports it. Other days aren't held up.
+- A supplement that was deleted, cut or replaced by an older copy still takes new entries. One whose
+  first line was changed takes none until it's put back or removed.
+- An entry that the logger finds in a supplement is protected as if it had been acknowledged. It looks
+  at each start, and when the day next gets an entry. So an old folder's supplements are protected
+  from the first run, or, if one can't be read then, from when it next can.
+- Accepting a loss covers just what that supplement lacks at the time. An entry that comes back, or
+  is sent again, is protected again once the logger has seen it.
+- If receipts.log is changed while the logger runs, it's mended from memory within a minute, and
+  before the next `ok`. A copy that's put back keeps the receipts that the logger didn't have.
