@@ -69,6 +69,45 @@ test "crossing the date line eastward repeats a date, and westward skips one" {
   })
 }
 
+fn marks_of(name: Str) -> List<Text> {
+  day_text(name).lines().filter(line => line.contains(" DATE: ")).map(line => copy line)
+}
+
+test "a date that comes again after another is marked, with or without restarts" {
+  aboard(() => {
+    begin_at("2030-03-02T06:00:00+12:00", "+12:00")
+    var logger = start_logger()
+    expect ask("order 2030-03-02T12:00:00+12:00 -12:00") == "ok"
+    restarts = each(false, true)
+    for day in 1..=4 {
+      move_clock(time_until("2030-03-0{day}T18:00:00-12:00"))
+      expect ask("log Fog") == "ok"
+      if restarts {
+        stop(logger)
+        logger = start_logger()
+      }
+    }
+
+    expect file_names().size == 4 and marks_of("0001_2030-03-02.log").is_empty()
+    expect marks_of("0002_2030-03-01.log")
+      == ["REPEATED DATE: the day before this one was 2030-03-02"]
+    expect marks_of("0003_2030-03-02.log") == ["REPEATED DATE: day 1 had this date too"]
+    expect marks_of("0004_2030-03-03.log").is_empty()
+  })
+}
+
+test "a date that comes again at once is marked just once" {
+  aboard(() => {
+    begin_at("2030-03-02T06:00:00+12:00", "+12:00")
+    _ = start_logger()
+    expect ask("order 2030-03-03T00:00:00+12:00 -12:00") == "ok"
+    move_clock(time_until("2030-03-03T06:00:00-12:00"))
+    expect ask("log Fog") == "ok"
+    expect marks_of("0002_2030-03-02.log")
+      == ["REPEATED DATE: the day before this one was 2030-03-02"]
+  })
+}
+
 test "orders make days of 25 and 23 hours, and can be replaced or withdrawn until they're sealed" {
   aboard(() => {
     _ = set_sail("+10:00")
