@@ -62,7 +62,10 @@ fn Model.seal_what_is_due(edit self) {
 
     var marks = List<Text>()
     if @days.last() is some(before) {
-      if date <= before.date { marks.push("REPEATED DATE") }
+      if date <= before.date or @days.any(earlier => earlier.date == date) {
+        marks.push("REPEATED DATE")
+      }
+
       if date > before.date + 1 { marks.push("SKIPPED DATE") }
     }
 
