@@ -2,9 +2,6 @@
 
 ## Open questions
 SPEC.md is a brief, so these were decided without the owner.
-- **Should a date be marked each time that it comes again?** The marks compare a day only with the
-  one before it. So an eastward crossing at noon on March 2 gives March 2, March 1 and March 2, and
-  only that March 1 says `REPEATED DATE`. To mark the rest, open.log would have to keep earlier dates.
 - **Should `verify` notice receipts.log and a supplement going back together?** If both lose the same
   entries while the logger is down, as when both are put back from one old copy, it can't. That would
   take a third file and a third sync, and a copy of the whole folder would still pass.
@@ -27,6 +24,9 @@ SPEC.md is a brief, so these were decided without the owner.
   retarded across midnight lengthen the open day, and don't bring yesterday back.
 - A date line that's crossed in the middle of a day ends the day there, and a short one begins under
   the new date. An order for midnight gives whole days.
+- Earlier days count toward `REPEATED DATE` even if their files have been moved away. In a folder from
+  before that mark named a day, they're found from the files' names at the first run, and a half-closed
+  day whose file was already stored stays as it is.
 - Any order inside a sealed day is refused, even one that would leave its boundaries alone.
 - The logger seals the downtime as it starts, by the orders that stood. Orders need a running logger,
   so none can be given for the downtime first.

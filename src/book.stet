@@ -4,7 +4,7 @@ import ./change { Change }
 import ./day_file { Day, Heading, Link, Number }
 import ./entry { Entry }
 import ./outage { Outage }
-import ./ship_time { Instant, Zone }
+import ./ship_time { Date, Instant, Zone, date_at }
 
 // `sealed` means that the change is for time that's sealed, so the book doesn't take it.
 pub type Verdict = taken | already | sealed
@@ -13,13 +13,24 @@ pub type Book {
   pub readonly number: Number,
   pub readonly follows: Link?,
   pub readonly calendar: Calendar,
+  pub readonly dates: Map<Date, Number>,  // the last sealed day with each date that may come again
   pub readonly entries: Set<Entry> = Set(),
   pub readonly outages: List<Outage> = [],
 }
   claim every entry in @entries { entry.at >= @calendar.start }
 
-pub fn Book.new(number: Number, take follows: Link?, take calendar: Calendar) -> Book {
-  Book { number, follows, calendar }
+pub fn Book.new(
+  number: Number,
+  take follows: Link?,
+  take calendar: Calendar,
+  dates: Map<Date, Number> = Map(),
+) -> Book {
+  Book { number, follows, dates: still_possible(dates, calendar.start), calendar }
+}
+
+// Keeps the dates that the clocks could show from this instant on, in any zone.
+fn still_possible(dates: Map<Date, Number>, from: Instant) -> Map<Date, Number> {
+  dates.filter((date, _) => date >= date_at(from, -14 * 60))
 }
 
 pub fn Book.first(start: Instant, zone: Zone) -> Book {
@@ -47,6 +58,7 @@ pub spec fn Book.has(self, change: Change) -> Bool {
 
 pub fn Book.apply(edit self, change: Change) -> Verdict {
   claim @number == old @number and @follows == old @follows and @outages == old @outages
+  claim identical(@dates, old @dates)
   claim @calendar.has_same_past(old @calendar)
 
   // A change is refused just when it would alter a sealed day. Otherwise it stands afterward, and
@@ -157,6 +169,7 @@ pub fn Book.close(self, now: Instant) -> Closed {
       follows: @follows,
     },
     date_before: @calendar.date_before,
+    namesake: @dates.get(@calendar.date()),
     zone_before: @calendar.zone_before,
     orders: @calendar.all_orders().filter(order => order.at < end),
     entries: @entries.filter(entry => entry.at < end).keys().sorted_by(entry => entry.at),
@@ -167,9 +180,18 @@ pub fn Book.close(self, now: Instant) -> Closed {
   (text, link) = day.render()
   entries = @entries.filter(entry => entry.at >= end)
   outages = @outages.filter(outage => outage.until > end)
+  var dates = @dates
+  dates[@calendar.date()] = @number
   Closed {
     day,
     text,
-    next: Book { number: @number + 1, follows: link, calendar, entries, outages },
+    next: Book {
+      number: @number + 1,
+      follows: link,
+      calendar,
+      dates: still_possible(dates, end),
+      entries,
+      outages,
+    },
   }
 }

@@ -51,6 +51,7 @@ proof fn names_begin_with_number(heading: Heading) {
 pub data Day {
   heading: Heading,
   date_before: Date?,
+  namesake: Number? = none,  // the latest earlier day that had this date
   zone_before: Zone,
   orders: List<Order>,         // oldest first
   entries: List<Entry>,        // oldest first
@@ -88,6 +89,8 @@ fn Day.heading_lines(self) -> Text {
     gap = @heading.date() - before
     if gap < 1 {
       text.add("REPEATED DATE: the day before this one was {date_text(before)}\n")
+    } else if @namesake is some(number) {
+      text.add("REPEATED DATE: day {number} had this date too\n")
     }
 
     if gap > 1 {

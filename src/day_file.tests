@@ -71,3 +71,11 @@ test "a change to any byte is noticed, and so is a cut" {
     expect Sealed.parse(text.first_bytes(index)) is none
   }
 }
+
+test "an earlier day with the same date is named before a skipped date" {
+  day = Day { ..sample(), date_before: sample().heading.date() - 2, namesake: 1 }
+  expect day.render().0.lines()[4..6] == [
+    "REPEATED DATE: day 1 had this date too",
+    "SKIPPED DATE: the day before this one was 2027-02-27",
+  ]
+}

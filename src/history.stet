@@ -6,7 +6,7 @@ import ./open_file { Record }
 import ./outage { Outage }
 import ./ship_time { Instant, Zone }
 
-// `opening` stands for the file's heading, so only its number, its link and its start count.
+// `opening` stands for the file's heading, so only its number, link, dates and start count.
 pub spec data History { opening: Book, records: List<Record> }
 
 pub spec fn History.then(self, record: Record) -> History {
@@ -18,6 +18,7 @@ pub spec fn History.leads_to(self, book: Book) -> Bool {
   opaque
   book.number == @opening.number
     and book.follows == @opening.follows
+    and identical(book.dates, @opening.dates)
     and book.calendar.has_same_past(@opening.calendar)
     and book.entries.keys() == entries_in(@records)
     and book.outages == outages_in(@records)

@@ -48,10 +48,11 @@ pub type Logbook {
 pub fn Logbook.open(folder: io.Folder) -> Logbook {
   found = journal.load(folder, open_file.name)
   had_receipts = not open_file.is_old_format(found)
-  contents = open_file.upgraded(found)
+  files = archive.list(folder)
+  contents = open_file.upgraded(found, files)
   state = open_file.replay(contents)
   var receipts = Receipts.open(folder, is_needed: had_receipts)
-  for file in archive.list(folder) {
+  for file in files {
     if state.is_older_than(file.number) {
       fail Damaged { name: open_file.name, problem: "it's older than {archive.path_of(file.name)}" }
     }

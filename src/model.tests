@@ -284,7 +284,8 @@ test "a voyage that has every mark agrees with the model" {
   ])
 
   // From +12:45 to -12:00 the clocks go back past a whole date, to its eve's last 45 minutes.
-  expect marks == ["", "REPEATED DATE, DOWNTIME", "DOWNTIME", "", "SKIPPED DATE, DOWNTIME"]
+  expect marks
+    == ["", "REPEATED DATE, DOWNTIME", "REPEATED DATE, DOWNTIME", "", "SKIPPED DATE, DOWNTIME"]
 }
 
 test "an order for midnight that changes nothing is gone once that midnight is sealed" {

@@ -2,6 +2,7 @@
 // is a record with the time that it was written.
 import io
 import time
+import ./archive { Listed }
 import ./book { Book }
 import ./calendar { Calendar }
 import ./change { Change }
@@ -58,18 +59,34 @@ pub proof fn records_read_back(record: Record, written: Instant) {
   }
 }
 
-// Ends the heading once the folder has receipts.log, so that deleting that file can't pass for
-// having an older folder.
-const format_mark = " format 2"
+// Ends a heading that has the book's dates. It also says that the folder has receipts.log, so that
+// deleting that file can't pass for having an older folder.
+const format_mark = "; format 2"
 
 pub fn is_old_format(contents: Contents) -> Bool { not contents.heading.ends_with(format_mark) }
 
-// Returns the same records, under a heading in today's format.
-pub fn upgraded(take contents: Contents) -> Contents {
-  if is_old_format(contents) and parse_heading(contents.heading) is some(book) {
-    contents.heading = heading(book)
+// Returns the same records, under a heading in today's format. An old one has no dates, so they're
+// taken from the names of `files`, which are in the order of their days.
+pub fn upgraded(take contents: Contents, files: [Listed]) -> Contents {
+  if not is_old_format(contents) { return contents }
+  book = parse_heading(contents.heading) else return contents
+
+  var dates = Map<Date, Number>()
+  for file in files {
+    date = Date.of(file.date.day_number()) else continue
+    if file.number < book.number { dates[date] = file.number }
   }
 
+  if book.calendar.date_before is some(date) and Number.of(book.number - 1) is some(number) {
+    dates[date] = number
+  }
+
+  // A half-closed day that's already stored names no earlier day, and has to come out the same.
+  for file in files.filter(each => each.number == book.number) {
+    dates.retain((date, _) => date != file.date.day_number())
+  }
+
+  contents.heading = heading(Book.new(book.number, book.follows, book.calendar, dates))
   contents
 }
 
@@ -81,25 +98,38 @@ fn heading(book: Book) -> Text {
     text.add(" {date_text(date)} {link.line()}")
   }
 
+  for date, number in book.dates { text.add(", day {number} was {date_text(date)}") }
   text + format_mark
 }
 
 fn parse_heading(text: Str) -> Book? {
   claim if result is some(book) { History { opening: book, records: [] }.leads_to(book) }
 
-  words = text.trim_suffix(format_mark).split(' ').list()
+  parts = text.trim_suffix(format_mark).split(',').list()
+  words = (try parts.first()).split(' ').list()
   ["day", number, "from", from, "after", zone_before, ..] = words else return none
   (date_before, follows): (Date?, Link?) = match words[6..] {
     [] => (none, none)
-    [date, file, digest] =>
-      (try Date.of((try time.Date.parse(date)).day_number()), Link { name: file, digest })
+    [date, file, digest] => (try parse_date(date), Link { name: file, digest })
     else => return none
   }
 
   (start, zone) = try parse_stamp(from)
   calendar = try Calendar.of(start, zone, try parse_zone(zone_before), date_before)
-  Book.new(try Number.of(try number.to_int()), follows, calendar)
+  Book.new(try Number.of(try number.to_int()), follows, calendar, try parse_dates(parts[1..]))
 }
+
+fn parse_dates(parts: [Str]) -> Map<Date, Number>? {
+  var dates = Map<Date, Number>()
+  for part in parts {
+    ["", "day", number, "was", date] = part.split(' ').list() else return none
+    dates[try parse_date(date)] = try Number.of(try number.to_int())
+  }
+
+  dates
+}
+
+fn parse_date(text: Str) -> Date? { Date.of((try time.Date.parse(text)).day_number()) }
 
 pub fn Record.add_to(self, edit file: Journal, now: Instant) {
   claim records_in(file.lines) == records_in(old file.lines) + [self]

@@ -1,4 +1,5 @@
-// Folders from before there were receipts. The texts are as that program wrote them.
+// Folders from before there were receipts, or dates in open.log. The texts are as that program
+// wrote them.
 import io
 import system { FakeDisk, FakeLog }
 import ./change { Change }
@@ -38,6 +39,55 @@ const open_second_day = """
   2d6c6671 day 2 from 1970-01-01T12:00:00.000-12:00 after +12:00 1970-01-02 0001_1970-01-02.log 3aae66d3e7a62545fd1aeba08eb75a8e3992f9b9cc85e470d82d755a7cb496f7
   8c2a47c2 1970-01-02T01:00:00.000Z down 1970-01-01T18:00:00.000Z 1970-01-02T01:00:00.000Z stalled
   c6c4e17f 1970-01-02T01:00:00.000Z running
+
+  """
+
+const second_day = """
+  day 2 1970-01-01
+  from 1970-01-01T12:00:00.000-12:00
+  until 1970-01-02T00:00:00.000-12:00
+  follows 0001_1970-01-02.log 3aae66d3e7a62545fd1aeba08eb75a8e3992f9b9cc85e470d82d755a7cb496f7
+  REPEATED DATE: the day before this one was 1970-01-02
+
+  clocks 1970-01-01T12:00:00.000-12:00 from +12:00
+
+  closing summary
+  length 12h00m00s
+  entries 0
+  clock-orders 1
+  down 1970-01-01T12:00:00.000-12:00 until 1970-01-01T13:00:00.000-12:00: the logger was suspended, or the system's clock jumped
+  down 1970-01-01T13:00:00.000-12:00 until 1970-01-02T00:00:00.000-12:00: the logger was suspended, or the system's clock jumped
+  late entries, if any, are in 0002_1970-01-01.supplement.log
+  sealed 1970-01-02T13:00:00.000Z
+  sha256 4b102e0853752596973267fc0ccee2ff6e3f97fa52fb7f33b992f522f5687589
+
+  """
+
+const third_day = """
+  day 3 1970-01-02
+  from 1970-01-02T00:00:00.000-12:00
+  until 1970-01-03T00:00:00.000-12:00
+  follows 0002_1970-01-01.log 4b102e0853752596973267fc0ccee2ff6e3f97fa52fb7f33b992f522f5687589
+
+  entry 1970-01-02T01:00:00.000-12:00 a Fog
+
+  closing summary
+  length 24h00m00s
+  entries 1
+  clock-orders 0
+  down 1970-01-02T00:00:00.000-12:00 until 1970-01-02T01:00:00.000-12:00: the logger was suspended, or the system's clock jumped
+  late entries, if any, are in 0003_1970-01-02.supplement.log
+  sealed 1970-01-03T12:00:00.000Z
+  sha256 7ff3f83ba05a3d55e347a2dd58b13b76009b677de86be5842c3d29c91cc1e07c
+
+  """
+
+const half_closed_third_day = """
+  6c784176 day 3 from 1970-01-02T00:00:00.000-12:00 after -12:00 1970-01-01 0002_1970-01-01.log 4b102e0853752596973267fc0ccee2ff6e3f97fa52fb7f33b992f522f5687589
+  6c04004f 1970-01-02T13:00:00.000Z down 1970-01-02T01:00:00.000Z 1970-01-02T13:00:00.000Z stalled
+  90a7d77f 1970-01-02T13:00:00.000Z running
+  7e186c8b 1970-01-02T13:00:00.000Z entry 1970-01-02T13:00:00.000Z a Fog
+  14d06436 1970-01-03T12:00:00.000Z closing
 
   """
 
@@ -106,4 +156,39 @@ test "a supplement that's under another day's name gets no receipts there" {
   _ = Logbook.open(folder)
   folder.remove(stray)
   expect_protected(folder)
+}
+
+const third_path = "days/0003_1970-01-02.log"
+const third_mark = "\nREPEATED DATE: day 1 had this date too\n"
+
+test "a day that the old program sealed counts as an earlier one" {
+  folder = old_folder()
+  if each(false, true) {
+    folder.rename("days/0001_1970-01-02.log", "moved")
+    folder.remove(supplement)
+  }
+
+  var log = Logbook.open(folder)
+  log.catch_up(60 * hour, Policy { grace: 0s, max_gap_days: 9 })
+  expect folder.read_text(third_path).contains(third_mark)
+}
+
+test "a half-closed day is finished whatever fails, and gets the new mark unless it was stored" {
+  folder = old_folder()
+  folder.save("days/0002_1970-01-01.log", second_day)
+  folder.save("open.log", half_closed_third_day)
+  was_stored = each(false, true)
+  if was_stored { folder.save(third_path, third_day) }
+  expect verify.check(folder).problems.is_empty()
+
+  Disk.power_loss_after = each(0..50)
+  _ = Logbook.open(folder) catch _ {}
+  Disk.restart(each(0..3))
+
+  reopened = io.Folder.open_to_edit("log")
+  expect Logbook.open(reopened).book.number == 4
+  text = reopened.read_text(third_path)
+  expect if was_stored { text == third_day } else { text.contains(third_mark) }
+  expect text.count(" a Fog\n") == 1
+  expect_protected(reopened)
 }
