@@ -136,6 +136,17 @@ pub fn Book.close(self, now: Instant) -> Closed {
     if at >= result.day.heading.end { result.next.calendar.zone_at(at) == @calendar.zone_at(at) }
   }
 
+  // The day names the last one with its date, and no date that any later day could have is
+  // forgotten.
+  claim result.day.namesake == @dates.get(result.day.heading.date())
+  claim every at: Instant, zone: Zone {
+    date = date_at(at, zone)
+    if at >= result.day.heading.end {
+      result.next.dates.get(date)
+        == if date == result.day.heading.date() { some(@number) } else { @dates.get(date) }
+    }
+  }
+
   claim result.text == result.day.render().0 and result.next.follows == result.day.render().1
 
   // Each entry is in the day once if it's from that day. Otherwise it's kept for a later one.

@@ -215,6 +215,10 @@ fn Logbook.is_premature(self, entry: Entry, now: Instant) -> Bool {
 // Makes the changes that it can, in order. They're durable when this returns.
 pub fn Logbook.submit(edit self, changes: [Change], now: Instant) -> List<Outcome> {
   claim if succeeds { Journal.commit returned _ and Supplements.commit returned _ }
+
+  // Receipts are written after their entries, and before any reply.
+  claim before Receipts.commit(_, _, _) { Supplements.commit returned _ }
+  claim if succeeds { Receipts.commit returned _ }
   claim if succeeds { @file.is_saved() and result.size == changes.size }
 
   // Each entry for the open day or a later one is in the book, unless it's too far ahead.

@@ -39,13 +39,34 @@ pub fn Ledger.absent(
   standing: Standing,
   present: Set<Fingerprint>,
 ) -> List<Fingerprint> {
+  claim every entry: Fingerprint {
+    result.has(entry) == (@standing(supplement, entry) == standing and not present.has(entry))
+  }
+
   standings = @standings.get(supplement) else return []
   standings.filter((entry, its) => its == standing and not present.has(entry)).keys()
 }
 
 fn Ledger.set(edit self, supplement: Str, standing: Standing, entries: [Fingerprint]) {
+  claim every other: Text, entry: Fingerprint {
+    @standing(other, entry)
+      == if other == supplement and entries.has(entry) {
+        some(standing)
+      } else {
+        (old self).standing(other, entry)
+      }
+  }
+
   edit standings = @standings.get_or_insert(supplement, Map())
-  for entry in entries { standings[entry] = standing }
+  spec before = standings
+  for index, entry in entries {
+    invariant every each: Fingerprint {
+      standings.get(each)
+        == if entries[..index].has(each) { some(standing) } else { before.get(each) }
+    }
+
+    standings[entry] = standing
+  }
 }
 
 // A line is TIME STANDING SUPPLEMENT FINGERPRINT...
@@ -116,6 +137,15 @@ pub fn Receipts.record(
   entries: [Fingerprint],
   now: Instant,
 ) {
+  claim every other: Text, entry: Fingerprint {
+    @ledger.standing(other, entry)
+      == if other == supplement and entries.has(entry) {
+        some(standing)
+      } else {
+        (old @ledger).standing(other, entry)
+      }
+  }
+
   news = entries.filter(entry => @ledger.standing(supplement, entry) != standing)
   if news.is_empty() { return }
 

@@ -46,7 +46,7 @@ fn fingerprints_in(contents: Contents) -> List<Fingerprint> {
 // Sets aside the lines that a crash tore, and records the entries that have no receipt, for the
 // caller to commit. A supplement that can't be read mustn't stop today's log.
 pub fn tidy(folder: io.Folder, supplement: Str, edit receipts: Receipts, now: Instant) {
-  proved require journal.is_journal_name(archive.path_of(supplement))
+  proved require supplement.ends_with(".supplement.log")
 
   name = archive.path_of(supplement)
   contents = journal.load(folder, name) catch e { return Log.line("can't check a supplement: {e}") }
@@ -133,6 +133,9 @@ fn Shelf.add(edit self, entry: Entry, now: Instant) -> Bool {
   claim Journal.add.calls.size == Int(result)
   claim before Journal.add(_, line) { line == (old self).line_for(entry, now) }
   claim @lines() == (old self).lines() + if result { [(old self).line_for(entry, now)] } else { [] }
+
+  claim @needs_receipt
+    == old @needs_receipt + if result { [fingerprint((old self).line_for(entry, now))] } else { [] }
 
   // A new supplement has its day's name and digest, and never takes the place of an old one.
   claim before Journal.new(name, heading, may_replace) {
@@ -240,7 +243,18 @@ pub fn Supplements.commit(edit self, folder: io.Folder, edit receipts: Receipts,
       and Journal.commit never failed
   }
 
-  for edit shelf in @shelves {
+  // Each entry that needed a receipt has one.
+  claim if succeeds {
+    every shelf in old @shelves, entry in shelf.needs_receipt {
+      receipts.ledger.standing(shelf.heading.supplement_name(), entry) == :filed
+    }
+  }
+
+  for index, edit shelf in @shelves {
+    invariant every done in (old @shelves)[..index], entry in done.needs_receipt {
+      receipts.ledger.standing(done.heading.supplement_name(), entry) == :filed
+    }
+
     if edit shelf.supplement is some(file) { file.commit(folder) }
     entries = replace(edit shelf.needs_receipt, [])
     receipts.record(shelf.heading.supplement_name(), :filed, entries, now)
