@@ -304,7 +304,8 @@ fn Logbook.consider_late(edit self, change: Change, now: Instant) -> Outcome {
 // A person accepts that the entries which this supplement now lacks are gone.
 pub fn Logbook.accept_loss(edit self, supplement: Str, now: Instant) -> Outcome {
   if not @receipts.ledger.has(supplement) { return :refused(:no_receipts) }
-  missing = @receipts.ledger.absent(supplement, :filed, supplements.present_in(@folder, supplement))
+  present = supplements.present_in(@folder, supplement) catch e { return :failed("{e}") }
+  missing = @receipts.ledger.absent(supplement, :filed, present)
   @receipts.record(supplement, :lost, missing, now)
   @receipts.commit(@folder, now)
 

@@ -87,6 +87,16 @@ test "a loss is mended by sending the entries again, in any order" {
   })
 }
 
+test "a loss is mended by adding a copy's lines to the new supplement" {
+  with_two_late_entries(_ => {
+    (_, lines) = day_text(supplement).cut('\n')
+    remove_file(path)
+    expect_filed("2030-03-01T12:00:00Z c Fog")
+    write_file(path, day_text(supplement) + (lines else ""))
+    expect_sound(3)
+  })
+}
+
 test "a loss is accepted only for a supplement that has had entries" {
   with_two_late_entries(logger => {
     if each(false, true) { stop(logger) }

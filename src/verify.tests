@@ -189,6 +189,16 @@ test "a supplement that comes back after its loss was accepted is protected once
   expect check(folder).problems == [one_is_lost]
 }
 
+test "a supplement that can't be opened isn't taken for lost, and doesn't stop the logger" {
+  folder = sound_voyage()
+  var log = Logbook.open(folder)
+  folder.rename(supplement, "backup")
+  folder.make_folders(supplement)
+  expect log.accept_loss(supplement_names[0], 2 * full_day) is :failed(_)
+  folder.remove(supplement)
+  expect check(folder).problems == [one_is_lost]
+}
+
 test "a supplement whose day is gone is found" {
   expect problems_after(folder => folder.remove(first))[0]
     == "0001_1970-01-01.supplement.log: its day's file is missing"
