@@ -67,7 +67,8 @@ SPEC.md is a brief, so these were decided without the owner.
   first line was changed takes none until it's put back or removed.
 - An entry that the logger finds in a supplement is protected as if it had been acknowledged. It looks
   at each start, and when the day next gets an entry. So an old folder's supplements are protected
-  from the first run, or, if one can't be read then, from when it next can.
+  from the first run, or, if one can't be read then, from when it next can. What one had lost before
+  that isn't known.
 - Accepting a loss covers just what that supplement lacks at the time. An entry that comes back, or
   is sent again, is protected again once the logger has seen it.
 - If receipts.log is changed while the logger runs, it's mended from memory within a minute, and
