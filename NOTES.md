@@ -41,8 +41,8 @@ SPEC.md is a brief, so these were decided without the owner.
 - An entry's text is one line of UTF-8, with no control character but tab. A line on the socket has
   at most 65,536 bytes. A last line with no newline isn't logged, since it may have been cut short.
 - The logger serves 512 connections at once, and more have to wait. It cuts off one that leaves its
-  replies unread. Anyone who may write to the socket may give orders, so set the umask or the folder's
-  mode to suit.
+  replies unread. Anyone who may write to the socket may give orders and accept losses, so set the
+  umask or the folder's mode to suit.
 - The logger leaves a sign of life every ten minutes, and an outage runs from the last one. An hour
   with none, as when the machine sleeps or its clock jumps, is an outage too. So is the time between
   `begin --from TIME` and the first run. A shorter sleep isn't recorded, even if it spans a day that
