@@ -2,9 +2,13 @@
 
 ## Open questions
 SPEC.md is a brief, so these were decided without the owner.
-- **Should `verify` notice receipts.log and a supplement going back together?** If both lose the same
-  entries while the logger is down, as when both are put back from one old copy, it can't. That would
-  take a third file and a third sync, and a copy of the whole folder would still pass.
+- **Should `read` show downtime that isn't recorded yet?** It doesn't, since an open day has "the
+  outages recorded so far". So a day that ended while the logger was down gains its `down` line when
+  the logger comes back, just before it's sealed. That's taken to be the restart's doing, and not to
+  break rule 10.
+- **Should `read` pass a `closing` line that a power cut left partly zeroed?** Until the next restart
+  `verify` reports it, but the ticket wants a sound extract at any step of a sealing. So `read` lets
+  off a zeroed line of open.log that's too short to have been an entry, an order or an outage.
 
 ## Rules that must always hold
 1. Every instant of the voyage belongs to exactly one day: there's no gap and no overlap.
@@ -18,6 +22,11 @@ SPEC.md is a brief, so these were decided without the owner.
    person has accepted that loss. No crash, power cut, failing write or feed causes that report.
 8. A folder that an earlier version wrote still opens and verifies, even if it was left half closed,
    and its sealed days don't change.
+9. A sound extract has, exactly once, every entry for its time that was acknowledged before it began,
+   and none for another time: during a feed, during a sealing and after a crash. The only exceptions
+   are accepted losses, and the limits that README.md gives for `verify`.
+10. Once a day is over, sealing it changes nothing in its extract but `open` to `sealed`.
+11. `read` changes nothing, and never passes over damage to a day that's asked for, or that might be.
 
 ## Other rules
 - A day ends when the clocks show a later date, or are put back by over 12 hours. Clocks that are
@@ -73,3 +82,15 @@ SPEC.md is a brief, so these were decided without the owner.
   is sent again, is protected again once the logger has seen it.
 - If receipts.log is changed while the logger runs, it's mended from memory within a minute, and
   before the next `ok`. A copy that's put back keeps the receipts that the logger didn't have.
+- Neither `verify` nor `read` need notice a supplement and its receipts going back together.
+- `read` shows a half-closed day as `open`, from open.log, even if its file has been stored.
+- A day's marks and its `LOST` line are printed whatever part of the day is asked for.
+- A damaged line of open.log spoils the extracts that could reach the open day or a later one. Once
+  it's in unreadable.log it spoils every one, and so does an open.log that can't be used at all, or
+  any damage to receipts.log. A supplement's line spoils only its day, wherever it is.
+- If two days are each whole but don't link up, both are spoiled. If the later one quotes another
+  digest, the earlier one counts as changed.
+- A day whose file is changed or gone still has its late entries printed, if the next day vouches for
+  their supplement. Without any, it has no `day` line.
+- A missing day is named as the next day quotes it, or else by its number, as in `0002_*.log`.
+- Damage that spoils a request is reported even if no day that can be read meets it.
