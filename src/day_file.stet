@@ -180,3 +180,32 @@ pub fn Sealed.parse(text: Str) -> Sealed? {
   is_downtime = text.split('\n').has(downtime_mark)
   Sealed { link: Link { name: heading.name(), digest }, heading, orders, entries, is_downtime }
 }
+
+// Lines for one instant are read back in this order.
+pub type Kind = down | clocks | entry
+
+// A line that's about the instants from `from` up to but not including `until`.
+pub data Line { kind: Kind, from: Instant, until: Int, text: Str }
+
+pub fn Line.at(kind: Kind, at: Instant, text: Str) -> Line {
+  Line { kind, from: at, until: at + 1, text }
+}
+
+// Returns the lines of a day's file that have a time, word for word and in the file's order.
+pub fn lines_in(text: Str) -> List<Line> { text.split('\n').filter_map(line => Line.parse(line)) }
+
+fn Line.parse(text: Str) -> Line? {
+  (word, rest) = text.cut(' ')
+  kind = try Kind.from_name(word)
+  (time, details) = (try rest).cut(' ')
+  from = try parse_instant(time)
+  if kind is not :down { return Line.at(kind, from, text) }
+
+  (until, _) = (try (try details).strip_prefix("until ")).cut_text(": ")
+  Line { kind, from, until: try parse_instant(until), text }
+}
+
+pub fn marks_in(text: Str) -> List<Str> {
+  (heading, _) = text.cut_text("\n\n")
+  heading.lines().filter(line => line.cut(':').0 is "REPEATED DATE" | "SKIPPED DATE" | "DOWNTIME")
+}

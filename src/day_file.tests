@@ -79,3 +79,27 @@ test "an earlier day with the same date is named before a skipped date" {
     "SKIPPED DATE: the day before this one was 2027-02-27",
   ]
 }
+
+test "a file's marks and timed lines read back word for word" {
+  heading = sample().heading
+  outage = Outage { from: heading.start, until: heading.end, cause: :stopped }
+  (text, _) = Day { ..sample(), outages: [outage] }.render()
+  expect marks_in(text) == ["REPEATED DATE: the day before this one was 2027-03-01", downtime_mark]
+
+  lines = lines_in(text)
+  expect lines.map(line => line.kind) == [:clocks, :entry, :clocks, :entry, :down]
+  expect lines[3] == Line.at(
+    :entry,
+    instant("2027-03-01T14:00:00Z"),
+    "entry 2027-03-01T03:00:00.000-11:00 b sha256 Clear",
+  )
+  expect lines[4].from == heading.start and lines[4].until == heading.end
+}
+
+test "each entry has one line, at its own time, whatever it says" (entries: List<Entry>) {
+  day = Day { ..sample(), orders: [], entries: entries.sorted_by(entry => entry.at) }
+  (text, _) = day.render()
+  expect lines_in(text).map(line => Entry.parse(line.text.trim_prefix("entry "))) == day.entries
+  expect lines_in(text).map(line => line.from) == day.entries.map(entry => entry.at)
+  expect marks_in(text).size == 1
+}
