@@ -75,9 +75,7 @@ pub fn Search.find(edit self, folder: io.Folder, at: Instant) -> Sealed? {
 
 // A day's file may be large, so this looks at its heading first.
 fn load_if_it_has(folder: io.Folder, name: Str, at: Instant, known: read Damaged?) -> Sealed? {
-  var start = List.filled(day_file.heading_bytes, u8(0))
-  size = folder.open(path_of(name)).read_at(0, edit start)
-  if not (try Heading.parse(start[..size].utf8_lossy())).covers(at) { return none }
+  if not (try heading_of(folder, name)).covers(at) { return none }
   if known is some(damage) { fail damage }
 
   // Someone may have replaced the file between the two reads.
@@ -85,17 +83,25 @@ fn load_if_it_has(folder: io.Folder, name: Str, at: Instant, known: read Damaged
   if day.heading.covers(at) { day } else { none }
 }
 
-pub fn load(folder: io.Folder, name: Str) -> Sealed {
-  path = path_of(name)
-  bytes = folder.read(path)
-  day = (if bytes.utf8() is some(text) { Sealed.parse(text) } else { none })
-    else fail Damaged { name: path, problem: "it has changed since it was sealed" }
+// Reads just the start of a day's file, so nothing vouches for the result.
+pub fn heading_of(folder: io.Folder, name: Str) -> Heading? {
+  var start = List.filled(day_file.heading_bytes, u8(0))
+  size = folder.open(path_of(name)).read_at(0, edit start)
+  Heading.parse(start[..size].utf8_lossy())
+}
 
+pub fn load(folder: io.Folder, name: Str) -> Sealed { load_with_text(folder, name).0 }
+
+pub fn load_with_text(folder: io.Folder, name: Str) -> (Sealed, Text) {
+  path = path_of(name)
+  changed = Damaged { name: path, problem: "it has changed since it was sealed" }
+  text = folder.read(path).into_text() else fail changed
+  day = Sealed.parse(text) else fail changed
   if day.link.name != name {
     fail Damaged { name: path, problem: "it was sealed as {day.link.name}" }
   }
 
-  day
+  (day, text)
 }
 
 pub proof fn no_day_is_a_journal(heading: Heading) {

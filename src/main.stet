@@ -6,14 +6,18 @@ import codec
 import error
 import io
 import system
+import time
 import ./archive
 import ./calendar { Order }
 import ./change { Change }
 import ./client
 import ./daemon
+import ./day_file
 import ./entry { Entry }
+import ./extract
 import ./journal
 import ./logbook
+import ./request { Request, Span, all_time }
 import ./ship_time { Instant, Zone }
 import ./status
 import ./verify
@@ -42,6 +46,7 @@ type Command =
   | order(time: TimeText, zone: ZoneText)  // order the clocks to keep a zone from a time on
   | withdraw(time: TimeText)  // withdraw the order for a time
   | status  // show the open day, and the orders that stand
+  | read(Wanted)  // print the record, or a span, a day or a date of it
   | verify  // list the days, and check that the record is continuous
   | accept_loss(supplement: SupplementName)  // accept that the entries a supplement lacks are gone
 
@@ -59,6 +64,22 @@ data NewEntry {
   id: entry.Id?,  // with the same time, id and text, an entry is safe to send again
 } where id is none or at is not none, "--id needs --at"
 
+data Wanted {
+  from: TimeText?,        // the first instant to print
+  until: TimeText?,       // the first instant to leave out
+  day: day_file.Number?,  // print the day with this number
+  date: time.Date?,       // print every day that has this date
+}
+  where day is none or date is none, "--day can't go with --date",
+    (from is none and until is none) or (day is none and date is none),
+    "--from and --until can't go with --day or --date",
+    is_in_order(from, until), "--from has to be before --until"
+
+fn is_in_order(from: TimeText?, until: TimeText?) -> Bool {
+  (some(first), some(second)) = (from, until) else return true
+  instant_of(first) < instant_of(second)
+}
+
 type ZoneText = Text where ship_time.parse_zone(it) is not none, "must be from -14:00 to +14:00"
 
 type TimeText = Text
@@ -70,6 +91,11 @@ type SupplementName = Text
 Shiplog is cli.Cli { folder as "FOLDER", command as "COMMAND" }
 Begin is cli.Cli { from as "--from TIME" }
 NewEntry is cli.Cli { at as "--at TIME", id as "--id ID" }
+
+Wanted is cli.Cli {
+  from as "--from TIME", until as "--until TIME", day as "--day N", date as "--date YYYY-MM-DD"
+}
+
 Run is cli.Cli { grace as "--grace DURATION", max_gap as "--max-gap DAYS" }
 
 fn zone_of(text: ZoneText) -> Zone {
@@ -114,6 +140,19 @@ fn check_record(top: Path) -> u8 {
   if report.problems.is_empty() { 0 } else { 1 }
 }
 
+fn Wanted.request(self) -> Request {
+  if @day is some(number) { return :day(number) }
+  if @date is some(date) { return :date(date.day_number()) }
+  :span(Span {
+    from: @from.map(text => instant_of(text)) else all_time.from,
+    until: @until.map(text => instant_of(text)) else all_time.until,
+  })
+}
+
+fn read_record(top: Path, request: Request) {
+  extract.print(io.Folder.open_to_read(top), request, daemon.now(), text => io.write_stdout(text))
+}
+
 fn accept_loss(top: Path, socket: Path, supplement: SupplementName) -> u8 {
   if client.can_reach(socket) {
     return client.session(socket, logger => logger.exchange("accept-loss {supplement}\n"))
@@ -139,6 +178,7 @@ fn perform(top: Path, command: Command) -> u8 {
     :status => io.write_stdout(
       status.report(io.Folder.open_to_read(top), client.can_reach(socket), daemon.now())
     )
+    :read(wanted) => read_record(top, wanted.request())
     :verify => return check_record(top)
     :accept_loss(supplement) => return accept_loss(top, socket, supplement)
     :withdraw(time) => return send(socket, :withdrawal(instant_of(time)))

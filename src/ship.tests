@@ -1,0 +1,86 @@
+// Helpers for tests that drive a logbook directly, so that every time in an extract is exact.
+import io
+import ./change { Change }
+import ./extract
+import ./logbook { Grace, Logbook, Outcome, Policy }
+import ./request { Request, Span, all_time }
+import ./ship_time { Instant, minute }
+
+pub fn instant(text: Str) -> Instant { ship_time.parse_instant(text) else panic("not a time") }
+
+pub fn span(from: Str = "", until: Str = "") -> Request {
+  :span(Span {
+    from: if from.is_empty() { all_time.from } else { instant(from) },
+    until: if until.is_empty() { all_time.until } else { instant(until) },
+  })
+}
+
+pub fn date(text: Str) -> Request { :date(ship_time.date_at(instant("{text}T00:00:00Z"), 0)) }
+
+pub data Ship { folder: read io.Folder, log: Logbook, now: Instant, policy: Policy }
+
+pub fn Ship.begin(folder: io.Folder, when: Str, grace: Grace = 1m) -> Ship {
+  (now, zone) = ship_time.parse_stamp(when) else panic("not a stamp")
+  logbook.begin(folder, now, zone)
+  policy = Policy { grace, max_gap_days: 14 }
+  var log = Logbook.open(folder)
+  log.catch_up(now, policy)
+  Ship { folder, log, now, policy }
+}
+
+// The logger looks at the clock often enough to record no outage.
+pub fn Ship.sail_until(edit self, when: Str) {
+  while @now < instant(when) {
+    @now = min(@now + 59 * minute, instant(when))
+    @log.catch_up(@now, @policy)
+  }
+}
+
+pub fn Ship.restart(edit self) {
+  @log = Logbook.open(@folder)
+  @log.catch_up(@now, @policy)
+}
+
+pub fn Ship.stop_until(edit self, when: Str) {
+  Logbook.open(@folder).stop(@now)
+  @now = instant(when)
+  @restart()
+}
+
+pub fn Ship.send(edit self, line: Str) -> Outcome { @log.submit([Change.parse(line)], @now)[0] }
+
+pub fn Ship.log_on_time(edit self, line: Str) {
+  @sail_until(line.cut(' ').0)
+  expect @send("entry {line}") == :taken
+}
+
+pub fn Ship.past_midnight(folder: io.Folder, grace: Grace = 1m) -> Ship {
+  var ship = Ship.begin(folder, "2030-03-01T08:00:00+12:00", grace)
+  expect ship.send("order 2030-03-02T02:00:00+12:00 +11:00") == :taken
+  ship.log_on_time("2030-03-01T22:00:00+12:00 a Fog")
+  ship.log_on_time("2030-03-01T23:30:00+12:00 b Speed reduced")
+  ship.log_on_time("2030-03-02T01:30:00+12:00 c Vessel sighted")
+  ship
+}
+
+// Day 1 is sealed, and day 2 is open.
+pub fn Ship.after_collision(folder: io.Folder) -> Ship {
+  var ship = Ship.past_midnight(folder)
+  ship.log_on_time("2030-03-02T01:20:00+11:00 d Collision")
+  ship.sail_until("2030-03-02T03:00:00+11:00")
+  ship
+}
+
+// Returns what `read` prints, without the last newline.
+pub fn extract_of(folder: io.Folder, request: Request, now: Instant) -> Text {
+  var printed = ""
+  extract.print(folder, request, now, text => printed.add(text)) catch extract.NoSuchDay(_) {
+    expect printed == ""
+  }
+
+  copy printed.trim_suffix("\n")
+}
+
+pub fn Ship.extract(self, request: Request = :span(all_time)) -> Text {
+  extract_of(@folder, request, @now)
+}
