@@ -32,6 +32,11 @@ pub fn Ledger.standing(self, supplement: Str, entry: Fingerprint) -> Standing? {
   try (try @standings.get(supplement)).get(entry)
 }
 
+// Where an entry stands among a supplement's, in the order that they were first filed.
+pub fn Ledger.position(self, supplement: Str, entry: Fingerprint) -> Int? {
+  (try @standings.get(supplement)).position(entry)
+}
+
 // Returns the entries with this standing that aren't `present`.
 pub fn Ledger.absent(
   self,
@@ -85,22 +90,45 @@ pub fn begin(folder: io.Folder) {
   file.commit(folder)
 }
 
-// The file is needed, unless the folder is from before there were receipts or they're in memory.
 pub fn load(folder: io.Folder, is_needed: Bool = true) -> Found {
+  contents = load_contents(folder, is_needed)
+  Found { ledger: Ledger.of(contents.lines), contents }
+}
+
+// The file is needed, unless the folder is from before there were receipts or they're in memory.
+pub fn load_contents(folder: io.Folder, is_needed: Bool) -> Contents {
   contents = journal.load(folder, name) catch io.Error { reason: :missing, .. } {
     if is_needed { fail Damaged { name, problem: "it's missing" } }
     Contents { heading }
   }
 
   if contents.heading != heading { fail Damaged { name, problem: "it's another file" } }
+  contents
+}
+
+pub fn Ledger.of(lines: [Text]) -> Ledger {
   var ledger = Ledger.new()
-  for line in contents.lines {
-    (standing, supplement, entries) = parse_line(line)
-      else fail Damaged { name, problem: "this line doesn't belong: {line}" }
+  for line in lines {
+    (standing, supplement, entries) = parse_line(line) else fail out_of_place(line)
     ledger.set(supplement, standing, entries)
   }
 
-  Found { contents, ledger }
+  ledger
+}
+
+// Sorts the lines by supplement, for a reader that needs the ledger of only one at a time.
+pub fn by_supplement(take lines: List<Text>) -> Map<Text, List<Text>> {
+  var sorted = Map<Text, List<Text>>()
+  for line in take lines {
+    supplement = copy (parse_line(line) else fail out_of_place(line)).1
+    sorted.get_or_insert(supplement, []).push(line)
+  }
+
+  sorted
+}
+
+fn out_of_place(line: Str) -> Damaged {
+  Damaged { name, problem: "this line doesn't belong: {line}" }
 }
 
 // After any failure this may be ahead of the disk, so drop it and open the file again.

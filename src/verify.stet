@@ -6,7 +6,7 @@ import ./day_file { Link, Number, Sealed }
 import ./entry { Entry }
 import ./journal { Contents, Damaged }
 import ./open_file
-import ./receipts { Ledger }
+import ./receipts { Fingerprint, Ledger }
 import ./ship_time { Instant, length_text }
 import ./supplements
 
@@ -40,7 +40,11 @@ pub fn check(folder: io.Folder) -> Report {
   report.check_follows(open_file.name, book.number, book.calendar.start, book.follows, tail)
   report.check_readable(open_file.name, contents)
   report.rows.push("{open_file.name}  day {book.number}  entries {book.entries.size}")
-  for name in ledger.supplements() { report.check_complete(folder, name, ledger) }
+
+  // This goes by the name and not by the listing, which may be from before the supplement was made.
+  for name in ledger.supplements() {
+    report.check_complete(name, ledger, supplements.present_in(folder, name))
+  }
 
   // This comes last, since a logger that's starting moves lines here from the other files.
   if folder.exists(journal.unreadable_name) {
@@ -56,7 +60,7 @@ pub fn check(folder: io.Folder) -> Report {
   report
 }
 
-fn Report.fault(edit self, name: Str, problem: Str) { @problems.push("{name}: {problem}") }
+pub fn Report.fault(edit self, name: Str, problem: Str) { @problems.push("{name}: {problem}") }
 
 // `files` are all those that have one day's number.
 fn Report.check_day(
@@ -80,7 +84,7 @@ fn Report.check_day(
   var late = List<Entry>()
   for other in files {
     if other.name == heading.supplement_name() {
-      late = @read_supplement(folder, other.name, day.link, ledger)
+      late = @read_supplement(folder, other.name, day.link, ledger).entries
     } else if other.name != file.name {
       @fault(other.name, "it has the same number as {file.name}")
     }
@@ -115,22 +119,28 @@ fn Report.check_follows(
 
 fn Report.check_entries(edit self, day: Sealed, late: [Entry]) {
   var seen = Set<Entry>()
-  for entry in day.entries + late {
-    if not day.heading.covers(entry.at) {
-      @fault(day.link.name, "entry {entry.id} is for another day")
-    }
-
-    if not seen.add(entry) { @fault(day.link.name, "entry {entry.id} appears twice") }
-  }
+  for entry in day.entries + late { @admit(day, entry, edit seen) }
 }
 
-fn Report.read_supplement(
+// Returns whether an entry belongs to this day, and is new to it.
+pub fn Report.admit(edit self, day: Sealed, entry: Entry, edit seen: Set<Entry>) -> ignorable Bool {
+  belongs = day.heading.covers(entry.at)
+  if not belongs { @fault(day.link.name, "entry {entry.id} is for another day") }
+  is_new = seen.add(entry)
+  if not is_new { @fault(day.link.name, "entry {entry.id} appears twice") }
+  belongs and is_new
+}
+
+// The lines of a supplement that can be trusted, and the entry on each.
+pub data Supplement { lines: List<Text> = [], entries: List<Entry> = [] }
+
+pub fn Report.read_supplement(
   edit self,
   folder: io.Folder,
   name: Str,
   day: Link,
   ledger: Ledger,
-) -> List<Entry> {
+) -> Supplement {
   {
     contents = supplements.load(folder, archive.path_of(name), day)
     @check_readable(name, contents)
@@ -141,10 +151,11 @@ fn Report.read_supplement(
       contents.lines.is_empty() and contents.unreadable.all(line => line.flaw is :unfinished)
     if is_empty and not ledger.has(name) { @fault(name, "its entries are gone") }
 
-    supplements.entries_in(name, contents, day)
+    entries = supplements.entries_in(name, contents, day)
+    Supplement { lines: take contents.lines, entries }
   } catch Damaged(damage) {
     @fault(name, damage.problem)
-    []
+    Supplement {}
   }
 }
 
@@ -154,17 +165,18 @@ fn Report.read_receipts(edit self, folder: io.Folder, is_needed: Bool) -> Ledger
     return Ledger.new()
   }
 
-  // A receipt that a crash tore was for entries that hadn't been acknowledged.
-  if found.contents.unreadable.any(line => line.flaw is :damaged) {
-    @fault(receipts.name, "it has a line that fails its checksum")
-  }
-
+  @check_receipts(found.contents)
   take found.ledger
 }
 
-// This goes by the name and not by the listing, which may be from before the supplement was made.
-fn Report.check_complete(edit self, folder: io.Folder, name: Str, ledger: Ledger) {
-  present = supplements.present_in(folder, name)
+// A receipt that a crash tore was for entries that hadn't been acknowledged.
+pub fn Report.check_receipts(edit self, contents: Contents) {
+  if contents.unreadable.any(line => line.flaw is :damaged) {
+    @fault(receipts.name, "it has a line that fails its checksum")
+  }
+}
+
+pub fn Report.check_complete(edit self, name: Str, ledger: Ledger, present: Set<Fingerprint>) {
   missing = ledger.absent(name, :filed, present).size
   if missing > 0 {
     @fault(name, "it lacks {missing} of the entries that were filed in it")
