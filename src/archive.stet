@@ -17,6 +17,8 @@ pub fn Listed.is_supplement(self) -> Bool { @name.ends_with(".supplement.log") }
 
 pub fn is_supplement_name(name: Str) -> Bool { listed(name) is some(file) and file.is_supplement() }
 
+pub fn supplement_of(day: Str) -> Text { "{day.trim_suffix(".log")}.supplement.log" }
+
 // Lists the files by their days' numbers.
 pub fn list(folder: io.Folder) -> List<Listed> {
   folder.list_names(folder_name).filter_map(name => listed(name)).sorted_by(file => file.number)

@@ -7,7 +7,14 @@ import ./ship_time { Instant, date_text }
 // An open day doesn't show the clock changes that are still ahead of `now`.
 pub type State = sealed | open(now: Instant)
 
-pub data Excerpt { number: Number, date: Int, state: State, marks: List<Str>, lines: List<Line> }
+pub data Excerpt {
+  number: Number,
+  date: Int,
+  state: State,
+  marks: List<Str>,
+  lost: Size,
+  lines: List<Line>,
+}
 
 // Returns the lines to show for this time, in order. Entries for one instant keep their order.
 pub fn select(lines: [Line], time: Span, state: State) -> List<Line> {
@@ -26,6 +33,10 @@ pub fn Excerpt.text(self) -> Text {
   var text =
     "day {@number} {date_text(@date)} {if @state is :sealed { "sealed" } else { "open" }}\n"
   for mark in @marks { text.add("{mark}\n") }
+  if @lost > 0 {
+    text.add("LOST late entries {@lost}, accepted by a person\n")
+  }
+
   for line in @lines { text.add("{line.text}\n") }
   text
 }

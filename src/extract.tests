@@ -8,12 +8,13 @@ test "a span across midnight is one record" {
   ship = Ship.after_collision(folder)
   expect ship.extract(span("2030-03-01T23:00:00+12:00", "2030-03-02T02:00:00+11:00")) == """
     day 1 2030-03-01 sealed
+    late 2030-03-01T23:10:00.000+12:00 received 2030-03-01T14:25:00.000Z e Whistle sounded
     entry 2030-03-01T23:30:00.000+12:00 b Speed reduced
     day 2 2030-03-02 open
     entry 2030-03-02T01:30:00.000+12:00 c Vessel sighted
     clocks 2030-03-02T01:00:00.000+11:00 from +12:00
     entry 2030-03-02T01:20:00.000+11:00 d Collision
-    the extract is sound: entries 3
+    the extract is sound: entries 4
     """
 }
 
@@ -23,7 +24,8 @@ test "a span has its first instant, and not its last" {
   expect ship.extract(span(until: "2030-03-01T11:30:00Z")) == """
     day 1 2030-03-01 sealed
     entry 2030-03-01T22:00:00.000+12:00 a Fog
-    the extract is sound: entries 1
+    late 2030-03-01T23:10:00.000+12:00 received 2030-03-01T14:25:00.000Z e Whistle sounded
+    the extract is sound: entries 2
     """
   expect ship.extract(span("2030-03-01T11:30:00Z", "2030-03-01T12:00:00Z")) == """
     day 1 2030-03-01 sealed

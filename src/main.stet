@@ -149,8 +149,10 @@ fn Wanted.request(self) -> Request {
   })
 }
 
-fn read_record(top: Path, request: Request) {
-  extract.print(io.Folder.open_to_read(top), request, daemon.now(), text => io.write_stdout(text))
+fn read_record(top: Path, request: Request) -> u8 {
+  folder = io.Folder.open_to_read(top)
+  is_sound = extract.print(folder, request, daemon.now(), text => io.write_stdout(text))
+  if is_sound { 0 } else { 1 }
 }
 
 fn accept_loss(top: Path, socket: Path, supplement: SupplementName) -> u8 {
@@ -178,7 +180,7 @@ fn perform(top: Path, command: Command) -> u8 {
     :status => io.write_stdout(
       status.report(io.Folder.open_to_read(top), client.can_reach(socket), daemon.now())
     )
-    :read(wanted) => read_record(top, wanted.request())
+    :read(wanted) => return read_record(top, wanted.request())
     :verify => return check_record(top)
     :accept_loss(supplement) => return accept_loss(top, socket, supplement)
     :withdraw(time) => return send(socket, :withdrawal(instant_of(time)))

@@ -1,9 +1,11 @@
 // The `read` command, on the real program.
-import server/scenarios { CommandResult, HostProcess, move_clock }
+import server/scenarios { CommandResult, HostProcess, move_clock, remove_file }
 import ./main
-import ./voyage { ask, begin_at, feed, shiplog, start_logger, stop, time_until }
+import ./voyage { ask, begin_at, day_text, feed, shiplog, start_logger, stop, time_until }
 
 with scenarios
+
+const supplement = "0001_2030-03-01.supplement.log"
 
 // Moves the clock in steps that are too short to be outages, and has the logger look at each.
 fn sail_until(when: Str) {
@@ -28,6 +30,8 @@ fn after_collision(scene: fn(HostProcess)) {
     send_on_time("2030-03-01T23:30:00+12:00 b Speed reduced")
     send_on_time("2030-03-02T01:30:00+12:00 c Vessel sighted")
     send_on_time("2030-03-02T01:20:00+11:00 d Collision")
+    sail_until("2030-03-01T14:25:00Z")
+    expect feed("2030-03-01T23:10:00+12:00 e Whistle sounded\n").stdout.starts_with("ok late")
     sail_until("2030-03-02T03:00:00+11:00")
     scene(logger)
   })
@@ -36,14 +40,17 @@ fn after_collision(scene: fn(HostProcess)) {
 test "a span is read whether or not the logger is running" {
   after_collision(logger => {
     if each(false, true) { stop(logger) }
+    (received, _) = day_text(supplement).lines()[1][9..].cut(' ')
+    expect received.starts_with("2030-03-01T14:25:00.")
     expect ask("read --from 2030-03-01T23:00:00+12:00 --until 2030-03-02T02:00:00+11:00") == """
       day 1 2030-03-01 sealed
+      late 2030-03-01T23:10:00.000+12:00 received {received} e Whistle sounded
       entry 2030-03-01T23:30:00.000+12:00 b Speed reduced
       day 2 2030-03-02 open
       entry 2030-03-02T01:30:00.000+12:00 c Vessel sighted
       clocks 2030-03-02T01:00:00.000+11:00 from +12:00
       entry 2030-03-02T01:20:00.000+11:00 d Collision
-      the extract is sound: entries 3
+      the extract is sound: entries 4
       """
   })
 }
@@ -86,5 +93,16 @@ test "a request is of one kind, and a span isn't empty" {
       "--from yesterday --until 2030-03-01T00:00:00Z",
     )
     expect shiplog("read {arguments}").exit_code == 2
+  })
+}
+
+test "an extract that isn't sound exits with 1, until the loss is accepted" {
+  after_collision(_ => {
+    remove_file("voyage/days/{supplement}")
+    result = shiplog("read --day 1")
+    expect result.exit_code == 1 and result.stdout.ends_with("is NOT sound: entries 2\n")
+    expect shiplog("read --day 2").exit_code == 0
+    expect ask("accept-loss {supplement}") == "ok"
+    expect ask("read --day 1").lines()[1] == "LOST late entries 1, accepted by a person"
   })
 }

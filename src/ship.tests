@@ -31,7 +31,7 @@ pub fn Ship.begin(folder: io.Folder, when: Str, grace: Grace = 1m) -> Ship {
 // The logger looks at the clock often enough to record no outage.
 pub fn Ship.sail_until(edit self, when: Str) {
   while @now < instant(when) {
-    @now = min(@now + 59 * minute, instant(when))
+    @now = min(@now + 49 * minute, instant(when))
     @log.catch_up(@now, @policy)
   }
 }
@@ -63,10 +63,12 @@ pub fn Ship.past_midnight(folder: io.Folder, grace: Grace = 1m) -> Ship {
   ship
 }
 
-// Day 1 is sealed, and day 2 is open.
+// Day 1 is sealed and has a late entry, and day 2 is open.
 pub fn Ship.after_collision(folder: io.Folder) -> Ship {
   var ship = Ship.past_midnight(folder)
   ship.log_on_time("2030-03-02T01:20:00+11:00 d Collision")
+  ship.sail_until("2030-03-01T14:25:00Z")
+  expect ship.send("entry 2030-03-01T23:10:00+12:00 e Whistle sounded") is :late(_)
   ship.sail_until("2030-03-02T03:00:00+11:00")
   ship
 }
@@ -74,13 +76,31 @@ pub fn Ship.after_collision(folder: io.Folder) -> Ship {
 // Returns what `read` prints, without the last newline.
 pub fn extract_of(folder: io.Folder, request: Request, now: Instant) -> Text {
   var printed = ""
-  extract.print(folder, request, now, text => printed.add(text)) catch extract.NoSuchDay(_) {
+  is_sound = extract.print(
+    folder,
+    request,
+    now,
+    text => printed.add(text),
+  ) catch extract.NoSuchDay(_) {
     expect printed == ""
+    false
   }
 
+  expect is_sound == printed.contains("\nthe extract is sound: ")
   copy printed.trim_suffix("\n")
 }
 
 pub fn Ship.extract(self, request: Request = :span(all_time)) -> Text {
   extract_of(@folder, request, @now)
+}
+
+// Returns the ids of the entries in an extract, whose last line has to count them.
+pub fn ids_in(printed: Str) -> List<Text> {
+  ids = printed.lines().filter_map(line => match line.split(' ').list() {
+    ["entry", _, id, ..] | ["late", _, "received", _, id, ..] => some(copy id)
+    else => none
+  })
+
+  expect printed.is_empty() or printed.ends_with("sound: entries {ids.size}")
+  ids
 }

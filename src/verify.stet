@@ -62,6 +62,22 @@ pub fn check(folder: io.Folder) -> Report {
 
 pub fn Report.fault(edit self, name: Str, problem: Str) { @problems.push("{name}: {problem}") }
 
+// Reads a file, or else reports why it couldn't be.
+pub fn Report.attempt<T: Owned>(
+  edit self,
+  name: Str,
+  load: fn() -> T fails Damaged | io.Error,
+) -> T? {
+  some(load()) catch e {
+    match e {
+      Damaged(damage) => @fault(name, damage.problem)
+      io.Error(error) => @fault(name, "{error.reason}")
+    }
+
+    none
+  }
+}
+
 // `files` are all those that have one day's number.
 fn Report.check_day(
   edit self,

@@ -1,0 +1,60 @@
+// What a day's supplement adds to an extract.
+import io
+import ./archive
+import ./day_file { Line, Sealed }
+import ./entry { Entry }
+import ./receipts { Ledger, fingerprint }
+import ./request { Span }
+import ./ship_time { Instant }
+import ./verify { Report, Supplement }
+
+data Arrival { at: Instant, turn: Int, text: Text }
+
+// `lost` counts the entries whose loss a person accepted.
+pub type Late { arrivals: List<Arrival> = [], pub readonly lost: Size = 0 }
+
+pub fn Late.nothing() -> Late { Late {} }
+
+// Returns the late entries for this time, and reports what `verify` would of them and the day's
+// own. The ledger has to have been read first, since an entry is filed before it has a receipt.
+pub fn Late.read(
+  folder: io.Folder,
+  day: Sealed,
+  ledger: Ledger,
+  time: Span,
+  edit report: Report,
+) -> Late {
+  name = archive.supplement_of(day.link.name)
+  found = report.read_supplement(folder, name, day.link, ledger) catch io.Error(error) {
+    if error.reason is not :missing { report.fault(name, "{error.reason}") }
+    Supplement {}
+  }
+
+  fingerprints = found.lines.map(line => fingerprint(line))
+  present = Set.of(fingerprints)
+  report.check_complete(name, ledger, present)
+
+  var seen = Set<Entry>(), arrivals = List<Arrival>()
+  for entry in day.entries { report.admit(day, entry, edit seen) }
+  for index, entry in found.entries {
+    if report.admit(day, entry, edit seen) and time.overlaps(entry.at, entry.at + 1) {
+      // A supplement that was mended by hand may be out of order, and the system's clock may have
+      // gone back. The receipts are in order, and an entry that has none yet is the newest.
+      turn = ledger.position(name, fingerprints[index]) else Int.max_value()
+      arrivals.push(Arrival { at: entry.at, turn, text: reworded(found.lines[index]) })
+    }
+  }
+
+  arrivals.sort_by_int(line => line.turn)
+  Late { arrivals, lost: ledger.absent(name, :lost, present).size }
+}
+
+// A supplement's line is "RECEIVED entry STAMP ID TEXT".
+fn reworded(line: Str) -> Text {
+  (received, some(entry)) = line.cut_text(" entry ") else panic("it was read as an entry")
+  (stamp, some(rest)) = entry.cut(' ') else panic("it was read as an entry")
+  "late {stamp} received {received} {rest}"
+}
+
+// In the order that they came.
+pub fn Late.lines(self) -> List<Line> { @arrivals.map(line => Line.at(:entry, line.at, line.text)) }
