@@ -2,7 +2,7 @@
 import io
 import time
 import ./calendar { Calendar }
-import ./day_file { Heading, Number, Sealed }
+import ./day_file { Heading, Link, Number, Sealed }
 import ./journal { Damaged }
 import ./ship_time { Instant, date_at }
 
@@ -24,7 +24,7 @@ pub fn list(folder: io.Folder) -> List<Listed> {
   folder.list_names(folder_name).filter_map(name => listed(name)).sorted_by(file => file.number)
 }
 
-fn listed(name: Str) -> Listed? {
+pub fn listed(name: Str) -> Listed? {
   (digits, rest) = (try name.strip_suffix(".log")).cut('_')
   number = try Number.of(try digits.parse_digits(10))
   date = try time.Date.parse((try rest).trim_suffix(".supplement"))
@@ -86,10 +86,20 @@ fn load_if_it_has(folder: io.Folder, name: Str, at: Instant, known: read Damaged
 }
 
 // Reads just the start of a day's file, so nothing vouches for the result.
-pub fn heading_of(folder: io.Folder, name: Str) -> Heading? {
+fn heading_of(folder: io.Folder, name: Str) -> Heading? {
   var start = List.filled(day_file.heading_bytes, u8(0))
   size = folder.open(path_of(name)).read_at(0, edit start)
   Heading.parse(start[..size].utf8_lossy())
+}
+
+// What a day's file says of itself at its two ends.
+pub data Outline { heading: Heading, link: Link }
+
+pub fn outline_of(folder: io.Folder, name: Str) -> Outline? {
+  heading = try heading_of(folder, name)
+  file = folder.open(path_of(name))
+  digest = try file.read_exact(try Size.of(file.size() - 65), 64)
+  Outline { link: Link { name: heading.name(), digest: digest.utf8_lossy() }, heading }
 }
 
 pub fn load(folder: io.Folder, name: Str) -> Sealed { load_with_text(folder, name).0 }

@@ -4,14 +4,15 @@ import error
 import io
 import ./archive
 import ./book { Book }
-import ./day_file { Heading }
+import ./day_file { Number, Sealed }
 import ./excerpt { Excerpt, State }
 import ./journal { Damaged }
 import ./late { Late }
 import ./open_file
 import ./receipts { Ledger }
-import ./request { Request }
+import ./request { Reach, Request, Span, all_time }
 import ./ship_time { Instant }
+import ./survey { Opening, Place }
 import ./verify { Report }
 
 pub data NoSuchDay { request: Request }
@@ -50,19 +51,22 @@ pub fn print(
 
   var reader = Reader { folder, request }
   reader.read_receipts(is_needed: not open_file.is_old_format(contents))
-  for file in files.filter(each => each.number < book.number and not each.is_supplement()) {
-    if archive.heading_of(folder, file.name) is some(heading) and not request.meets(heading) {
-      continue
-    }
-
-    (day, text) = archive.load_with_text(folder, file.name)
-    ledger = reader.ledger_for(archive.supplement_of(file.name))
-    late = Late.read(folder, day, ledger, request.time(), edit reader.report)
-    write(reader.show(day.heading, :sealed, text, late))
+  opening = Opening { name: open_file.name, start: book.calendar.start, follows: book.follows }
+  places = survey.places(folder, files, book.number - 1, opening)
+  for place in places {
+    if request.might_meet(place.reach) { write(reader.read_sealed_day(place)) }
   }
 
-  reader.read_open_days(book, now, write)
-  problems = reader.report.problems
+  if request.might_meet(reach_from(book)) {
+    if places.last() is some(last) {
+      reader.report.problems.extend(survey.broken_links(last, opening) else [])
+    }
+
+    reader.read_open_days(book, now, write)
+  }
+
+  // A broken link is a problem with two days, and is printed once.
+  problems = Set.of(reader.report.problems)
   if reader.days == 0 and problems.is_empty() { fail NoSuchDay { request } }
   for problem in problems { write("PROBLEM {problem}\n") }
   verdict = if problems.is_empty() { "sound" } else { "NOT sound" }
@@ -85,14 +89,71 @@ fn Reader.ledger_for(self, supplement: Str) -> Ledger {
   Ledger.of(lines)
 }
 
+// Returns what to print for a day that might meet the request.
+fn Reader.read_sealed_day(edit self, place: Place) -> Text {
+  @report.problems.extend(place.broken_links)
+  loaded = @load(place)
+  if loaded is some((day, _)) and not @request.meets(day.heading) { return "" }
+
+  link = loaded?.0.link else place.quoted
+  own_names = [place.file, link.map(known => archive.supplement_of(known.name))]
+  for file in place.files {
+    if link is some(known) and not own_names.has(file.name) {
+      @report.fault(file.name, "it has the same number as {known.name}")
+    }
+  }
+
+  known = link else return ""
+  ledger = @ledger_for(archive.supplement_of(known.name))
+  late = Late.read(@folder, known, loaded?.0, ledger, @request.time(), edit @report)
+  if loaded is some((day, text)) {
+    return @show(place.number, day.heading.date(), :sealed, text, late)
+  }
+
+  // Only the late entries can be trusted.
+  date = (archive.listed(known.name) else return "").date.day_number()
+  is_wanted = @request.might_meet(Reach { ..place.reach, dates: [date] })
+  if is_wanted and not late.lines().is_empty() {
+    @show(place.number, date, :sealed, "", late)
+  } else {
+    ""
+  }
+}
+
+// Returns a day and its text, or else reports why its file can't be trusted.
+fn Reader.load(edit self, place: Place) -> (Sealed, Text)? {
+  name = place.file else {
+    @report.fault(place.missing_name(), "it's missing")
+    return none
+  }
+
+  loaded = try @report.attempt(name, () => archive.load_with_text(@folder, name))
+  if place.quoted is some(quoted) and quoted != loaded.0.link {
+    @report.fault(name, "it isn't the file that the next day quotes")
+    return none
+  }
+
+  loaded
+}
+
+// The book's open day, and all that may come after it.
+fn reach_from(book: Book) -> Reach {
+  Reach {
+    first: book.number,
+    last: Int.max_value(),
+    time: Span { ..all_time, from: book.calendar.start },
+  }
+}
+
 // The record ends with the open day, or with the last later day that has an entry.
 fn Reader.read_open_days(edit self, take first: Book, now: Instant, write: fn(Str) fails io.Error) {
   var book = first
-  loop {
+  while @request.might_meet(reach_from(book)) {
     end = Instant.of(book.calendar.end()) else fail error.other("a day ends after the year 9998")
     closed = book.close(end)
-    if @request.meets(closed.day.heading) {
-      write(@show(closed.day.heading, :open(now), closed.text, Late.nothing()))
+    heading = closed.day.heading
+    if @request.meets(heading) {
+      write(@show(heading.number, heading.date(), :open(now), closed.text, Late.nothing()))
     }
 
     if closed.next.entries.is_empty() { return }
@@ -101,10 +162,10 @@ fn Reader.read_open_days(edit self, take first: Book, now: Instant, write: fn(St
 }
 
 // Counts a day and its entries, and returns what to print for it.
-fn Reader.show(edit self, heading: Heading, state: State, text: Str, late: Late) -> Text {
+fn Reader.show(edit self, number: Number, date: Int, state: State, text: Str, late: Late) -> Text {
   day = Excerpt {
-    number: heading.number,
-    date: heading.date(),
+    number,
+    date,
     state,
     marks: day_file.marks_in(text),
     lost: late.lost,

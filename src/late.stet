@@ -1,7 +1,7 @@
 // What a day's supplement adds to an extract.
 import io
 import ./archive
-import ./day_file { Line, Sealed }
+import ./day_file { Line, Link, Sealed }
 import ./entry { Entry }
 import ./receipts { Ledger, fingerprint }
 import ./request { Span }
@@ -19,13 +19,14 @@ pub fn Late.nothing() -> Late { Late {} }
 // own. The ledger has to have been read first, since an entry is filed before it has a receipt.
 pub fn Late.read(
   folder: io.Folder,
-  day: Sealed,
+  link: Link,
+  day: Sealed?,  // none if its file can't be trusted
   ledger: Ledger,
   time: Span,
   edit report: Report,
 ) -> Late {
-  name = archive.supplement_of(day.link.name)
-  found = report.read_supplement(folder, name, day.link, ledger) catch io.Error(error) {
+  name = archive.supplement_of(link.name)
+  found = report.read_supplement(folder, name, link, ledger) catch io.Error(error) {
     if error.reason is not :missing { report.fault(name, "{error.reason}") }
     Supplement {}
   }
@@ -35,9 +36,13 @@ pub fn Late.read(
   report.check_complete(name, ledger, present)
 
   var seen = Set<Entry>(), arrivals = List<Arrival>()
-  for entry in day.entries { report.admit(day, entry, edit seen) }
+  if day is some(known) {
+    for entry in known.entries { report.admit(known, entry, edit seen) }
+  }
+
   for index, entry in found.entries {
-    if report.admit(day, entry, edit seen) and time.overlaps(entry.at, entry.at + 1) {
+    if day is some(known) and not report.admit(known, entry, edit seen) { continue }
+    if time.overlaps(entry.at, entry.at + 1) {
       // A supplement that was mended by hand may be out of order, and the system's clock may have
       // gone back. The receipts are in order, and an entry that has none yet is the newest.
       turn = ledger.position(name, fingerprints[index]) else Int.max_value()

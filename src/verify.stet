@@ -14,7 +14,7 @@ import ./supplements
 pub data Report { rows: List<Text> = [], problems: List<Text> = [] }
 
 // What the next day has to take up from.
-data Tail { number: Number, end: Instant, link: Link }
+pub data Tail { number: Number, end: Instant, link: Link }
 
 pub fn check(folder: io.Folder) -> Report {
   var report = Report {}
@@ -123,13 +123,17 @@ fn Report.check_follows(
   if number != (tail?.number else 0) + 1 {
     @fault(name, "day {number - 1}, which comes before it, is missing or damaged")
   } else if tail is some(before) {
-    if start != before.end {
-      @fault(name, "it doesn't begin where {before.link.name} ends")
-    }
+    @check_link(name, start, follows, before)
+  }
+}
 
-    if follows != before.link {
-      @fault(name, "it was written after another {before.link.name}")
-    }
+pub fn Report.check_link(edit self, name: Str, start: Instant, follows: Link?, before: Tail) {
+  if start != before.end {
+    @fault(name, "it doesn't begin where {before.link.name} ends")
+  }
+
+  if follows != before.link {
+    @fault(name, "it was written after another {before.link.name}")
   }
 }
 
