@@ -8,7 +8,8 @@ SPEC.md is a brief, so these were decided without the owner.
   break rule 10.
 - **Should `read` pass a `closing` line that a power cut left partly zeroed?** Until the next restart
   `verify` reports it, but the ticket wants a sound extract at any step of a sealing. So `read` lets
-  off a zeroed line of open.log that's too short to have been an entry, an order or an outage.
+  off a zeroed line of open.log if the open day is over, and the line is too short to have been an
+  entry, an order or an outage.
 
 ## Rules that must always hold
 1. Every instant of the voyage belongs to exactly one day: there's no gap and no overlap.
@@ -88,6 +89,7 @@ SPEC.md is a brief, so these were decided without the owner.
 - A damaged line of open.log spoils the extracts that could reach the open day or a later one. Once
   it's in unreadable.log it spoils every one, and so does an open.log that can't be used at all, or
   any damage to receipts.log. A supplement's line spoils only its day, wherever it is.
+- If open.log is older than the sealed days, `read` prints their files and not what open.log has.
 - If two days are each whole but don't link up, both are spoiled. If the later one quotes another
   digest, the earlier one counts as changed.
 - A day whose file is changed or gone still has its late entries printed, if the next day vouches for

@@ -8,11 +8,12 @@ import ./day_file { Number, Sealed }
 import ./excerpt { Excerpt, State }
 import ./journal { Damaged }
 import ./late { Late }
-import ./open_file
 import ./receipts { Ledger }
-import ./request { Reach, Request, Span, all_time }
+import ./request { Reach, Request }
 import ./ship_time { Instant }
-import ./survey { Opening, Place }
+import ./snapshot { Snapshot, reach_from }
+import ./supplements
+import ./survey { Place }
 import ./verify { Report }
 
 pub data NoSuchDay { request: Request }
@@ -32,6 +33,8 @@ type Reader {
   folder: read io.Folder,
   request: Request,
   receipts: Map<Text, List<Text>> = Map(),  // the lines for each supplement
+  asked: Set<Number> = Set(),               // the sealed days that meet the request, or might
+  asked_from: Number? = none,               // the open day, if it or a later one might
   report: Report = Report {},
   days: Int = 0,
   entries: Int = 0,
@@ -44,26 +47,24 @@ pub fn print(
   now: Instant,
   write: fn(Str) fails io.Error,
 ) -> Bool {
-  // The open day is read first. If it's sealed meanwhile, its file is left out.
-  contents = journal.load(folder, open_file.name)
-  files = archive.list(folder)
-  book = open_file.replay(open_file.upgraded(contents, files)).book
-
+  Snapshot { sealed, book, has_receipts, problems: with_open_file, in_doubt } =
+    Snapshot.of(folder, now)
   var reader = Reader { folder, request }
-  reader.read_receipts(is_needed: not open_file.is_old_format(contents))
-  opening = Opening { name: open_file.name, start: book.calendar.start, follows: book.follows }
-  places = survey.places(folder, files, book.number - 1, opening)
-  for place in places {
+  reader.read_receipts(is_needed: has_receipts)
+  for place in sealed {
     if request.might_meet(place.reach) { write(reader.read_sealed_day(place)) }
   }
 
-  if request.might_meet(reach_from(book)) {
-    if places.last() is some(last) {
-      reader.report.problems.extend(survey.broken_links(last, opening) else [])
-    }
-
-    reader.read_open_days(book, now, write)
+  if request.might_meet(in_doubt) {
+    reader.report.problems.extend(with_open_file)
+    reader.asked_from = in_doubt.first
   }
+
+  if take book is some(first) { reader.read_open_days(first, now, write) }
+  reader.check_other_receipts()
+
+  // This comes last, since a logger that's starting moves lines there from the other files.
+  reader.check_set_aside()
 
   // A broken link is a problem with two days, and is printed once.
   problems = Set.of(reader.report.problems)
@@ -84,9 +85,35 @@ fn Reader.read_receipts(edit self, is_needed: Bool) {
   }
 }
 
-fn Reader.ledger_for(self, supplement: Str) -> Ledger {
-  lines = @receipts.get(supplement) else return Ledger.new()
+// Each supplement's receipts are checked once, and then let go.
+fn Reader.take_ledger(edit self, supplement: Str) -> Ledger {
+  lines = @receipts.swap_remove(supplement) else return Ledger.new()
   Ledger.of(lines)
+}
+
+// Whether damage to this file spoils the extract. It does if the file can't be tied to a day.
+fn Reader.depends_on(self, name: Str) -> Bool {
+  file = archive.listed(name) else return true
+  @asked.has(file.number) or (@asked_from is some(first) and file.number >= first)
+}
+
+// Checks the supplements that weren't read with a day, such as those whose days are gone.
+fn Reader.check_other_receipts(edit self) {
+  for name in @receipts.keys().filter(each => @depends_on(each)) {
+    present = @report.attempt(name, () => supplements.present_in(@folder, name)) else continue
+    ledger = @take_ledger(name)
+    @report.check_complete(name, ledger, present)
+  }
+}
+
+fn Reader.check_set_aside(edit self) {
+  paths = @report.attempt(journal.unreadable_name, () => {
+    journal.names_with_damage(@folder) catch io.Error { reason: :missing, .. } { Set() }
+  }) else return
+
+  for path in paths {
+    if @depends_on(path.trim_prefix("{archive.folder_name}/")) { @report.fault_set_aside(path) }
+  }
 }
 
 // Returns what to print for a day that might meet the request.
@@ -95,6 +122,7 @@ fn Reader.read_sealed_day(edit self, place: Place) -> Text {
   loaded = @load(place)
   if loaded is some((day, _)) and not @request.meets(day.heading) { return "" }
 
+  @asked.add(place.number)
   link = loaded?.0.link else place.quoted
   own_names = [place.file, link.map(known => archive.supplement_of(known.name))]
   for file in place.files {
@@ -104,7 +132,7 @@ fn Reader.read_sealed_day(edit self, place: Place) -> Text {
   }
 
   known = link else return ""
-  ledger = @ledger_for(archive.supplement_of(known.name))
+  ledger = @take_ledger(archive.supplement_of(known.name))
   late = Late.read(@folder, known, loaded?.0, ledger, @request.time(), edit @report)
   if loaded is some((day, text)) {
     return @show(place.number, day.heading.date(), :sealed, text, late)
@@ -134,15 +162,6 @@ fn Reader.load(edit self, place: Place) -> (Sealed, Text)? {
   }
 
   loaded
-}
-
-// The book's open day, and all that may come after it.
-fn reach_from(book: Book) -> Reach {
-  Reach {
-    first: book.number,
-    last: Int.max_value(),
-    time: Span { ..all_time, from: book.calendar.start },
-  }
 }
 
 // The record ends with the open day, or with the last later day that has an entry.

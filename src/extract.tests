@@ -1,5 +1,5 @@
 import system { FakeDisk, FakeLog }
-import ./ship { Ship, date, instant, span }
+import ./ship { Ship, date, span }
 
 with Fs, Disk, FileInfo, FileControl = FakeDisk.new(), Log = FakeLog.new()
 

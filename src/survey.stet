@@ -51,15 +51,18 @@ pub fn places(folder: io.Folder, files: [Listed], last: Int, after: Opening?) ->
 }
 
 fn Place.find(folder: io.Folder, number: Number, files: [Listed]) -> Place {
-  days = files.filter(file => not file.is_supplement()).map(file => {
-    // Whatever is wrong with the file is reported if the day is read.
-    outline = archive.outline_of(folder, file.name) catch _ { none }
-    (copy file.name, if outline?.heading.number == number { outline } else { none })
-  })
-
+  days = files
+    .filter(file => not file.is_supplement())
+    .map(file => (copy file.name, outline_of(folder, file)))
   own = days.first_where(((name, outline)) => outline?.link.name == name) else days.first()
   reach = Reach { first: number, last: number, time: all_time }
   Place { number, files: copy files, file: own?.0, outline: own?.1, reach }
+}
+
+// Whatever is wrong with a file is reported if its day is read.
+pub fn outline_of(folder: io.Folder, file: Listed) -> Outline? {
+  outline = try (archive.outline_of(folder, file.name) catch _ { none })
+  if outline.heading.number == file.number { outline } else { none }
 }
 
 // Drops the outline, unless the whole file bears it out. One that's only renamed keeps its true

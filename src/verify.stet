@@ -4,7 +4,7 @@ import io
 import ./archive { Listed }
 import ./day_file { Link, Number, Sealed }
 import ./entry { Entry }
-import ./journal { Contents, Damaged }
+import ./journal { Contents, Damaged, Unreadable }
 import ./open_file
 import ./receipts { Fingerprint, Ledger }
 import ./ship_time { Instant, length_text }
@@ -38,7 +38,7 @@ pub fn check(folder: io.Folder) -> Report {
 
   book = state.book
   report.check_follows(open_file.name, book.number, book.calendar.start, book.follows, tail)
-  report.check_readable(open_file.name, contents)
+  report.check_readable(open_file.name, contents.unreadable)
   report.rows.push("{open_file.name}  day {book.number}  entries {book.entries.size}")
 
   // This goes by the name and not by the listing, which may be from before the supplement was made.
@@ -49,18 +49,17 @@ pub fn check(folder: io.Folder) -> Report {
   // This comes last, since a logger that's starting moves lines here from the other files.
   if folder.exists(journal.unreadable_name) {
     report.rows.push("{journal.unreadable_name}  has lines that were torn or damaged")
-    for name in journal.names_with_damage(folder) {
-      report.fault(
-        journal.unreadable_name,
-        "it has a line of {name} that may have been acknowledged",
-      )
-    }
+    for name in journal.names_with_damage(folder) { report.fault_set_aside(name) }
   }
 
   report
 }
 
 pub fn Report.fault(edit self, name: Str, problem: Str) { @problems.push("{name}: {problem}") }
+
+pub fn Report.fault_set_aside(edit self, name: Str) {
+  @fault(journal.unreadable_name, "it has a line of {name} that may have been acknowledged")
+}
 
 // Reads a file, or else reports why it couldn't be.
 pub fn Report.attempt<T: Owned>(
@@ -163,7 +162,7 @@ pub fn Report.read_supplement(
 ) -> Supplement {
   {
     contents = supplements.load(folder, archive.path_of(name), day)
-    @check_readable(name, contents)
+    @check_readable(name, contents.unreadable)
 
     // A supplement is first saved whole, with the entry that called for it. If it has receipts,
     // they tell what's lost.
@@ -209,8 +208,8 @@ pub fn Report.check_complete(edit self, name: Str, ledger: Ledger, present: Set<
 }
 
 // An unfinished last line is being written, or was when the logger died. It wasn't acknowledged.
-fn Report.check_readable(edit self, name: Str, contents: Contents) {
-  if contents.unreadable.any(line => line.flaw is not :unfinished) {
+pub fn Report.check_readable(edit self, name: Str, unreadable: [Unreadable]) {
+  if unreadable.any(line => line.flaw is not :unfinished) {
     @fault(name, "it has a line that fails its checksum")
   }
 }
