@@ -1,9 +1,11 @@
 // Random voyages, on the real program and on a model that's written from NOTES.md alone. Each reply
-// is compared, and each day's name, bounds, marks and entries.
+// is compared, and each day's name, bounds, marks and entries, in its file and in extracts.
 import time
 import server/scenarios { HostProcess, move_clock, power_loss }
 import ./main
-import ./voyage { ask, day_text, feed, file_names, places_of, shiplog, start_logger, time_in }
+import ./voyage {
+  ask, day_text, feed, file_names, moment, places_of, shiplog, start_logger, time_in,
+}
 
 with scenarios
 
@@ -56,27 +58,27 @@ fn Model.end_of(self, start: Int) -> Int {
 }
 
 fn Model.seal_what_is_due(edit self) {
-  loop {
-    (start, end, date) = (@open_from, @end_of(@open_from), @date_at(@open_from))
-    if end + @grace > @now { return }
+  while @end_of(@open_from) + @grace <= @now { @seal() }
+}
 
-    var marks = List<Text>()
-    if @days.last() is some(before) {
-      if date <= before.date or @days.any(earlier => earlier.date == date) {
-        marks.push("REPEATED DATE")
-      }
-
-      if date > before.date + 1 { marks.push("SKIPPED DATE") }
+fn Model.seal(edit self) {
+  (start, end, date) = (@open_from, @end_of(@open_from), @date_at(@open_from))
+  var marks = List<Text>()
+  if @days.last() is some(before) {
+    if date <= before.date or @days.any(earlier => earlier.date == date) {
+      marks.push("REPEATED DATE")
     }
 
-    if @outages.any(((from, until)) => from < start and until >= end) { marks.push("DOWNTIME") }
-    stem = "{(@days.size + 1).zero_pad(4)}_{time.Date.from_day_number(date)}"
-    @days.push(ModelDay { stem, start, end, date, marks })
-    @open_from = end
-
-    // At a day's start, an order that keeps the zone is the same as none.
-    if @zone_at(end) == @zone_at(end - 1) { _ = @orders.swap_remove(end) }
+    if date > before.date + 1 { marks.push("SKIPPED DATE") }
   }
+
+  if @outages.any(((from, until)) => from < start and until >= end) { marks.push("DOWNTIME") }
+  stem = "{(@days.size + 1).zero_pad(4)}_{time.Date.from_day_number(date)}"
+  @days.push(ModelDay { stem, start, end, date, marks })
+  @open_from = end
+
+  // At a day's start, an order that keeps the zone is the same as none.
+  if @zone_at(end) == @zone_at(end - 1) { _ = @orders.swap_remove(end) }
 }
 
 fn Model.pass(edit self, gap: Gap, minutes: Int) {
@@ -229,6 +231,72 @@ fn Model.compare_files(self) {
   }
 }
 
+// The record ends with the open day, or with the last later day that has an entry.
+fn Model.record(self) -> List<ModelDay> {
+  var ahead = copy self
+  ahead.seal()
+  while @entries.any(entry => entry.at >= moment_of(ahead.open_from)) { ahead.seal() }
+  ahead.days
+}
+
+// Compares the days, marks and entries that `read` prints, for the days and the times that are
+// wanted.
+fn Model.compare_extract(
+  self,
+  options: Str,
+  has_day: fn(Int, ModelDay) -> Bool,
+  has_time: fn(Moment) -> Bool,
+) {
+  var expected = List<Text>(), count = 0
+  for index, day in @record() {
+    if not has_day(index + 1, day) { continue }
+    state = if index < @days.size { "sealed" } else { "open" }
+    expected.push("day {index + 1} {time.Date.from_day_number(day.date)} {state}")
+    expected.extend(day.marks)
+
+    var lines = List<(Moment, Text)>()
+    for id, entry in @entries {
+      if moment_of(day.start) <= entry.at < moment_of(day.end) and has_time(entry.at) {
+        kind = if entry.supplement is none { "entry" } else { "late" }
+        lines.push((entry.at, "{kind} {entry.at} e{id}"))
+      }
+    }
+
+    expected.extend(lines.sorted_by(line => line.0).map(line => line.1))
+    count += lines.size
+  }
+
+  result = shiplog("read {options}")
+  expect result.exit_code == Int(expected.is_empty())
+  if not expected.is_empty() { expected.push("the extract is sound: entries {count}") }
+  expect result.stdout.lines().filter_map(line => match line.split(' ').list() {
+    ["clocks" | "down", ..] => none
+    ["day" | "the", ..] => some(copy line)
+    ["entry", at, id, "Fog"] => some("entry {moment(at)} {id}")
+    ["late", at, "received", _, id, "Fog"] => some("late {moment(at)} {id}")
+    else => some(copy line.cut(':').0)
+  }) == expected
+}
+
+fn Model.compare_extracts(self) {
+  @compare_extract("", (_, _) => true, _ => true)
+  last = @record().size
+  for wanted in [last, last + 1] {
+    @compare_extract("--day {wanted}", (number, _) => number == wanted, _ => true)
+  }
+
+  date = @date_at(@open_from) - 1
+  @compare_extract(
+    "--date {time.Date.from_day_number(date)}",
+    (_, day) => day.date == date,
+    _ => true,
+  )
+
+  from = @entries.last()?.at else moment_of(@open_from)
+  @compare_extract("--from {from}", (_, day) => from < moment_of(day.end), at => at >= from)
+  @compare_extract("--until {from}", (_, day) => moment_of(day.start) < from, at => at < from)
+}
+
 // The voyage began `lead` minutes before the logger first runs. Returns the marks of each day.
 fn sail(zone: Zone, grace: Grace, lead: Lead, actions: [Action]) -> List<Text> {
   var marks = List<Text>()
@@ -252,9 +320,11 @@ fn sail(zone: Zone, grace: Grace, lead: Lead, actions: [Action]) -> List<Text> {
     trial.compare_names()
     for action in actions { trial.act(action) }
     trial.model.compare_files()
+    trial.model.compare_extracts()
     trial.act(:pass_a_day(:power_cut))
     trial.act(:resend)
     trial.model.compare_files()
+    trial.model.compare_extracts()
     expect ask("verify").ends_with("the record is continuous")
     marks = trial.model.days.map(day => day.marks.join(", "))
   })

@@ -4,6 +4,8 @@ import io
 import system { FakeDisk, FakeLog }
 import ./change { Change }
 import ./logbook { Logbook, Policy }
+import ./request { all_time }
+import ./ship { extract_of }
 import ./ship_time { hour }
 import ./verify
 
@@ -191,4 +193,19 @@ test "a half-closed day is finished whatever fails, and gets the new mark unless
   expect if was_stored { text == third_day } else { text.contains(third_mark) }
   expect text.count(" a Fog\n") == 1
   expect_protected(reopened)
+}
+
+test "an old folder is read as it is, and its half-closed day just as it will be sealed" {
+  folder = old_folder()
+  expect extract_of(folder, :span(all_time), 25 * hour).ends_with("is sound: entries 2")
+  folder.save("days/0002_1970-01-01.log", second_day)
+  folder.save("open.log", half_closed_third_day)
+  was_stored = each(false, true)
+  if was_stored { folder.save(third_path, third_day) }
+
+  before = extract_of(folder, :day(3), 60 * hour)
+  expect before.ends_with("is sound: entries 1") and before.contains(third_mark) != was_stored
+  expect not folder.exists("receipts.log")
+  _ = Logbook.open(folder)
+  expect extract_of(folder, :day(3), 60 * hour) == before.replace(" open\n", " sealed\n")
 }

@@ -3,6 +3,7 @@ import ./change { Change }
 import ./day_file { Day, Heading }
 import ./journal { Journal }
 import ./logbook { Logbook, Policy }
+import ./ship { extract_of, ids_in }
 import ./ship_time { full_day, hour }
 
 with Fs, Disk, FileInfo, FileControl = FakeDisk.new(), Log = FakeLog.new()
@@ -337,6 +338,14 @@ test "whatever befalls the supplements, just those that lack an acknowledged ent
     lost = acknowledged.filter(((day, id)) => not is_there(folder, day, id))
     expect Set.of(check(folder).problems.map(problem => copy problem.cut(':').0))
       == Set.of(lost.map(((day, _)) => copy supplement_names[day]))
+
+    // An extract has just the entries that are there, and is spoiled just by its own day's loss.
+    for day in 0..=1 {
+      printed = extract_of(folder, :day(day + 1), now)
+      expect printed.contains("PROBLEM ") == lost.any(entry => entry.0 == day)
+      expect ids_in(printed).sorted()
+        == [0, 1, 2, 3, 4].filter(id => is_there(folder, day, id)).map(id => "e{id}")
+    }
   }
 }
 
