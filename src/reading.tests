@@ -1,6 +1,8 @@
 // The `read` command, on the real program.
-import server/scenarios { CommandResult, HostProcess, move_clock, remove_file }
+import tasks
+import server/scenarios { CommandResult, HostProcess, main_host, move_clock, remove_file, wait }
 import ./main
+import ./ship { ids_in }
 import ./voyage { ask, begin_at, day_text, feed, shiplog, start_logger, stop, time_until }
 
 with scenarios
@@ -104,5 +106,46 @@ test "an extract that isn't sound exits with 1, until the loss is accepted" {
     expect shiplog("read --day 2").exit_code == 0
     expect ask("accept-loss {supplement}") == "ok"
     expect ask("read --day 1").lines()[1] == "LOST late entries 1, accepted by a person"
+  })
+}
+
+fn ids_read() -> List<Text> { ids_in(ask("read")) }
+
+test "a reader who races with senders and a sealing has each earlier entry once" {
+  set_time_limit(120s)
+  after_collision(_ => {
+    move_clock(time_until("2030-03-03T00:01:00+11:00") - each(0ms, 2ms))
+    extracts = simulate(only: [], () => tasks.map_index(4, turn => {
+      if turn >= 2 { return ids_read() }
+      expect feed("2030-03-0{turn + 1}T12:00:00+11:00 new Fog\n").exit_code == 0
+      ids_read()
+    }))
+
+    for turn, ids in extracts {
+      expect ids.filter(id => id != "new") == ["a", "e", "b", "c", "d"]
+      expect Int(turn < 2) <= ids.count(id => id == "new") <= 2
+    }
+  })
+}
+
+test "whatever stops a sealing, an extract before the restart is sound and changes nothing" {
+  set_time_limit(120s)
+  after_collision(logger => {
+    sail_until("2030-03-03T00:00:59+11:00")
+    simulate(() => {
+      move_clock(1s)
+      _ = feed("\n")
+      wait(1s)
+    })
+
+    logger.signal(:kill)
+    _ = logger.wait_for_exit(10s)
+
+    // The simulation may cut the power after this command too, so this counts writes, and doesn't
+    // compare the files.
+    changes = main_host().edit_disk(disk => disk.changes_tried)
+    printed = ask("read")
+    expect printed.count("\nday 2 ") == 1 and ids_in(printed) == ["a", "e", "b", "c", "d"]
+    expect main_host().edit_disk(disk => disk.changes_tried) == changes
   })
 }

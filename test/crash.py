@@ -1,6 +1,6 @@
 #!/usr/bin/env python3
 # Kills the built program, $PROGRAM, again and again while four senders write to its socket, days are
-# sealed and verify is run. It runs in an empty folder.
+# sealed, and verify and read are run. It runs in an empty folder.
 import collections, datetime, glob, os, random, socket, subprocess, threading, time
 
 PROGRAM = os.environ["PROGRAM"]
@@ -51,6 +51,21 @@ def keep_verifying():
             alarms.append(result.stdout[-500:] + result.stderr)
 
 
+def check_extract():
+    acknowledged = [tag for sender in replies for tag in list(sender)]
+    result = subprocess.run([PROGRAM, "voyage", "read"], capture_output=True, text=True)
+    printed = collections.Counter(line.split()[-2] for line in result.stdout.splitlines() if line.endswith(" Fog"))
+    if result.returncode != 0:
+        alarms.append(result.stdout[-500:] + result.stderr)
+    elif any(count > 1 for count in printed.values()) or any(tag not in printed for tag in acknowledged):
+        alarms.append("an extract lacks or repeats an entry")
+
+
+def keep_reading():
+    while not done.is_set():
+        check_extract()
+
+
 def start_logger():
     return subprocess.Popen([PROGRAM, "voyage", "run", "--grace", "0s"], stderr=subprocess.DEVNULL)
 
@@ -62,6 +77,7 @@ alarms = []
 threads = [threading.Thread(target=send_entries, args=(n,), daemon=True) for n in range(4)]
 threads.append(threading.Thread(target=zigzag_across_the_date_line, daemon=True))
 threads.append(threading.Thread(target=keep_verifying, daemon=True))
+threads.append(threading.Thread(target=keep_reading, daemon=True))
 logger = start_logger()
 try:
     for thread in threads:
@@ -81,6 +97,7 @@ try:
 finally:
     logger.kill()
 
+check_extract()
 assert not alarms, alarms[0]
 sent = {tag: reply for sender in replies for tag, reply in sender.items()}
 assert all(reply.startswith("ok") for reply in sent.values()), set(sent.values())

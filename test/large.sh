@@ -31,6 +31,9 @@ seq "$count" | sed "s/.*/$at & Main engine 92 rpm, exhaust 341 C/" > entries
 "$PROGRAM" voyage feed < entries > replies
 test "$(grep -cx ok replies)" = "$count"
 
+"$PROGRAM" voyage read > extract
+test "$(tail -n 1 extract)" = "the extract is sound: entries $count"
+
 kill -KILL $logger
 wait $logger || true
 start_logger 0s
@@ -46,6 +49,8 @@ if echo "$at a x$text" | "$PROGRAM" voyage feed; then echo "a line over the limi
 
 "$PROGRAM" voyage verify > report
 grep -q "^0001_.* entries $count  late $((count + 1))  DOWNTIME$" report
+"$PROGRAM" voyage read --day 1 > extract
+test "$(grep -c '^entry ' extract) $(grep -c '^late ' extract)" = "$count $((count + 1))"
 
 rm voyage/days/0001_*.supplement.log
 if "$PROGRAM" voyage verify > report; then echo "a deleted supplement passed"; exit 1; fi
