@@ -18,6 +18,20 @@ pub data Excerpt {
 
 // Returns the lines to show for this time, in order. Entries for one instant keep their order.
 pub fn select(lines: [Line], time: Span, state: State) -> List<Line> {
+  // An entry is shown as often as it's given if it's for that time, and otherwise not at all.
+  claim every entry in lines {
+    if entry.kind is :entry and entry.until == entry.from + 1 {
+      result.count(line => line == entry)
+        == if time.from <= entry.from < time.until { lines.count(line => line == entry) } else { 0 }
+    }
+  }
+
+  claim every line in result { lines.has(line) }
+  claim every i in 0..result.size, j in i + 1..result.size {
+    result[i].from < result[j].from
+      or (result[i].from == result[j].from and Int(result[i].kind) <= Int(result[j].kind))
+  }
+
   lines
     .filter(line => time.overlaps(line.from, line.until) and not is_ahead(line, state))
     .sorted_by(line => (line.from, Int(line.kind)))

@@ -150,6 +150,8 @@ fn Wanted.request(self) -> Request {
 }
 
 fn read_record(top: Path, request: Request) -> u8 {
+  claim never uses files except [files.read]
+
   folder = io.Folder.open_to_read(top)
   is_sound = extract.print(folder, request, daemon.now(), text => io.write_stdout(text))
   if is_sound { 0 } else { 1 }

@@ -1,6 +1,6 @@
 // What `read` is asked for, and which days meet it.
 import ./day_file { Heading, Number }
-import ./ship_time { full_day, hour }
+import ./ship_time { Instant, full_day, hour }
 
 // The instants from `from` up to but not including `until`.
 pub data Span { from: Int, until: Int }
@@ -38,4 +38,19 @@ pub fn Request.might_meet(self, days: Reach) -> Bool {
       days.time.overlaps(date * full_day - 14 * hour, (date + 1) * full_day + 14 * hour)
     :date(date) => days.dates.has(date)
   }
+}
+
+// A span is met by the day that has any one of its instants.
+pub proof fn no_instant_is_left_out(span: Span, day: Heading, at: Instant) {
+  claim if span.from <= at < span.until and day.start <= at < day.end {
+    Request.span(span).meets(day)
+  }
+}
+
+// If what's known of a day is true, and the day meets a request, then it isn't passed over.
+pub proof fn no_day_is_ruled_out(request: Request, days: Reach, day: Heading) {
+  require days.first <= day.number <= days.last
+  require days.time.from <= day.start < day.end <= days.time.until
+  require days.dates.is_empty() or days.dates.has(day.date())
+  claim if request.meets(day) { request.might_meet(days) }
 }
