@@ -2,14 +2,10 @@
 
 ## Open questions
 SPEC.md is a brief, so these were decided without the owner.
-- **Should `read` show downtime that isn't recorded yet?** It doesn't, since an open day has "the
-  outages recorded so far". So a day that ended while the logger was down gains its `down` line when
-  the logger comes back, just before it's sealed. That's taken to be the restart's doing, and not to
-  break rule 10.
-- **Should `read` pass a `closing` line that a power cut left partly zeroed?** Until the next restart
-  `verify` reports it, but the ticket wants a sound extract at any step of a sealing. So `read` lets
-  off a zeroed line of open.log if the open day is over, and the line is too short to have been an
-  entry, an order or an outage.
+- **Should an order be taken inside a half-closed day whose file is already in days/?** `status` still
+  shows that day as open, so the ticket would have `order` and `withdraw` take its time. But rules 3
+  and 5 come first: they count that day as sealed, and move open.log on to the next, which `status`
+  then shows. If the crash came before the file was stored, they take the day's time as usual.
 
 ## Rules that must always hold
 1. Every instant of the voyage belongs to exactly one day: there's no gap and no overlap.
@@ -28,6 +24,10 @@ SPEC.md is a brief, so these were decided without the owner.
    are accepted losses, and the limits that README.md gives for `verify`.
 10. Once a day is over, sealing it changes nothing in its extract but `open` to `sealed`.
 11. `read` changes nothing, and never passes over damage to a day that's asked for, or that might be.
+12. An order or a withdrawal that was answered `ok` outlasts a crash or a power cut, with or without a
+    logger.
+13. Orders that are given while the logger is down give the days the same bounds and dates as if a
+    running logger had taken them in good time.
 
 ## Other rules
 - A day ends when the clocks show a later date, or are put back by over 12 hours. Clocks that are
@@ -38,8 +38,14 @@ SPEC.md is a brief, so these were decided without the owner.
   before that mark named a day, they're found from the files' names at the first run, and a half-closed
   day whose file was already stored stays as it is.
 - Any order inside a sealed day is refused, even one that would leave its boundaries alone.
-- The logger seals the downtime as it starts, by the orders that stood. Orders need a running logger,
-  so none can be given for the downtime first.
+- An order or a withdrawal that's taken without the logger is no sign of life. The outage keeps its
+  start and its cause, and its days their `DOWNTIME` marks.
+- One that's answered a plain `ok` calls off the sealing of a half-closed day that has no file in
+  days/. The next run seals that day afresh, once it's due.
+- Without the logger, `order` and `withdraw` tidy the folder as a starting logger does: they set torn
+  and damaged lines aside, and count as the first run in an old folder. If the disk fails, or open.log
+  is gone or can't be used, they answer `failed`. A logger that starts while one of them is at work
+  exits with 1, as it would beside another logger.
 - An order for exactly midnight takes effect first, so a retard then lengthens the day that's ending.
 - An order may be given after the fact while its day is open, and a new one for the same instant
   replaces the old. Withdrawing an order that isn't there answers `ok already`.
@@ -84,6 +90,10 @@ SPEC.md is a brief, so these were decided without the owner.
 - If receipts.log is changed while the logger runs, it's mended from memory within a minute, and
   before the next `ok`. A copy that's put back keeps the receipts that the logger didn't have.
 - Neither `verify` nor `read` need notice a supplement and its receipts going back together.
+- `read` shows no downtime that isn't recorded yet. So a day that ended while the logger was down gains
+  its `down` line at the restart, which doesn't count as the sealing's doing under rule 10.
+- `read` passes a zeroed line of open.log if the open day is over and the line is too short to have
+  been more than `closing`. `verify` reports it until it's set aside.
 - `read` shows a half-closed day as `open`, from open.log, even if its file has been stored.
 - A day's marks and its `LOST` line are printed whatever part of the day is asked for.
 - A damaged line of open.log spoils the extracts that could reach the open day or a later one. Once
