@@ -1,6 +1,7 @@
 // What the records of open.log mean. This is only for proofs, and shares no code with the book.
 import ./book { Book }
 import ./calendar
+import ./change { Change }
 import ./entry { Entry }
 import ./open_file { Record }
 import ./outage { Outage }
@@ -27,10 +28,15 @@ pub spec fn History.leads_to(self, book: Book) -> Bool {
     })
 }
 
+// A change means the same whether or not a logger was running.
+spec fn change_in(record: Record) -> Change? {
+  if record is :change(change) | :offline(change) { change } else { none }
+}
+
 // Whether no record would change a sealed day.
 pub spec fn History.is_allowed(self) -> Bool {
   every record in @records {
-    if record is :change(change) { @opening.allows(change) }
+    if change_in(record) is some(change) { @opening.allows(change) }
   }
 }
 
@@ -38,7 +44,11 @@ pub spec fn History.is_allowed(self) -> Bool {
 pub spec fn entries_in(records: [Record]) -> [Entry] {
   last = records.last() else return []
   before = entries_in(records[..records.size - 1])
-  if last is :change(:entry(entry)) and not before.has(entry) { before + [entry] } else { before }
+  if change_in(last) is some(:entry(entry)) and not before.has(entry) {
+    before + [entry]
+  } else {
+    before
+  }
 }
 
 pub spec fn outages_in(records: [Record]) -> [Outage] {
@@ -52,12 +62,12 @@ pub spec fn last_order(opening: Book, records: [Record], at: Int) -> Zone? {
   last = records.last()
     else return if at == opening.calendar.start { opening.calendar.ordered_at(at) } else { none }
 
-  match last {
-    :change(:order(order)) if order.at == at => {
+  match change_in(last) {
+    some(:order(order)) if order.at == at => {
       keeps_zone = at == opening.calendar.start and order.zone == opening.calendar.zone_before
       if keeps_zone { none } else { order.zone }
     }
-    :change(:withdrawal(withdrawn)) if withdrawn == at => none
+    some(:withdrawal(withdrawn)) if withdrawn == at => none
     else => last_order(opening, records[..records.size - 1], at)
   }
 }

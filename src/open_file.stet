@@ -17,12 +17,13 @@ import ./ship_time {
 pub const name = "open.log"
 
 // `closing` commits the logger to sealing the day, so no record comes after it. `running` is only
-// a sign of life.
-pub type Record = change(Change) | down(Outage) | running | stopped | closing
+// a sign of life. An `offline` change was made while no logger ran, so it alone isn't such a sign.
+pub type Record = change(Change) | offline(Change) | down(Outage) | running | stopped | closing
 
 pub fn Record.line(self, written: Instant) -> Text {
   what = match self {
     :change(change) => change.line()
+    :offline(change) => "offline {change.line()}"
     :down(outage) => "down {outage.line()}"
     :running => "running"
     :stopped => "stopped"
@@ -42,6 +43,8 @@ fn parse_record(line: Str) -> (Instant, Record)? {
     "stopped" => :stopped
     "closing" => :closing
     other if other.starts_with("down ") => :down(try Outage.parse(other.trim_prefix("down ")))
+    other if other.starts_with("offline ") =>
+      :offline(Change.parse(other.trim_prefix("offline ")) catch _ { return none })
     other => :change(Change.parse(other) catch _ { return none })
   }
 
@@ -53,7 +56,7 @@ pub proof fn records_read_back(record: Record, written: Instant) {
 
   ship_time.utc_reads_back(written)
   match record {
-    :change(made) => change.reads_back(made)
+    :change(made) | :offline(made) => change.reads_back(made)
     :down(time_down) => outage.reads_back(time_down)
     else => {}
   }
@@ -213,7 +216,7 @@ pub fn strange_lines(found: [u8], take book: Book) -> List<Unreadable> {
 fn is_news(line: Str, edit book: Book) -> Bool {
   (_, record) = parse_record(line) else return parse_heading(line)?.number != book.number
   match record {
-    :change(change) => book.apply(change) is not :already
+    :change(change) | :offline(change) => book.apply(change) is not :already
     :down(outage) => not book.outages.has(outage)
     :running | :stopped | :closing => false
   }
@@ -223,7 +226,7 @@ pub data Replayed {
   opening: ProofOnly<Book>,  // what the heading says
   book: Book,
   last_written: Instant,
-  // the latest of the records' times, which a clock that went back may not end with
+  // the latest time that a logger wrote, which a clock that went back may not end with
   last_sign: Instant,
   ending: Cause = :interrupted,  // why the journal ends here, if its logger is gone
   is_half_closed: Bool = false,
@@ -309,7 +312,8 @@ fn Replayed.follow(edit self, record: Record, written: Instant) -> Bool {
 
   claim match record {
     :closing => true
-    :change(change) => result == (not old @is_half_closed and (old @book).allows(change))
+    :change(change) | :offline(change) =>
+      result == (not old @is_half_closed and (old @book).allows(change))
     else => result == not old @is_half_closed
   }
 
@@ -318,10 +322,13 @@ fn Replayed.follow(edit self, record: Record, written: Instant) -> Bool {
 
   if @is_half_closed { return false }
   @last_written = written
-  @last_sign = max(@last_sign, written)
-  @ending = if record is :stopped { :stopped } else { :interrupted }
+  if record is not :offline(_) {
+    @last_sign = max(@last_sign, written)
+    @ending = if record is :stopped { :stopped } else { :interrupted }
+  }
+
   match record {
-    :change(change) => @book.apply(change) is not :sealed
+    :change(change) | :offline(change) => @book.apply(change) is not :sealed
     :down(outage) => {
       @book.note(outage)
       true

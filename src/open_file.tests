@@ -29,6 +29,26 @@ test "a book reads back, on its first day and on the next" (
   expect saved_and_replayed(next, [:stopped], 7).parts() == (next, 7, :stopped, false)
 }
 
+test "an offline change is replayed like any other, but says nothing of the logger" (
+  changes: List<Change>,
+  was_stopped: Bool,
+) {
+  (last, ending): (Record, Cause) = if was_stopped {
+    (:stopped, :stopped)
+  } else {
+    (:running, :interrupted)
+  }
+
+  var book = Book.first(0, 0), contents = Contents { heading: heading(book), lines: [last.line(7)] }
+  for change in changes {
+    _ = book.apply(change)
+    contents.lines.push(Record.offline(change).line(full_day))
+  }
+
+  state = replay(contents)
+  expect (state.book, state.last_sign, state.ending) == (book, 7, ending)
+}
+
 test "a day is closed only once it's over, and nothing comes after that" {
   book = Book.first(0, 0)
   expect saved_and_replayed(book, [:closing], full_day).is_half_closed
