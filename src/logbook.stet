@@ -38,6 +38,7 @@ pub type Logbook {
   receipts: Receipts,
   last_sign: Instant,        // the latest time at which the logger is known to have been alive
   absence: Cause?,           // why the last run ended, until that's been recorded
+  is_offline: Bool,          // whether it's open for `submit_offline`, and not for a logger
   opening: ProofOnly<Book>,  // what the file's heading stands for
 }
   claim open_file.holds(@file, @opening, @book)
@@ -45,7 +46,15 @@ pub type Logbook {
   claim every method { @last_sign >= old @last_sign }
 
 // Picks up where the last run left off, and finishes a day that it left half closed.
-pub fn Logbook.open(folder: io.Folder) -> Logbook {
+pub fn Logbook.open(folder: io.Folder) -> Logbook { Logbook.load(folder, is_offline: false) }
+
+// Makes a change while no logger is running. The downtime and its days are left for the next run.
+pub fn submit_offline(folder: io.Folder, change: Change, now: Instant) -> Outcome {
+  var logbook = Logbook.load(folder, is_offline: true)
+  logbook.submit([change], now)[0]
+}
+
+fn Logbook.load(folder: io.Folder, is_offline: Bool) -> Logbook {
   found = journal.load(folder, open_file.name)
   had_receipts = not open_file.is_old_format(found)
   files = archive.list(folder)
@@ -71,10 +80,16 @@ pub fn Logbook.open(folder: io.Folder) -> Logbook {
     receipts,
     last_sign: state.last_sign,
     absence: state.ending,
+    is_offline,
     opening: state.opening,
   }
 
-  if state.is_half_closed { logbook.finish_closing(state.last_written) }
+  // A day whose file is stored can't change any more, so even an offline change comes after it.
+  is_stored = files.any(each => each.number == logbook.book.number)
+  if state.is_half_closed and (is_stored or not is_offline) {
+    logbook.finish_closing(state.last_written)
+  }
+
   logbook
 }
 
@@ -82,7 +97,12 @@ pub fn Logbook.open(folder: io.Folder) -> Logbook {
 fn Logbook.write(edit self, record: Record, now: Instant) -> ignorable Verdict {
   spec history = History { opening: @opening, records: records_in(@file.lines) }
   if record is :down(outage) { @book.note(outage) }
-  verdict: Verdict = if record is :change(change) { @book.apply(change) } else { :taken }
+  verdict: Verdict = if record is :change(change) | :offline(change) {
+    @book.apply(change)
+  } else {
+    :taken
+  }
+
   if verdict is :taken {
     prove history.then(record).leads_to(@book)
     record.add_to(edit @file, now)
@@ -282,7 +302,8 @@ fn Logbook.consider(edit self, change: Change, now: Instant) -> Outcome {
 
   if change is :entry(entry) and @is_premature(entry, now) { return :refused(:future) }
 
-  match @write(:change(change), now) {
+  record: Record = if @is_offline { :offline(change) } else { :change(change) }
+  match @write(record, now) {
     :taken => :taken
     :already => :already
     :sealed => @consider_late(change, now)

@@ -16,8 +16,9 @@ import ./ship_time {
 
 pub const name = "open.log"
 
-// `closing` commits the logger to sealing the day, so no record comes after it. `running` is only
-// a sign of life. An `offline` change was made while no logger ran, so it alone isn't such a sign.
+// `running` is only a sign of life. An `offline` change was made while no logger ran, so it alone
+// isn't such a sign. `closing` commits the logger to sealing the day, so the next record can only
+// be an `offline` one, which calls the sealing off.
 pub type Record = change(Change) | offline(Change) | down(Outage) | running | stopped | closing
 
 pub fn Record.line(self, written: Instant) -> Text {
@@ -312,21 +313,23 @@ fn Replayed.follow(edit self, record: Record, written: Instant) -> Bool {
 
   claim match record {
     :closing => true
-    :change(change) | :offline(change) =>
-      result == (not old @is_half_closed and (old @book).allows(change))
+    :change(change) => result == (not old @is_half_closed and (old @book).allows(change))
+    :offline(change) => result == (old @book).allows(change)
     else => result == not old @is_half_closed
   }
 
-  claim record is :closing or @is_half_closed == old @is_half_closed
+  claim record is :closing or @is_half_closed == (old @is_half_closed and record is not :offline(_))
   claim identical(@opening, old @opening)
 
-  if @is_half_closed { return false }
-  @last_written = written
-  if record is not :offline(_) {
+  if record is :offline(_) {
+    @is_half_closed = false
+  } else {
+    if @is_half_closed { return false }
     @last_sign = max(@last_sign, written)
     @ending = if record is :stopped { :stopped } else { :interrupted }
   }
 
+  @last_written = written
   match record {
     :change(change) | :offline(change) => @book.apply(change) is not :sealed
     :down(outage) => {
