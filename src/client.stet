@@ -59,15 +59,19 @@ pub fn exit_code_for(reply: [u8]) -> u8 {
 
 // Runs `talk` with a connection to the logger, and returns the exit code.
 pub fn session(socket: Path, talk: fn(edit Client) fails error.Error | io.Error) -> u8 {
-  var client = Client.connect(socket) catch e {
+  client = Client.connect(socket) catch e {
     return io.report(in_doubt, "shiplog: the logger can't be reached: {e}")
   }
 
-  talk(edit client) catch e {
+  client.converse(talk)
+}
+
+pub fn Client.converse(take self, talk: fn(edit Client) fails error.Error | io.Error) -> u8 {
+  talk(edit self) catch e {
     return io.report(in_doubt, "shiplog: not all was acknowledged: {e}")
   }
 
-  client.exit_code
+  @exit_code
 }
 
 // Sends each line of standard input as an entry, as soon as it comes.

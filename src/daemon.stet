@@ -53,6 +53,25 @@ pub fn accept_loss_alone(top: Path, supplement: Str) -> Text {
   reply_to(current.accept_loss(supplement, now()))
 }
 
+// Why a change wasn't even tried.
+pub type Obstacle = no_voyage | in_use
+
+// Makes a change while no logger is running, and returns the reply that one would give.
+pub fn submit_alone(top: Path, change: Change) -> Text {
+  {
+    folder = io.Folder.open_to_edit(top) catch io.Error { reason: :missing | :not_folder, .. } {
+      fail Obstacle.no_voyage
+    }
+
+    _lock = folder.lock(0s) catch io.Error { reason: :busy, .. } { fail Obstacle.in_use }
+    if not logbook.has_begun(folder) { fail Obstacle.no_voyage }
+    reply_to(logbook.submit_offline(folder, change, now()))
+  } catch e {
+    if e is Obstacle(obstacle) { fail obstacle }
+    reply_to(:failed("{e}"))
+  }
+}
+
 // The limit is for a system clock that's set, and for a disk that recovers.
 fn Keeper.time_to_wait(self) -> Duration {
   current = @logbook else return 5s

@@ -18,10 +18,15 @@ pub AlreadyBegun is Shown {
   fn text(self) -> Text { "a voyage has already begun in this folder" }
 }
 
+pub fn has_begun(folder: io.Folder) -> Bool {
+  folder.exists(open_file.name)
+    or (folder.exists(archive.folder_name) and not archive.list(folder).is_empty())
+}
+
 // The caller holds the folder's lock, here and for as long as it has a Logbook.
 pub fn begin(folder: io.Folder, start: Instant, zone: Zone) {
   folder.make_folders(archive.folder_name)
-  if folder.exists(open_file.name) or not archive.list(folder).is_empty() { fail AlreadyBegun {} }
+  if has_begun(folder) { fail AlreadyBegun {} }
 
   receipts.begin(folder)
   var file = open_file.journal_of(Book.first(start, zone), start)

@@ -121,6 +121,30 @@ fn send(socket: Path, change: Change) -> u8 {
   client.session(socket, logger => logger.exchange("{change.line()}\n"))
 }
 
+// Gives an order or a withdrawal to the logger, or does without if none is running.
+fn reorder(top: Path, socket: Path, change: Change) -> u8 {
+  connected = client.Client.connect(socket) catch _ { return reorder_alone(top, change) }
+  connected.converse(logger => logger.exchange("{change.line()}\n"))
+}
+
+fn reorder_alone(top: Path, change: Change) -> u8 {
+  reply = daemon.submit_alone(top, change) catch e {
+    return match e {
+      :no_voyage => io.report(1, "shiplog: no voyage has begun in this folder")
+      :in_use => io.report(
+        client.in_doubt,
+        "shiplog: the folder is in use by another command, or by a logger that can't be reached",
+      )
+    }
+  }
+
+  io.write_stdout("{reply}\n") catch e {
+    return io.report(client.in_doubt, "shiplog: the reply was lost: {e}")
+  }
+
+  client.exit_code_for(reply)
+}
+
 fn make_entry(socket: Path, take text: entry.Message, options: NewEntry) -> u8 {
   at = instant_or_now(options.at)
   id = options.id else codec.hex(Random.bytes(6))
@@ -178,14 +202,14 @@ fn perform(top: Path, command: Command) -> u8 {
     :log(text, options) => return make_entry(socket, text, options)
     :feed => return client.session(socket, logger => logger.feed())
     :order(time, zone) =>
-      return send(socket, :order(Order { at: instant_of(time), zone: zone_of(zone) }))
+      return reorder(top, socket, :order(Order { at: instant_of(time), zone: zone_of(zone) }))
     :status => io.write_stdout(
       status.report(io.Folder.open_to_read(top), client.can_reach(socket), daemon.now())
     )
     :read(wanted) => return read_record(top, wanted.request())
     :verify => return check_record(top)
     :accept_loss(supplement) => return accept_loss(top, socket, supplement)
-    :withdraw(time) => return send(socket, :withdrawal(instant_of(time)))
+    :withdraw(time) => return reorder(top, socket, :withdrawal(instant_of(time)))
   }
 
   0

@@ -1,0 +1,174 @@
+// `order` and `withdraw` while the logger is down, on the real program.
+import io
+import server/scenarios {
+  CommandResult, main_host, move_clock, read_file, remove_file, set_disk_fault, write_file,
+}
+import ./main
+import ./voyage { ask, begin_at, day_text, file_names, shiplog, start_logger, stop, time_until }
+
+with scenarios
+
+// This runs as a program of its own, since `remove_file` doesn't see a socket.
+fn delete_socket(_name: Str) -> u8 {
+  io.remove("voyage/socket") catch _ { return 1 }
+  0
+}
+
+fn aboard(scene: fn()) {
+  scenarios.run(main.main, autostart: false, other_programs: delete_socket, scene)
+}
+
+// Plays a scene in which day 1 is sealed, and day 2 ended ten hours ago with the logger stopped.
+fn while_down(scene: fn()) {
+  aboard(() => {
+    begin_at("2030-03-01T08:00:00+12:00", "+12:00")
+    logger = start_logger()
+    move_clock(time_until("2030-03-02T09:00:00+12:00"))
+    stop(logger)
+    move_clock(time_until("2030-03-02T22:00:00Z"))
+    scene()
+  })
+}
+
+const second_day = "0002_2030-03-02.log"
+const retard = "order 2030-03-02T20:00:00+12:00 +11:00"
+
+fn all_files() -> Map<Text, List<u8>> { main_host().edit_disk(disk => copy disk.files) }
+
+test "a date line that was crossed while the logger was down repeats its date" {
+  while_down(() => {
+    expect ask("order 2030-03-03T00:00:00+12:00 -12:00") == "ok"
+    expect ask("order 2030-03-03T00:00:00+12:00 -12:00") == "ok already"
+    expect file_names() == ["0001_2030-03-01.log"]
+
+    // The commands take some milliseconds.
+    (before, after) = ask("status").cut_text("\nship's time 2030-03-02T10:00:00.")
+    expect before == "the logger is NOT RUNNING"
+    expect (after else "").cut('-').1 == """
+      12:00
+      open day 2 2030-03-02
+      from 2030-03-02T00:00:00.000+12:00
+      until 2030-03-03T00:00:00.000+12:00
+      length 24h00m00s
+      unsealed entries 0
+      order 2030-03-03T00:00:00.000+12:00 -12:00
+      """
+
+    _ = start_logger()
+    expect file_names()[1..] == [second_day] and ask("status").contains("\nopen day 3 2030-03-02\n")
+  })
+}
+
+test "missed orders can be given in any sequence" {
+  while_down(() => {
+    expect ask("order 2030-03-03T02:00:00+11:00 +10:00") == "ok" and ask(retard) == "ok"
+    _ = start_logger()
+    expect day_text(second_day).contains("\nuntil 2030-03-03T00:00:00.000+11:00\n")
+    expect day_text(second_day).contains("\nclocks 2030-03-02T19:00:00.000+11:00 from +12:00\n")
+    expect ask("status").contains("\nopen day 3 2030-03-03\n")
+    expect ask("status").contains("\nlength 25h00m00s\n")
+  })
+}
+
+test "a mistake shows in an extract at once, and can be withdrawn" {
+  while_down(() => {
+    expect ask("order 2030-03-02T20:00:00+12:00 +13:00") == "ok"
+    expect ask("read --day 2").contains("\nclocks 2030-03-02T21:00:00.000+13:00 from +12:00\n")
+    expect ask("withdraw 2030-03-02T20:00:00+12:00") == "ok"
+    expect ask("withdraw 2030-03-02T20:00:00+12:00") == "ok already"
+    _ = start_logger()
+    expect day_text(second_day).contains("\nuntil 2030-03-03T00:00:00.000+12:00\n")
+    expect not day_text(second_day).contains("\nclocks ")
+  })
+}
+
+test "entries still need a running logger" {
+  while_down(() => {
+    expect shiplog("log Fog").exit_code == 3
+    expect voyage.feed("2030-03-02T10:00:00Z a Fog\n").exit_code == 3
+  })
+}
+
+test "where no voyage has begun, nothing is created" {
+  aboard(() => {
+    // The last is what a `begin` may leave if it's cut short.
+    for name in ["voyage", "voyage/days"][..each(0..3)] {
+      main_host().edit_disk(disk => { disk.folders[name] = true })
+    }
+
+    changes = main_host().edit_disk(disk => disk.changes_tried)
+    expect shiplog(each(retard, "withdraw 2030-03-02T20:00:00+12:00"))
+      == CommandResult { exit_code: 1, stderr: "shiplog: no voyage has begun in this folder\n" }
+    expect main_host().edit_disk(disk => disk.changes_tried) == changes
+  })
+}
+
+test "--max-gap doesn't limit an order, and an order doesn't vouch for the system's clock" {
+  while_down(() => {
+    move_clock(time_until("2030-04-12T10:00:00+12:00"))
+    expect ask("order 2030-03-20T02:00:00+12:00 +11:00") == "ok"
+    refusal = shiplog("run")
+    expect refusal.exit_code == 1 and refusal.stderr.ends_with("--max-gap 40\n")
+
+    _ = start_logger("--max-gap 40")
+    expect day_text("0020_2030-03-20.log").contains("\nlength 25h00m00s\n")
+    expect file_names().count(name => day_text(name).contains("\nDOWNTIME")) == 40
+  })
+}
+
+const in_use = CommandResult {
+  exit_code: 3,
+  stderr: "shiplog: the folder is in use by another command, or by a logger that can't be reached\n",
+}
+
+test "nothing is changed behind a logger that can't be reached" {
+  while_down(() => {
+    _ = start_logger()
+    expect scenarios.run_command("", program: "delete-socket").exit_code == 0
+    before = all_files()
+    expect shiplog("order 2030-03-03T20:00:00+12:00 +11:00") == in_use
+    expect all_files() == before and not ask("status").contains("\norder ")
+  })
+}
+
+test "sealed time is refused as a running logger would refuse it" {
+  while_down(() => {
+    before = all_files()
+    command = each(
+      "order 2030-03-01T20:00:00+12:00 +11:00",
+      "order 2030-03-02T00:00:00+12:00 +11:00",
+      "order 2029-01-01T00:00:00Z +11:00",
+      "withdraw 2030-03-01T20:00:00+12:00",
+    )
+    expect shiplog(command)
+      == CommandResult { exit_code: 1, stdout: "refused that would change a sealed day\n" }
+    expect all_files() == before
+  })
+}
+
+test "an order that a sealed day has is there already" {
+  while_down(() => {
+    expect ask(retard) == "ok"
+    stop(start_logger())
+    expect file_names().has(second_day) and ask(retard) == "ok already"
+  })
+}
+
+type Trouble = full_disk | ruined | deleted
+
+test "an order fails if open.log can't be used, and can be given again" {
+  while_down(() => {
+    whole = read_file("voyage/open.log") else panic("there's no open.log")
+    match each(Trouble.all) {
+      :full_disk => set_disk_fault(:full)
+      :ruined => write_file("voyage/open.log", "ruined")
+      :deleted => remove_file("voyage/open.log")
+    }
+
+    result = shiplog(retard)
+    expect result.exit_code == 3 and result.stdout.starts_with("failed ")
+    set_disk_fault(:ok)
+    write_file("voyage/open.log", whole)
+    expect ask(retard) == "ok"
+  })
+}
