@@ -386,3 +386,51 @@ test "a half-closed day whose file was stored is sealed to offline orders, and l
   expect Logbook.open(folder).book.number == 2 and day_names(folder).size == 1
   expect folder.read("days/0001_1970-01-01.log") == stored
 }
+
+type OrderHour = Int where 0 <= it <= 72
+
+// A zone of none withdraws the order.
+data Reordering { hours: OrderHour, zone: ZoneHours? }
+
+fn Reordering.change(self) -> Change {
+  zone = @zone else return :withdrawal(@hours * hour)
+  :order(Order { at: @hours * hour, zone: zone * 60 })
+}
+
+// Returns the sealed days' lines, but for those that depend on when the logger was running.
+fn days_in(folder: io.Folder) -> List<Text> {
+  day_names(folder)
+    .flat_map(name => folder.read_text("days/{name}").lines().map(line => copy line))
+    .filter(line => {
+      line.cut(' ').0 is not "follows" | "DOWNTIME:" | "down" | "sealed" | "sha256"
+    })
+}
+
+test "offline orders, in any sequence, make the days that orders in good time would have" (
+  orders: List<Reordering>,
+  entries: List<Hour>,
+) {
+  (timely, missed) = (io.Folder.open_or_create("timely"), io.Folder.open_or_create("missed"))
+  begin(timely, 0, 0)
+  begin(missed, 0, 0)
+  var running = Logbook.open(timely), crashed = Logbook.open(missed)
+  _ = running.submit(entries.map(hours => entry_at(hours)), full_day)
+  _ = crashed.submit(entries.map(hours => entry_at(hours)), full_day)
+
+  now = 5 * full_day
+  for order in orders.sorted_by(each => each.hours) {
+    running.catch_up(max(order.hours * hour - 1, 0), prompt)
+    expect running.submit([order.change()], order.hours * hour)[0] is :taken | :already
+  }
+
+  for order in orders {
+    expect submit_offline(missed, order.change(), now) is :taken | :already
+  }
+
+  expect day_names(missed).is_empty()
+
+  var restarted = Logbook.open(missed)
+  restarted.catch_up(now, prompt)
+  running.catch_up(now, prompt)
+  expect day_names(missed).size >= 4 and days_in(missed) == days_in(timely)
+}

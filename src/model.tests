@@ -134,9 +134,19 @@ type Lead = Int where 0 <= it <= 2 * day_length
 type When = from_now(Minutes) | open_start | open_end | start_before | last_order
 type Setting = to(Zone) | advance | retard | cross_date_line | withdraw
 type Gap = asleep | stopped | killed | power_cut
+type Downtime = Gap where it is not :asleep
+type Missed = List<(When, Setting)> where it.size <= 5
 
-// `log` with true is for the microsecond before.
-type Action = log(When, Bool) | resend | order(When, Setting) | pass(Gap, Ticks) | pass_a_day(Gap)
+// `log` with true is for the microsecond before. `miss` gives its orders before the logger
+// restarts.
+type Action =
+  | log(When, Bool)
+  | resend
+  | order(When, Setting)
+  | pass(Gap, Ticks)
+  | pass_a_day(Gap)
+  | miss(Downtime, Ticks, Missed)
+
 type Actions = List<Action> where it.size <= 16
 
 fn Model.minute_for(self, when: When) -> Int {
@@ -166,7 +176,19 @@ fn set_clock(minute: Int, passes: Int = 0) {
   move_clock(moment_of(minute) + 1s + 3s * passes - Moment.from_ms(scenarios.checkpoint().at))
 }
 
-fn Trial.pass(edit self, gap: Gap, ticks: Int) {
+fn Trial.order(edit self, when: When, setting: Setting) {
+  at = @model.minute_for(when)
+  zone = zone_for(setting, @model.zone_at(at - 1))
+  command = if zone is some(new) {
+    "order {moment_of(at)} {zone_text(new)}"
+  } else {
+    "withdraw {moment_of(at)}"
+  }
+
+  expect shiplog(command).stdout.starts_with(@model.order(at, zone))
+}
+
+fn Trial.pass(edit self, gap: Gap, ticks: Int, missed: Missed = []) {
   match gap {
     :asleep => {}
     :stopped => @logger.signal(:term)
@@ -178,6 +200,7 @@ fn Trial.pass(edit self, gap: Gap, ticks: Int) {
   @passes += 1
   if gap is not :asleep { _ = @logger.wait_for_exit(5s) }
   set_clock(@model.now, @passes)
+  for (when, setting) in missed { @order(when, setting) }
   if gap is not :asleep { @logger = start_logger("--grace {@model.grace}m") }
 }
 
@@ -191,19 +214,10 @@ fn Trial.act(edit self, action: Action) {
     :resend => for id, entry in @model.entries {
       expect feed("{entry.at} e{id} Fog\n").stdout == "ok already\n"
     }
-    :order(when, setting) => {
-      at = @model.minute_for(when)
-      zone = zone_for(setting, @model.zone_at(at - 1))
-      command = if zone is some(new) {
-        "order {moment_of(at)} {zone_text(new)}"
-      } else {
-        "withdraw {moment_of(at)}"
-      }
-
-      expect shiplog(command).stdout.starts_with(@model.order(at, zone))
-    }
+    :order(when, setting) => @order(when, setting)
     :pass(gap, ticks) => @pass(gap, ticks)
     :pass_a_day(gap) => @pass(gap, 2 * day_length / tick)
+    :miss(gap, ticks, orders) => @pass(gap, ticks, orders)
   }
 
   @compare_names()
@@ -364,4 +378,18 @@ test "an order for midnight that changes nothing is gone once that midnight is s
     :pass(:asleep, 100),
     :order(:open_start, :withdraw),
   ])
+}
+
+test "date lines that are ordered after a downtime agree with the model" {
+  marks = sail(12 * 60, 1, 0, [
+    :log(:from_now(0), false),
+    :miss(each(Gap.stopped, Gap.killed, Gap.power_cut), 300, [
+      (:open_end, :cross_date_line),
+      (:from_now(-day_length), :cross_date_line),
+      (:from_now(-60), :advance),
+      (:last_order, :withdraw),
+    ]),
+  ])
+
+  expect marks[..3] == ["", "REPEATED DATE, DOWNTIME", "DOWNTIME"]
 }
