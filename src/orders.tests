@@ -1,7 +1,9 @@
 // `order` and `withdraw` while the logger is down, on the real program.
 import io
+import tasks
 import server/scenarios {
-  CommandResult, main_host, move_clock, read_file, remove_file, set_disk_fault, write_file,
+  CommandResult, main_host, move_clock, power_loss, read_file, remove_file, set_disk_fault,
+  write_file,
 }
 import ./main
 import ./voyage { ask, begin_at, day_text, file_names, shiplog, start_logger, stop, time_until }
@@ -170,5 +172,83 @@ test "an order fails if open.log can't be used, and can be given again" {
     set_disk_fault(:ok)
     write_file("voyage/open.log", whole)
     expect ask(retard) == "ok"
+  })
+}
+
+// Whether `status` shows the order that this command gives.
+fn stands(command: Str) -> Bool { ask("status").lines().has(command) }
+
+test "whatever fails, what was answered ok outlasts a power cut, and the outage keeps its cause" {
+  set_time_limit(120s)
+  while_down(() => {
+    mistake = "order 2030-03-02T10:00:00+12:00 +13:00"
+    expect ask(mistake) == "ok"
+
+    // A second try may find the first one's line, which needn't be on the disk.
+    command = each("withdraw 2030-03-02T10:00:00+12:00", "order 2030-03-02T10:00:00+12:00 +11:00")
+    replies = simulate(() => [shiplog(command).stdout, shiplog(command).stdout])
+    power_loss()
+    expect file_names().size == 1
+    reply = ask(command)
+    if replies.any(earlier => earlier.starts_with("ok")) { expect reply == "ok already" }
+
+    power_loss()
+    _ = start_logger()
+    day = day_text(second_day)
+    expect day.contains(if command.starts_with("order") { "\nlength 25h" } else { "\nlength 24h" })
+    expect day.lines().any(line => {
+      line.starts_with("down 2030-03-02T09:00:00.") and line.ends_with(": the logger was stopped")
+    })
+
+    expect ask("verify").ends_with("the record is continuous")
+  })
+}
+
+test "wherever a sealing stops, an order inside its day is taken just when the day has no file" {
+  set_time_limit(120s)
+  while_down(() => {
+    logger = simulate(() => {
+      started = scenarios.start_command("voyage run")
+      scenarios.wait(1s)
+      started
+    })
+
+    logger.signal(:kill)
+    _ = logger.wait_for_exit(10s)
+    if each(false, true) { power_loss() }
+    stored = read_file("voyage/days/{second_day}")
+    reply = shiplog(retard).stdout
+    expect reply == if stored is none { "ok\n" } else { "refused that would change a sealed day\n" }
+    expect ask("order 2030-03-03T05:00:00Z +10:00") == "ok"
+    power_loss()
+    expect read_file("voyage/days/{second_day}") == stored
+
+    _ = start_logger()
+    day = day_text(second_day)
+    expect if stored is some(text) { day == text } else { day.contains("\nlength 25h00m00s\n") }
+    expect ask("status").ends_with(" +10:00")
+    expect ask("verify").ends_with("the record is continuous")
+  })
+}
+
+test "of officers who race each other and a starting logger, just those who hear ok give an order" {
+  set_time_limit(120s)
+  while_down(() => {
+    orders = [1, 2, 3].map(hour => "order 2030-03-04T0{hour}:00:00.000+12:00 +12:00")
+    logger_starts = each(false, true)
+    results = simulate(only: [], () => {
+      if logger_starts { _ = scenarios.start_command("voyage run") }
+      tasks.map_index(orders.size, turn => shiplog(orders[turn]))
+    })
+
+    power_loss()
+    taken = CommandResult { stdout: "ok\n" }
+    expect logger_starts or results.has(taken)
+    for turn, result in results {
+      expect result == if stands(orders[turn]) { taken } else { in_use }
+    }
+
+    _ = start_logger()
+    expect ask("verify").ends_with("the record is continuous")
   })
 }

@@ -36,6 +36,8 @@ test "$(tail -n 1 extract)" = "the extract is sound: entries $count"
 
 kill -KILL $logger
 wait $logger || true
+test "$("$PROGRAM" voyage order "$at" +14:00)" = ok
+test "$("$PROGRAM" voyage withdraw "$at")" = ok
 start_logger 0s
 "$PROGRAM" voyage feed < entries > replies
 test "$(grep -cx 'ok already' replies)" = "$count"
