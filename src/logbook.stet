@@ -55,6 +55,24 @@ pub fn Logbook.open(folder: io.Folder) -> Logbook { Logbook.load(folder, is_offl
 
 // Makes a change while no logger is running. The downtime and its days are left for the next run.
 pub fn submit_offline(folder: io.Folder, change: Change, now: Instant) -> Outcome {
+  claim Logbook.catch_up never called
+
+  // It stores no day that didn't have a file, and the only record that it makes is an offline one.
+  claim before archive.store(_, heading, _) {
+    any archive.list(_) returned files {
+      any file in files { file.number == heading.number }
+    }
+  }
+
+  claim before Logbook.write(_, record, _) { record == :offline(change) }
+
+  // The answer comes from the code that gives a running logger's, once that has synced.
+  claim if succeeds {
+    any Logbook.submit(_, changes, _) returned outcomes {
+      changes == [change] and outcomes == [result]
+    }
+  }
+
   var logbook = Logbook.load(folder, is_offline: true)
   logbook.submit([change], now)[0]
 }

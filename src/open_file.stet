@@ -321,6 +321,9 @@ fn Replayed.follow(edit self, record: Record, written: Instant) -> Bool {
   claim record is :closing or @is_half_closed == (old @is_half_closed and record is not :offline(_))
   claim identical(@opening, old @opening)
 
+  // An officer's order can't hide any of an outage, or change its cause.
+  claim if record is :offline(_) { @last_sign == old @last_sign and @ending == old @ending }
+
   if record is :offline(_) {
     @is_half_closed = false
   } else {
