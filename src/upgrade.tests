@@ -209,3 +209,22 @@ test "an old folder is read as it is, and its half-closed day just as it will be
   _ = Logbook.open(folder)
   expect extract_of(folder, :day(3), 60 * hour) == before.replace(" open\n", " sealed\n")
 }
+
+test "an old folder takes an order before its first run, unless that would change a stored day" {
+  folder = old_folder()
+  folder.save("days/0002_1970-01-01.log", second_day)
+  folder.save("open.log", half_closed_third_day)
+  was_stored = each(false, true)
+  if was_stored { folder.save(third_path, third_day) }
+
+  advance = Change.parse("order 1970-01-02T12:00:00-12:00 -11:00")
+  outcome = logbook.submit_offline(folder, advance, 61 * hour)
+  expect outcome == if was_stored { :refused(:sealed) } else { :taken }
+  expect folder.exists(third_path) == was_stored and verify.check(folder).problems.is_empty()
+
+  var log = Logbook.open(folder)
+  log.catch_up(61 * hour, Policy { grace: 0s, max_gap_days: 9 })
+  text = folder.read_text(third_path)
+  expect if was_stored { text == third_day } else { text.contains("\nlength 23h00m00s\n") }
+  expect_protected(folder)
+}
