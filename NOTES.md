@@ -39,7 +39,8 @@ SPEC.md is a brief, so these were decided without the owner.
   day whose file was already stored stays as it is.
 - Any order inside a sealed day is refused, even one that would leave its boundaries alone.
 - An order or a withdrawal that's taken without the logger is no sign of life. The outage keeps its
-  start and its cause, and its days their `DOWNTIME` marks.
+  start and its cause, and its days their `DOWNTIME` marks. Its line in open.log says `offline`, and
+  earlier versions can't open the folder until a day has been sealed since.
 - One that's answered a plain `ok` calls off the sealing of a half-closed day that has no file in
   days/. The next run seals that day afresh, once it's due.
 - Without the logger, `order` and `withdraw` tidy the folder as a starting logger does: they set torn
