@@ -178,19 +178,25 @@ test "an order fails if open.log can't be used, and can be given again" {
 // Whether `status` shows the order that this command gives.
 fn stands(command: Str) -> Bool { ask("status").lines().has(command) }
 
-test "whatever fails, what was answered ok outlasts a power cut, and the outage keeps its cause" {
-  set_time_limit(120s)
+fn mend_a_mistake_under_faults(command: Str, replay: Str = "") {
   while_down(() => {
     mistake = "order 2030-03-02T10:00:00+12:00 +13:00"
     expect ask(mistake) == "ok"
 
     // A second try may find the first one's line, which needn't be on the disk.
-    command = each("withdraw 2030-03-02T10:00:00+12:00", "order 2030-03-02T10:00:00+12:00 +11:00")
-    replies = simulate(() => [shiplog(command).stdout, shiplog(command).stdout])
+    replies = simulate(replay: replay, () => [shiplog(command).stdout, shiplog(command).stdout])
     power_loss()
     expect file_names().size == 1
-    reply = ask(command)
-    if replies.any(earlier => earlier.starts_with("ok")) { expect reply == "ok already" }
+    set_aside = read_file("voyage/unreadable.log")
+    last = shiplog(command)
+    expect last.exit_code == 0
+    if replies.any(earlier => earlier.starts_with("ok")) { expect last.stdout == "ok already\n" }
+    expect last.stderr
+      == if read_file("voyage/unreadable.log") == set_aside {
+        ""
+      } else {
+        "moved 1 torn or damaged lines from open.log to unreadable.log\n"
+      }
 
     power_loss()
     _ = start_logger()
@@ -202,6 +208,18 @@ test "whatever fails, what was answered ok outlasts a power cut, and the outage 
 
     expect ask("verify").ends_with("the record is continuous")
   })
+}
+
+const withdrawal = "withdraw 2030-03-02T10:00:00+12:00"
+
+test "whatever fails, what was answered ok outlasts a power cut, and the outage keeps its cause" {
+  set_time_limit(120s)
+  mend_a_mistake_under_faults(each(withdrawal, "order 2030-03-02T10:00:00+12:00 +11:00"))
+}
+
+test "a withdrawal that a power cut tore is set aside, and taken when it's given again" {
+  faults = "disk_full(write, 3), crash(Disk.open, 3), torn_power_loss(crash, 1)"
+  mend_a_mistake_under_faults(withdrawal, faults)
 }
 
 test "wherever a sealing stops, an order inside its day is taken just when the day has no file" {
