@@ -286,9 +286,7 @@ fn after_mishap(mishap: Mishap, text: Str, versions: [Text]) -> Text? {
   }
 }
 
-test "whatever befalls the supplements, just those that lack an acknowledged entry are reported" (
-  steps: List<Step>,
-) {
+fn expect_just_the_real_losses(steps: [Step]) {
   policy = Policy { grace: 0s, max_gap_days: 9 }
   folder = io.Folder.open_or_create("log")
   logbook.begin(folder, 0, 0)
@@ -297,7 +295,7 @@ test "whatever befalls the supplements, just those that lack an acknowledged ent
 
   // An entry leaves `acknowledged` when its loss is accepted, and is back once the logger has seen
   // it.
-  var ever_sent = List<(SealedDay, LateId)>(), acknowledged = List<(SealedDay, LateId)>()
+  var ever_sent = Set<(SealedDay, LateId)>(), acknowledged = Set<(SealedDay, LateId)>()
   var versions = List.filled(2, List<Text>())
   for step in [Step.send([(0, 0), (1, 0)])] + steps {
     match step {
@@ -306,7 +304,7 @@ test "whatever befalls the supplements, just those that lack an acknowledged ent
         outcomes = log.submit(entries.map(entry => :entry(entry)), now)
         expect outcomes.all(outcome => outcome is :late(_) | :already)
         ever_sent.extend(batch)
-        acknowledged.extend(ever_sent.filter(((day, id)) => {
+        acknowledged.add_all(ever_sent.filter(((day, id)) => {
           batch.any(sent => sent.0 == day) and is_there(folder, day, id)
         }))
 
@@ -315,7 +313,7 @@ test "whatever befalls the supplements, just those that lack an acknowledged ent
       }
       :restart => {
         log = Logbook.open(folder)
-        acknowledged.extend(ever_sent.filter(((day, id)) => is_there(folder, day, id)))
+        acknowledged.add_all(ever_sent.filter(((day, id)) => is_there(folder, day, id)))
       }
       :accept(day) => {
         before = acknowledged.size
@@ -335,7 +333,7 @@ test "whatever befalls the supplements, just those that lack an acknowledged ent
       }
     }
 
-    lost = acknowledged.filter(((day, id)) => not is_there(folder, day, id))
+    lost = acknowledged.keys().filter(((day, id)) => not is_there(folder, day, id))
     expect Set.of(check(folder).problems.map(problem => copy problem.cut(':').0))
       == Set.of(lost.map(((day, _)) => copy supplement_names[day]))
 
@@ -347,6 +345,16 @@ test "whatever befalls the supplements, just those that lack an acknowledged ent
         == [0, 1, 2, 3, 4].filter(id => is_there(folder, day, id)).map(id => "e{id}")
     }
   }
+}
+
+test "whatever befalls the supplements, just those that lack an acknowledged entry are reported" (
+  steps: List<Step>,
+) {
+  expect_just_the_real_losses(steps)
+}
+
+test "late entries that are sent over and over are never reported lost" {
+  expect_just_the_real_losses(List.filled(168, Step.send([(0, 4), (1, 0)])))
 }
 
 test "wherever a batch fails, an `ok` has its receipt and no loss is made up" {
