@@ -63,3 +63,79 @@ Each was seen. Most are deliberate or documented, but could hurt a user.
   that a voyage has already begun, and `verify` lists none of the sealed days. README.md gives no way out.
 - **days/ can't be moved away whole, or be a link to another disk.** `run`, `order` and `verify` then
   fail with a clear message. NOTES.md only promises that single days' files may be moved.
+
+## 2027-01-09, a second review, at 2a94785
+The code is the same as in the review above, so its findings stand, and aren't repeated here.
+
+Tried on the built program: files of one voyage put into another; read-only and unreadable files, and
+stray names in days/; folders written by builds of three earlier commits; `--grace` and `--max-gap`
+together; a terminal that hangs up, closed standard streams, a long path and a low limit on open files;
+2 million bad lines and lines of 5 MB; a day of 2.3 GB; a year's backlog; and 20,000 standing orders.
+In 3,000 rounds of random damage to one to three files, 22 extracts each were compared with the
+undamaged ones. A sound extract differed only where open.log or receipts.log was cut, zeroed or lost a
+line, as README.md warns, or where a line of open.log was given twice. No day had the wrong bounds.
+
+### Bugs, worst first
+Each voyage was begun with `begin +12:00 --from 2027-01-06T08:00:00+12:00`, on January 9, and its logger
+is running unless it says otherwise. `deck` and `engine` are two such voyages. Their files have the
+same names, as any two logs that are begun together do, so the wrong backup is easily put back.
+
+1. **While another voyage's file stands in for a day, entries are acknowledged and then not in the record.**
+
+       mv deck/days/0002_2027-01-07.log good; cp engine/days/0002_2027-01-07.log deck/days/
+       shiplog deck log --at 2027-01-07T11:00:00+12:00 --id d2 "Man overboard drill"
+       mv -f good deck/days/0002_2027-01-07.log
+
+   The entry shouldn't get `ok`. By NOTES.md a day whose file was edited or moved away "takes no late
+   entries until it's put back", and `verify` can tell at that point that it's the wrong file. Instead
+   it gets `ok late`. With the right file back, `read --day 2` leaves the entry out, and the record is
+   NOT sound. That entry and any other for the day now get `failed`, as the supplement "isn't linked",
+   and `accept-loss` says `ok already` and mends nothing.
+
+   It's silent if engine's day has the same entry, as when one instrument feeds both logs. The reply is
+   then `ok already`. With the right file back, the entry is nowhere in deck, `verify` says that the
+   record is continuous, and `read` that the extract is sound. That breaks rules 2 and 9.
+2. **After the wrong supplement was put back, the right one is said to lack entries for good.** Give each
+   voyage a different late entry for day 1, and stop both loggers. Keep a copy of deck's supplement, put
+   engine's in its place, and start and stop deck's logger. Then put the copy back. `verify` should
+   pass: README.md says that the report ends when you "put the file back with nothing missing". Instead
+   it says "it lacks 1 of the entries that were filed in it", though that entry was never filed in deck.
+   After `accept-loss`, day 1's extract says `LOST late entries 1`, though nothing was lost.
+3. **A read-only supplement fails other days' entries, and a crash that never happened is sealed.** Run
+   the logger so that file modes bind it, which they don't for root. Log a late entry for day 1, and
+   `chmod a-w v/days/*`. Then `feed` three lines at once: for today, for day 1 and for day 2. Only day 1's
+   should fail, since "other days aren't held up", and that's what happens if the lines are sent again.
+   The first time, all three get `failed`, and today's sealed file has a `down` line of 2 ms for "a
+   crash, a power cut or a failing disk". 300 idle connections under `ulimit -n 256` also fail every
+   entry while they last, and give a `down` line with that cause.
+4. **`run --grace 24h --max-gap 0` stops taking entries, though the clock is right.** Both values are
+   allowed. Start it on a voyage whose open day ended just under 24 hours ago. When the grace is over it
+   should seal the day, as there was no gap at all. Instead it seals nothing, and answers entries with
+   "failed the system's clock says …, which is 1 days after the open day". That keeps to the letter of
+   NOTES.md, but the logger should either work or refuse those options at the start.
+5. **A running logger misses a change that keeps a file's size and time,** as a failing disk's would. Log
+   `Fog`, change it to `Fig` in place in open.log, and put the file's modification time back. By NOTES.md
+   the file is written anew from memory "before the next `ok`", and README.md has it at risk only while
+   the logger is down or can't write. Instead the next entry gets `ok`, and after a clean stop and start
+   `Fog` is gone from the record. `verify` does report the line. Do the same to a supplement that has just
+   had an entry, and sending that entry again gets `ok already`, while `verify` goes on saying it's lacking.
+6. **An order in a sealed day gets `failed` if that day's file was edited.** Change a byte in day 2's
+   summary, and `order 2027-01-07T02:00:00+12:00 +11:00`. By NOTES.md "any order inside a sealed day is
+   refused", with exit code 1, as `withdraw` for that time is. Instead it exits with 3, which tells the
+   officer that the order may stand and is to be sent again.
+
+### For the owner to decide
+Each was seen.
+- **One wrong sign in an order can seal the day before it can be corrected.** In +12:00, order -11:00
+  for two minutes ago, meaning +11:00. It's taken as the date line, and the grace counts from the day's
+  new end, so the day is sealed at once. `withdraw` and the right order are both refused. README.md
+  itself warns that a navigator's zone description has the opposite sign.
+- **A withdrawal for the wrong time looks like a success.** After `order 2027-01-07T02:00:00+12:00 +13:00`,
+  `withdraw 2027-01-07T02:00:00+13:00` prints `ok already` and exits with 0, and the order stands. It's
+  in NOTES.md, but it's also the reply to a withdrawal that worked and was sent twice.
+- **`status` says `NOT RUNNING` of a logger that's running,** if the reader may not write to the socket,
+  or the socket was deleted. README.md has an officer look at that line before entering a missed order.
+- **One day's file that can't be opened stops `verify`.** It names the file and exits with 1, but lists no
+  day and checks no later one. `read` reports the same file as a `PROBLEM`, and goes on.
+- **A stray file in days/ can keep the logger from starting.** With an empty 20270109_2027-01-09.log there,
+  `run` says that open.log is older than that file, which points at the wrong one of the two.
