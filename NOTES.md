@@ -28,6 +28,9 @@ SPEC.md is a brief, so these were decided without the owner.
     logger.
 13. Orders that are given while the logger is down give the days the same bounds and dates as if a
     running logger had taken them in good time.
+14. Once the right days and supplements are back, every entry that was acknowledged while the wrong
+    ones stood in is in the record once, and no loss is reported that didn't happen. The only
+    exception is where the folder can't show whose a file is, as README.md says.
 
 ## Other rules
 - A day ends when the clocks show a later date, or are put back by over 12 hours. Clocks that are
@@ -80,6 +83,9 @@ SPEC.md is a brief, so these were decided without the owner.
 - `verify` needn't notice lines that open.log lost while the logger was down, or zeros near its end.
 - A day whose file was edited or moved away takes no late entries until it's put back, and `verify`
   reports it. Other days aren't held up.
+- While a wrong backup holds days up, an order in their time is refused even if their files have it,
+  and an entry from before the voyage gets `failed`. A day that the logger has in memory, and had
+  found to be its own, may go on taking entries.
 - A supplement that was deleted, cut or replaced by an older copy still takes new entries. One whose
   first line was changed takes none until it's put back or removed.
 - An entry that the logger finds in a supplement is protected as if it had been acknowledged. It looks
@@ -101,8 +107,8 @@ SPEC.md is a brief, so these were decided without the owner.
   it's in unreadable.log it spoils every one, and so does an open.log that can't be used at all, or
   any damage to receipts.log. A supplement's line spoils only its day, wherever it is.
 - If open.log is older than the sealed days, `read` prints their files and not what open.log has.
-- If two days are each whole but don't link up, both are spoiled. If the later one quotes another
-  digest, the earlier one counts as changed.
+- If two days are each whole but don't link up, both are spoiled. The earlier one counts as changed.
+  Every day before it is spoiled too, and has nothing printed, not even its late entries.
 - A day whose file is changed or gone still has its late entries printed, if the next day vouches for
   their supplement. Without any, it has no `day` line.
 - A missing day is named as the next day quotes it, or else by its number, as in `0002_*.log`.

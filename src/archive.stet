@@ -1,7 +1,9 @@
 // The folder of sealed days.
 import io
 import time
+import ./book { Book }
 import ./calendar { Calendar }
+import ./chain { Chain }
 import ./day_file { Heading, Link, Number, Sealed }
 import ./journal { Damaged }
 import ./ship_time { Instant, date_at }
@@ -41,16 +43,18 @@ pub proof fn no_day_is_passed_over(calendar: Calendar, at: Instant) {
 
 // The folder as one batch of changes finds it. It's listed once, and a day that's damaged is read
 // once, however many entries are for it.
-pub type Search { days: List<Listed>, damage: Map<Text, Damaged> = Map() }
+pub type Search { days: List<Listed>, pub chain: Chain, damage: Map<Text, Damaged> = Map() }
 
-pub fn Search.new(folder: io.Folder) -> Search {
-  Search { days: list(folder).filter(file => not file.is_supplement()) }
+pub fn Search.new(folder: io.Folder, book: Book) -> Search {
+  days = list(folder).filter(file => not file.is_supplement())
+  Search { chain: Chain.new(days, book), days }
 }
 
 // Notes why the day with this name can't take late entries.
 pub fn Search.rule_out(edit self, name: Str, damage: Damaged) { @damage[name] = damage }
 
-// Returns the day that has this instant. Trouble with a file is reported only if no other has it.
+// Returns this voyage's day that has this instant. Trouble with a file is reported only if no other
+// has it.
 pub fn Search.find(edit self, folder: io.Folder, at: Instant) -> Sealed? {
   claim if succeeds and result is some(day) { day.heading.covers(at) }
 
@@ -68,9 +72,15 @@ pub fn Search.find(edit self, folder: io.Folder, at: Instant) -> Sealed? {
       continue
     }
 
-    if found is not none { return found }
+    day = take found else continue
+    if @chain.link(folder, day.heading.number) == day.link { return day }
+    stray = Damaged { name: path_of(file.name), problem: "the later days don't lead back to it" }
+    @damage[file.name] = stray
+    trouble = stray
   }
 
+  // Another voyage's day may be shorter, and leave this instant with no file.
+  @chain.check(folder, at)
   if trouble is some(damage) { fail damage }
   none
 }
@@ -95,11 +105,22 @@ fn heading_of(folder: io.Folder, name: Str) -> Heading? {
 // What a day's file says of itself at its two ends.
 pub data Outline { heading: Heading, link: Link }
 
-pub fn outline_of(folder: io.Folder, name: Str) -> Outline? {
+// Whatever is wrong with a file is reported if its day is read.
+pub fn outline_of(folder: io.Folder, file: Listed) -> Outline? {
+  outline = try (read_outline(folder, file.name) catch _ { none })
+  if outline.heading.number == file.number { outline } else { none }
+}
+
+fn read_outline(folder: io.Folder, name: Str) -> Outline? {
   heading = try heading_of(folder, name)
   file = folder.open(path_of(name))
   digest = try file.read_exact(try Size.of(file.size() - 65), 64)
   Outline { link: Link { name: heading.name(), digest: digest.utf8_lossy() }, heading }
+}
+
+// Whether a file bears out its outline, whatever it's been renamed to.
+pub fn is_whole(folder: io.Folder, name: Str) -> Bool {
+  (Sealed.parse(folder.read_text(path_of(name))) is not none) catch _ { false }
 }
 
 pub fn load(folder: io.Folder, name: Str) -> Sealed { load_with_text(folder, name).0 }

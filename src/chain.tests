@@ -123,3 +123,34 @@ test "whatever stands in for the days, the record comes to just what was acknowl
     expect ids_in(extract_of(deck, :day(day + 1), now)).sorted() == ids.keys().sorted()
   }
 }
+
+test "a file that was taken on trust takes no more entries once the next day is back to disown it" {
+  (deck, engine) = (io.Folder.open_or_create("deck"), io.Folder.open_or_create("engine"))
+  _ = sail(engine, "engine", 0, now)
+  var log = sail(deck, "deck", 0, now)
+  (own, foreign) = (day_files(deck), day_files(engine))
+
+  // The folder can't show whose day 2 is. README.md tells the user so.
+  arrange(deck, [:own, :foreign, each(Stand.gone, Stand.edited(:body)), :own], own, foreign)
+  expect log.submit([fog(full_day, "a")], now)[0] is :late(_)
+  arrange(deck, [:own, :foreign, :own, :own], own, foreign)
+  expect log.submit([fog(full_day, "b")], now)[0] is :failed(_)
+}
+
+test "another voyage's file that's left beside a day's own takes no entries, and holds up none" {
+  (deck, engine) = (io.Folder.open_or_create("deck"), io.Folder.open_or_create("engine"))
+  _ = sail(engine, "engine", -13, now + full_day)
+  var log = sail(deck, "deck", 0, now)
+
+  // It has the date before the deck's day of that number, and the last is newer than the open day.
+  stray = day_files(engine)[each(2, 4)]
+  deck.save(stray.path, stray.text)
+  late = List.filled_by(2 * days, half => fog(half * 12 * hour, "a"))
+  expect log.submit(late, now).all(outcome => outcome is :late(_))
+  expect extract_of(deck, :day(1), now).ends_with("is sound: entries 3")
+
+  deck.remove(stray.path)
+  expect verify.check(deck).problems == []
+  expect extract_of(deck, :span(Span { from: 0, until: now }), now)
+    .ends_with("is sound: entries 12")
+}

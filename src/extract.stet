@@ -155,6 +155,14 @@ fn Reader.load(edit self, place: Place) -> (Sealed, Text)? {
     return none
   }
 
+  if place.disowned_after is some(later) {
+    @report.fault(
+      name,
+      "it may be another voyage's, since the day after {later} quotes another file",
+    )
+    return none
+  }
+
   loaded = try @report.attempt(name, () => archive.load_with_text(@folder, name))
   if place.quoted is some(quoted) and quoted != loaded.0.link {
     @report.fault(name, "it isn't the file that the next day quotes")

@@ -315,7 +315,7 @@ fn Logbook.consider(edit self, change: Change, now: Instant) -> Outcome {
   claim every entry in old @book.entries { @book.entries.has(entry) }
 
   // An entry goes to a supplement just when its time is sealed, and so never to the open day too.
-  claim before Supplements.file(_, _, late, _) {
+  claim before Supplements.file(_, _, _, late, _) {
     change == :entry(late) and late.at < (old @book).calendar.start
   }
 
@@ -335,12 +335,12 @@ fn Logbook.consider(edit self, change: Change, now: Instant) -> Outcome {
 
 fn Logbook.consider_late(edit self, change: Change, now: Instant) -> Outcome {
   match change {
-    :entry(entry) => match @late.file(@folder, entry, now) {
+    :entry(entry) => match @late.file(@folder, @book, entry, now) {
       :filed(supplement) => :late(supplement)
       :already => :already
       :no_such_day => :refused(:no_such_day)
     }
-    :order(order) if @late.has_order(@folder, order) => :already
+    :order(order) if @late.has_order(@folder, @book, order) => :already
     :order(_) | :withdrawal(_) => :refused(:sealed)
   }
 }

@@ -75,7 +75,7 @@ fn list(folder: io.Folder) -> List<Listed> {
 
 // The sealed days are then those up to the last that has a file, and any of them may be in doubt.
 fn without_book(folder: io.Folder, files: [Listed], report: Report) -> Snapshot {
-  last = files.last_where(file => survey.outline_of(folder, file) is not none)?.number else 0
+  last = files.last_where(file => archive.outline_of(folder, file) is not none)?.number else 0
   Snapshot {
     sealed: survey.places(folder, files, last, none),
     book: none,
@@ -88,7 +88,7 @@ fn without_book(folder: io.Folder, files: [Listed], report: Report) -> Snapshot 
 // Whether this file is the book's open day, and not a stray.
 fn is_sealed_as(folder: io.Folder, book: Book, file: Listed) -> Bool {
   file.number == book.number
-    and survey.outline_of(folder, file) is some(outline)
+    and archive.outline_of(folder, file) is some(outline)
     and outline.heading.start == book.calendar.start
 }
 

@@ -1,7 +1,9 @@
 // Late entries. Those for one sealed day go into a journal beside it, which quotes its digest.
 import io
 import ./archive
+import ./book { Book }
 import ./calendar { Order, zone_under }
+import ./chain { Disowned }
 import ./day_file { Heading, Link, Sealed }
 import ./entry { Entry }
 import ./journal { Contents, Damaged, Journal }
@@ -77,6 +79,7 @@ type Shelf {
   supplement: Journal?,
   day_stat: io.Stat?,
   needs_receipt: List<Fingerprint> = [],  // what the supplement was found with, or has gained since
+  is_vouched_for: Bool = false,           // if not, a day that's put back may yet disown it
 }
 
 fn Shelf.load(folder: io.Folder, take day: Sealed) -> Shelf {
@@ -174,25 +177,34 @@ pub type Supplements { shelves: List<Shelf>, idle: List<Shelf>, search: archive.
 pub fn Supplements.new() -> Supplements { Supplements { shelves: [], idle: [], search: none } }
 
 // Returns the position of the shelf for this instant, or none if no day's file has it.
-fn Supplements.find(edit self, folder: io.Folder, at: Instant) -> Int? {
+fn Supplements.find(edit self, folder: io.Folder, book: Book, at: Instant) -> Int? {
   claim if succeeds and result is some(position) {
     0 <= position < @shelves.size and @shelves[position].heading.covers(at)
   }
 
   if @shelves.find_where(shelf => shelf.heading.covers(at)) is some(position) { return position }
-  shelf = @take_idle(folder, at) else try @load(folder, at)
+  var shelf = @take_idle(folder, book, at) else try @load(folder, book, at)
+  if @search is some(search) and search.chain.vouches_for(shelf.heading.number) {
+    shelf.is_vouched_for = true
+  }
+
   @shelves.push(shelf)
   @shelves.size - 1
 }
 
-// Returns the idle shelf for this instant, unless its files have changed.
-fn Supplements.take_idle(edit self, folder: io.Folder, at: Instant) -> Shelf? {
+// Returns the idle shelf for this instant, unless its files have changed or are now disowned.
+fn Supplements.take_idle(edit self, folder: io.Folder, book: Book, at: Instant) -> Shelf? {
   shelf = @idle.remove(try @idle.find_where(each => each.heading.covers(at)))
-  if shelf.is_current(folder) { shelf } else { none }
+  if not shelf.is_current(folder) { return none }
+  if shelf.is_vouched_for { return shelf }
+
+  if @search is none { @search = archive.Search.new(folder, book) }
+  edit search = @search else panic("it has just been made")
+  if search.chain.link(folder, shelf.heading.number) == shelf.link { shelf } else { none }
 }
 
-fn Supplements.load(edit self, folder: io.Folder, at: Instant) -> Shelf? {
-  if @search is none { @search = archive.Search.new(folder) }
+fn Supplements.load(edit self, folder: io.Folder, book: Book, at: Instant) -> Shelf? {
+  if @search is none { @search = archive.Search.new(folder, book) }
   edit search = @search else panic("it has just been made")
   day = try search.find(folder, at)
   name = day.heading.name()
@@ -210,7 +222,13 @@ fn Supplements.load(edit self, folder: io.Folder, at: Instant) -> Shelf? {
 
 pub type Filing = filed(supplement: Text) | already | no_such_day
 
-pub fn Supplements.file(edit self, folder: io.Folder, entry: Entry, now: Instant) -> Filing {
+pub fn Supplements.file(
+  edit self,
+  folder: io.Folder,
+  book: Book,
+  entry: Entry,
+  now: Instant,
+) -> Filing {
   // The entry is offered to one day, which has its time, and the answer says what came of that.
   claim Shelf.add.calls.size <= 1
   claim before Shelf.add(shelf, added, _) { added == entry and shelf.heading.covers(entry.at) }
@@ -224,14 +242,15 @@ pub fn Supplements.file(edit self, folder: io.Folder, entry: Entry, now: Instant
     }
   }
 
-  position = @find(folder, entry.at) else return :no_such_day
+  position = @find(folder, book, entry.at) else return :no_such_day
   edit shelf = @shelves[position]
   if shelf.add(entry, now) { :filed(shelf.heading.supplement_name()) } else { :already }
 }
 
 // Whether a sealed day has this order, so that whoever gives it again can be told that it was kept.
-pub fn Supplements.has_order(edit self, folder: io.Folder, order: Order) -> Bool {
-  @find(folder, order.at) is some(position) and @shelves[position].orders.has(order)
+pub fn Supplements.has_order(edit self, folder: io.Folder, book: Book, order: Order) -> Bool {
+  found = @find(folder, book, order.at) catch Disowned(_) { none }
+  found is some(position) and @shelves[position].orders.has(order)
 }
 
 // Makes all that was filed durable, and then records it in `receipts`, for the caller to commit.

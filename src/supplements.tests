@@ -174,9 +174,11 @@ test "a batch reads each file at most once, and a sound day is read for only one
     before = reads_so_far()
     outcomes = send_to_days(edit log, days, id)
 
-    // That's one listing, and two files for each day that has to be looked for.
+    // That's one listing, and two files for each day that has to be looked for. A day that's taken
+    // on trust needs the listing too, in case the missing one after it is back.
     unknown = Set.of(days).difference(known).size
-    expect reads_so_far() - before <= min(unknown, 1) + 2 * unknown
+    is_listed = unknown > 0 or days.any(day => states[day..].has(:gone))
+    expect reads_so_far() - before <= Int(is_listed) + 2 * unknown
     for index, day in days {
       match if day == 0 { DayState.gone } else { states[day - 1] } {
         :sound => {
@@ -192,17 +194,17 @@ test "a batch reads each file at most once, and a sound day is read for only one
 
 test "the days that were used longest ago are let go, and read again when they're wanted" {
   folder = io.Folder.open_or_create("log")
-  _ = after_days(folder, 7)
+  log = after_days(folder, 7)
   entries = List.filled_by(7, day => Entry { at: (day + 1) * full_day, id: "a", text: "Fog" })
   var late = Supplements.new()
-  for entry in entries { expect late.file(folder, entry, 0) is :filed(_) }
+  for entry in entries { expect late.file(folder, log.book, entry, 0) is :filed(_) }
   var receipts = Receipts.open(folder)
   late.commit(folder, edit receipts, 0)
 
   (max_entries, oldest_kept) = each((7, 1), (5, 3), (0, 4))
   late.let_go(max_entries)
   expect late.idle.map(shelf => shelf.heading.number) == [1, 2, 3, 4, 5, 6, 7][oldest_kept - 1..]
-  for entry in entries { expect late.file(folder, entry, 0) is :already }
+  for entry in entries { expect late.file(folder, log.book, entry, 0) is :already }
 }
 
 // Syncing a journal takes two calls: one for its bytes, and one for its name.

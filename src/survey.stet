@@ -2,7 +2,7 @@
 // far as the days beside it agree with them. Where they don't, the files are checked in full.
 import io
 import ./archive { Listed, Outline }
-import ./day_file { Link, Number, Sealed }
+import ./day_file { Link, Number }
 import ./request { Reach, Span, all_time }
 import ./ship_time { Instant }
 import ./verify { Report, Tail }
@@ -16,6 +16,7 @@ pub data Place {
   quoted: Link? = none,  // what the next day says that file is
   reach: Reach,
   broken_links: List<Text> = [],
+  disowned_after: Text? = none,  // a later day's file that isn't the one quoted for it
 }
 
 // How a day takes up from the one before.
@@ -24,17 +25,21 @@ pub data Opening { name: Text, start: Instant, follows: Link? }
 // Returns a place for each day up to `last`. `after` is for the day that follows them.
 pub fn places(folder: io.Folder, files: [Listed], last: Int, after: Opening?) -> List<Place> {
   by_number = files.group_by(file => file.number)
-  var found = List<Place>()
-  for number in 1..=last {
-    found.push(Place.find(folder, number, by_number.get(number) else []))
+  var found = List<Place>(), quoted = after?.follows
+  for number in reverse 1..=last {
+    place = Place.find(folder, number, by_number.get(number) else [], quoted)
+    quoted = place.outline?.heading.follows
+    found.push(place)
   }
 
+  found.reverse()
   for index in 0..found.size {
     if broken_links(found[index], opening_after(found, index, after))?.is_empty() != true {
       for edit place in found[index..min(index + 2, found.size)] { place.confirm(folder) }
     }
   }
 
+  var disowned: (Size, Instant)? = none
   for index in 0..found.size {
     next = opening_after(found, index, after)
     found[index].quoted = next?.follows
@@ -44,33 +49,45 @@ pub fn places(folder: io.Folder, files: [Listed], last: Int, after: Opening?) ->
     for edit place in found[index..min(index + 2, found.size)] {
       place.broken_links.extend(problems)
     }
+
+    if next is some(opening) and not problems.is_empty() { disowned = (index, opening.start) }
   }
 
   set_reaches(edit found, after)
+  if disowned is some((index, until)) { disown(edit found, index, until) }
   found
 }
 
-fn Place.find(folder: io.Folder, number: Number, files: [Listed]) -> Place {
-  days = files
-    .filter(file => not file.is_supplement())
-    .map(file => (copy file.name, outline_of(folder, file)))
-  own = days.first_where(((name, outline)) => outline?.link.name == name) else days.first()
-  reach = Reach { first: number, last: number, time: all_time }
-  Place { number, files: copy files, file: own?.0, outline: own?.1, reach }
+// The day at `last` isn't the one that the next day quotes, and those before it may have come from
+// the same wrong backup. So nothing that their files say is believed, even of their times and
+// dates.
+fn disown(edit found: [Place], last: Size, until: Instant) {
+  time = Span { ..all_time, until }
+  found[last].reach.time = time
+  name = found[last].file
+  for edit place in found[..last] {
+    place.disowned_after = name
+    place.quoted = none
+    place.reach = Reach { first: place.number, last: place.number, time }
+  }
 }
 
-// Whatever is wrong with a file is reported if its day is read.
-pub fn outline_of(folder: io.Folder, file: Listed) -> Outline? {
-  outline = try (archive.outline_of(folder, file.name) catch _ { none })
-  if outline.heading.number == file.number { outline } else { none }
+fn Place.find(folder: io.Folder, number: Number, files: [Listed], quoted: Link?) -> Place {
+  days = files
+    .filter(file => not file.is_supplement())
+    .map(file => (copy file.name, archive.outline_of(folder, file)))
+  own = days.first_where(((name, outline)) => outline?.link == quoted and quoted?.name == name)
+    else days.first_where(((name, outline)) => outline?.link.name == name)
+    else days.first()
+  reach = Reach { first: number, last: number, time: all_time }
+  Place { number, files: copy files, file: own?.0, outline: own?.1, reach }
 }
 
 // Drops the outline, unless the whole file bears it out. One that's only renamed keeps its true
 // date.
 fn Place.confirm(edit self, folder: io.Folder) {
-  if @outline is not none and @file is some(name) {
-    is_whole = (Sealed.parse(folder.read_text(archive.path_of(name))) is not none) catch _ { false }
-    if not is_whole { @outline = none }
+  if @outline is not none and @file is some(name) and not archive.is_whole(folder, name) {
+    @outline = none
   }
 }
 

@@ -137,16 +137,16 @@ test "of several days that are missing, only the last is known by name" {
     """
 }
 
-test "a day that's forged with a new digest isn't printed, and spoils the day that disowns it" {
+test "a day that's forged with a new digest isn't printed, nor are those before it" {
   folder = io.Folder.open_or_create("log")
   ship = six_days(folder)
   forged = each(1, 5)
   rewrite(folder, forged, text => with_new_digest(text.replace("Fog", "Sun")))
-  expect not ship.extract().contains("Sun") and ids_in(ship.extract()).size == 5
+  expect not ship.extract().contains("Sun") and ids_in(ship.extract()).size == 6 - forged
   expect ship.extract().count("it was written after another {name_of(forged)}") == 1
   expect ship.extract(:day(forged)).contains("PROBLEM {name_of(forged)}: ")
   for day in 1..=6 {
-    expect ship.extract(:day(day)).contains("PROBLEM ") == (forged <= day <= forged + 1)
+    expect ship.extract(:day(day)).contains("PROBLEM ") == (day <= forged + 1)
   }
 }
 
