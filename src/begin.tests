@@ -1,7 +1,7 @@
 // `begin` in a folder that isn't empty, on the real program.
-import server/scenarios { CommandResult, main_host, read_file, remove_file, write_file }
+import server/scenarios { CommandResult, main_host, power_loss, read_file, remove_file, write_file }
 import ./main
-import ./voyage { shiplog }
+import ./voyage { ask, shiplog, start_logger }
 
 with scenarios
 
@@ -30,5 +30,44 @@ test "someone else's receipts.log is named and left alone, and is no obstacle on
     write_file("voyage/bunkers.txt", bunkers)
     expect shiplog("begin +12:00") == CommandResult {}
     expect read_file("voyage/bunkers.txt") == bunkers
+  })
+}
+
+table Name   | path: Str                         | is_in_the_way: Bool {
+  open       | "voyage/open.log"                 | true
+  receipts   | "voyage/receipts.log"             | true
+  day        | "voyage/days/0001_2027-03-01.log" | true
+  unreadable | "voyage/unreadable.log"           | false
+  note       | "voyage/notes.log"                | false
+  filed_note | "voyage/days/notes.log"           | false
+}
+
+// The last of these begins as the program's own receipts.log does.
+const texts = [bunkers, "", "3081f817 receipts for late entries\n{bunkers}"]
+
+test "whatever others have left in the folder, begin keeps it, and a refusal changes nothing" (
+  left: List<Name>,
+) {
+  text = each(texts)
+  in_a_folder(() => {
+    for name in left { write_file(name.path, text) }
+    before = changes_tried()
+    is_refused = left.any(name => name.is_in_the_way)
+    expect shiplog("begin +12:00").exit_code == Int(is_refused)
+    expect left.all(name => read_file(name.path) == text)
+    if is_refused { expect changes_tried() == before }
+  })
+}
+
+test "wherever a begin is cut short, it has begun the voyage or can be given again" {
+  in_a_folder(() => {
+    _ = simulate(() => shiplog("begin +12:00"))
+    if each(false, true) { power_loss() }
+    has_begun = read_file("voyage/open.log") is not none
+    expect shiplog("begin +12:00").exit_code == Int(has_begun)
+
+    power_loss()
+    _ = start_logger()
+    expect ask("log Fog") == "ok" and ask("verify").ends_with("the record is continuous")
   })
 }

@@ -25,6 +25,10 @@ pub fn has_begun(folder: io.Folder) -> Bool {
 
 // The caller holds the folder's lock, here and for as long as it has a Logbook.
 pub fn begin(folder: io.Folder, start: Instant, zone: Zone) {
+  // Nothing here can replace or remove a file.
+  claim never uses files except [files.read, io.Folder.make_folders, Journal.commit]
+  claim before Journal.commit(file, _) { not file.may_replace }
+
   folder.make_folders(archive.folder_name)
   if has_begun(folder) { fail AlreadyBegun {} }
 
