@@ -31,8 +31,12 @@ SPEC.md is a brief, so these were decided without the owner.
 14. Once the right days and supplements are back, every entry that was acknowledged while the wrong
     ones stood in is in the record once, and no loss is reported that didn't happen. The only
     exception is where the folder can't show whose a file is, as README.md says.
+15. `begin` never destroys what someone else wrote.
 
 ## Other rules
+- `begin` changes nothing and exits with 1 beside an open.log, a day's file or someone else's
+  receipts.log, even an empty one. It keeps a receipts.log that has just the program's first line,
+  as a `begin` that was cut short leaves it. Other files are allowed.
 - A day ends when the clocks show a later date, or are put back by over 12 hours. Clocks that are
   retarded across midnight lengthen the open day, and don't bring yesterday back.
 - A date line that's crossed in the middle of a day ends the day there, and a short one begins under

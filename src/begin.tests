@@ -12,20 +12,22 @@ fn in_a_folder(scene: fn()) {
   })
 }
 
-fn changes_tried() -> Int { main_host().edit_disk(disk => disk.changes_tried) }
+fn files_and_folders() -> (Map<Text, List<u8>>, List<Text>) {
+  main_host().edit_disk(disk => (copy disk.files, disk.folders.keys()))
+}
 
 const bunkers = "bunkers USD 41,000\n"
 
 test "someone else's receipts.log is named and left alone, and is no obstacle once it's renamed" {
   in_a_folder(() => {
     write_file("voyage/receipts.log", bunkers)
-    before = changes_tried()
+    before = files_and_folders()
     expect shiplog("begin +12:00") == CommandResult {
       exit_code: 1,
       stderr: "shiplog: receipts.log: it's in the way of the voyage's own, so move or rename it\n",
     }
 
-    expect changes_tried() == before and read_file("voyage/receipts.log") == bunkers
+    expect files_and_folders() == before
     remove_file("voyage/receipts.log")
     write_file("voyage/bunkers.txt", bunkers)
     expect shiplog("begin +12:00") == CommandResult {}
@@ -51,22 +53,27 @@ test "whatever others have left in the folder, begin keeps it, and a refusal cha
   text = each(texts)
   in_a_folder(() => {
     for name in left { write_file(name.path, text) }
-    before = changes_tried()
+    before = files_and_folders()
     is_refused = left.any(name => name.is_in_the_way)
     expect shiplog("begin +12:00").exit_code == Int(is_refused)
     expect left.all(name => read_file(name.path) == text)
-    if is_refused { expect changes_tried() == before }
+    if is_refused { expect files_and_folders() == before }
   })
 }
 
 test "wherever a begin is cut short, it has begun the voyage or can be given again" {
   in_a_folder(() => {
-    _ = simulate(() => shiplog("begin +12:00"))
+    first_try = simulate(() => shiplog("begin +12:00"))
     if each(false, true) { power_loss() }
     has_begun = read_file("voyage/open.log") is not none
     expect shiplog("begin +12:00").exit_code == Int(has_begun)
 
+    // A try that stopped at its last sync left an open.log that a power cut may still take away.
     power_loss()
+    if has_begun and first_try.exit_code != 0 and read_file("voyage/open.log") is none {
+      expect shiplog("begin +12:00") == CommandResult {}
+    }
+
     _ = start_logger()
     expect ask("log Fog") == "ok" and ask("verify").ends_with("the record is continuous")
   })

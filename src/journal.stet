@@ -36,6 +36,12 @@ fn checked(heading: Str, raw: [u8]) -> Text? {
 
 fn first_line(heading: Str) -> Text { "{checksum("", heading)} {heading}\n" }
 
+// Whether a file is a journal with this heading and no lines.
+pub fn is_blank(folder: io.Folder, name: Str, heading: Str) -> Bool {
+  text = first_line(heading)
+  folder.stat(name)?.size == text.size and folder.read(name) == text.bytes
+}
+
 // A file that was cut within its first line is read as having no lines, if that's `expected`.
 pub fn load(folder: io.Folder, name: Str, expected: Str? = none) -> Contents {
   bytes = folder.read(name)

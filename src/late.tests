@@ -76,6 +76,7 @@ test "a late entry that's a repeat, or is for another day, is a problem and isn'
 test "a supplement that can't be opened is a problem with its day" {
   folder = io.Folder.open_or_create("log")
   ship = Ship.after_collision(folder)
+  folder.remove(receipts.name)
   receipts.begin(folder)
   folder.remove(path)
   folder.make_folders(path)

@@ -29,11 +29,11 @@ pub fn begin(folder: io.Folder, start: Instant, zone: Zone) {
   claim never uses files except [files.read, io.Folder.make_folders, Journal.commit]
   claim before Journal.commit(file, _) { not file.may_replace }
 
-  folder.make_folders(archive.folder_name)
   if has_begun(folder) { fail AlreadyBegun {} }
 
   receipts.begin(folder)
-  var file = open_file.journal_of(Book.first(start, zone), start)
+  folder.make_folders(archive.folder_name)
+  var file = open_file.journal_of(Book.first(start, zone), start, may_replace: false)
   Record.stopped.add_to(edit file, start)
   file.commit(folder)
 }

@@ -193,6 +193,8 @@ test "whatever is done to open.log while the logger runs, all that was acknowled
   _ = logbook.submit([entry_at(0), :order(Order { at: 2 * full_day, zone: 60 })], now)
   logbook.catch_up(now, prompt)
   for (mishap, entry) in steps {
+    // Within a tick of the disk's clock, an edit may keep the file's size and time. See REVIEWS.md.
+    Disk.time += 1_000_000_000
     versions.push(folder.read(open_file.name))
     folder.remove(open_file.name)
     if after_mishap(mishap, versions) is some(bytes) { folder.save(open_file.name, bytes) }

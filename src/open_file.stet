@@ -145,11 +145,11 @@ pub fn Record.add_to(self, edit file: Journal, now: Instant) {
 }
 
 // Returns a journal that holds this book, and has yet to be committed.
-pub fn journal_of(book: Book, now: Instant) -> Journal {
-  claim holds(result, book, book)
+pub fn journal_of(book: Book, now: Instant, may_replace: Bool = true) -> Journal {
+  claim holds(result, book, book) and result.may_replace == may_replace
   claim before Journal.new(path, first_line, _) { path == name and first_line == heading(book) }
 
-  var file = Journal.new(name, heading(book), may_replace: true)
+  var file = Journal.new(name, heading(book), may_replace)
   for index, order in book.calendar.orders {
     spec records = records_in(file.lines)
 

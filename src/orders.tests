@@ -93,7 +93,7 @@ test "entries still need a running logger" {
 
 test "where no voyage has begun, nothing is created" {
   aboard(() => {
-    // The last is what a `begin` may leave if it's cut short.
+    // The last is what an older `begin` may leave if it's cut short.
     for name in ["voyage", "voyage/days"][..each(0..3)] {
       main_host().edit_disk(disk => { disk.folders[name] = true })
     }

@@ -85,9 +85,14 @@ fn parse_line(line: Str) -> (Standing, Str, List<Fingerprint>)? {
 
 pub data Found { contents: Contents, ledger: Ledger }
 
+// The file may be there already, if a crash cut an earlier `begin` short.
 pub fn begin(folder: io.Folder) {
-  var file = Journal.new(name, heading, may_replace: true)
-  file.commit(folder)
+  if not folder.exists(name) {
+    var file = Journal.new(name, heading)
+    file.commit(folder)
+  } else if not journal.is_blank(folder, name, heading) {
+    fail Damaged { name, problem: "it's in the way of the voyage's own, so move or rename it" }
+  }
 }
 
 pub fn load(folder: io.Folder, is_needed: Bool = true) -> Found {

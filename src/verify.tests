@@ -146,6 +146,7 @@ test "a supplement that's cut back to its first line is found" {
   if each(false, true) { _ = Logbook.open(folder) }
   expect check(folder).problems == [one_is_lost]
 
+  folder.remove(receipts.name)
   receipts.begin(folder)
   expect check(folder).problems == ["0001_1970-01-01.supplement.log: its entries are gone"]
 }
