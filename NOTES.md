@@ -32,6 +32,7 @@ SPEC.md is a brief, so these were decided without the owner.
     ones stood in is in the record once, and no loss is reported that didn't happen. The only
     exception is where the folder can't show whose a file is, as README.md says.
 15. `begin` never destroys what someone else wrote.
+16. A wrong clock is never recorded as a crash, and never hides later downtime.
 
 ## Other rules
 - `begin` changes nothing and exits with 1 beside an open.log, a day's file or someone else's
@@ -79,6 +80,9 @@ SPEC.md is a brief, so these were decided without the owner.
 - If the system's clock is more than `--max-gap` whole days past the open day's end, the logger seals
   nothing and takes nothing until the clock is right, or it's run with a larger `--max-gap DAYS`.
   That's 14 unless it's given, also on the first run after `begin --from`. A smaller jump is believed.
+- Time in which a running logger doesn't believe the clock is an outage, however short. So is time in
+  which the clock is outside 1970 to 9998. It runs from the last sign of life, and its cause is the
+  clock's jump, unless the logger is stopped or killed meanwhile. That stop is no sign of life.
 - While the disk is full or failing, a running logger answers `failed` and keeps trying. At startup it
   exits instead, as it does if open.log is older than the sealed days. It ignores SIGHUP.
 - If open.log is deleted, changed or replaced while the logger runs, it's written anew from memory

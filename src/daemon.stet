@@ -21,8 +21,14 @@ pub fn lock(folder: io.Folder) -> io.Lock {
   }
 }
 
-// `logbook` is none after a failure, such as a full disk, until it can be opened again.
-type Keeper { folder: read io.Folder, policy: Policy, logbook: Logbook? = none }
+// `logbook` is none after a failure, such as a full disk, until it can be opened again. That's
+// recorded as a crash, so a wrong clock doesn't drop it.
+type Keeper {
+  folder: read io.Folder,
+  policy: Policy,
+  logbook: Logbook? = none,
+  trouble: Text? = none,  // why the log couldn't be kept, at the last try
+}
 
 // Brings the logbook up to date, and then makes the changes.
 fn Keeper.submit(edit self, changes: [Change]) -> List<Outcome> {
@@ -31,16 +37,30 @@ fn Keeper.submit(edit self, changes: [Change]) -> List<Outcome> {
   }
 
   var current = @logbook.take() else Logbook.open(@folder)
-  time = now()
+  time = @believed_time(current) catch e {
+    current.stand_by()
+    @logbook = current
+    fail e
+  }
+
   current.catch_up(time, @policy)
   outcomes = current.submit(changes, time)
   @logbook = current
   outcomes
 }
 
+fn Keeper.believed_time(self, current: Logbook) -> Instant {
+  time = now()
+  current.check_clock(time, @policy)
+  time
+}
+
 fn Keeper.accept_loss(edit self, supplement: Str) -> Outcome {
-  var current = @logbook.take() else return :failed("the logger can't keep the log just now")
-  outcome = current.accept_loss(supplement, now())
+  not_now = Outcome.failed("the logger can't keep the log just now")
+  if @trouble is not none { return not_now }
+  time = now()
+  var current = @logbook.take() else return not_now
+  outcome = current.accept_loss(supplement, time)
   @logbook = current
   outcome
 }
@@ -74,6 +94,7 @@ pub fn submit_alone(top: Path, change: Change) -> Text {
 
 // The limit is for a system clock that's set, and for a disk that recovers.
 fn Keeper.time_to_wait(self) -> Duration {
+  if @trouble is not none { return 5s }
   current = @logbook else return 5s
   due = Moment.epoch() + current.book.calendar.end() * 1us + @policy.grace
   (due - Clock.now()).clamp(0s, 1m)
@@ -107,16 +128,18 @@ fn reply_to(outcome: Outcome) -> Text {
 fn Keeper.answer(edit self, requests: [Request]) -> List<Text> {
   parsed = requests.map(request => parse(request))
   changes = parsed.filter_map(each => if each is :change(change) { change } else { none })
-  was_working = @logbook is not none
+  was_working = @logbook is not none and @trouble is none
+  @trouble = none
   replies = @submit(changes).map(outcome => reply_to(outcome)) catch e {
     if was_working {
       Log.line("can't keep the log, and will try again: {system.unquoted_line("{e}")}")
     }
 
+    @trouble = "{e}"
     List.filled(changes.size, "failed {e}")
   }
 
-  if not was_working and @logbook is not none { Log.line("keeping the log again") }
+  if not was_working and @trouble is none { Log.line("keeping the log again") }
 
   var answered = 0
   parsed.map(each => match each {
@@ -148,6 +171,8 @@ pub fn run(top: Path, socket: Path, policy: Policy) {
     }
 
     callers.hang_up()
-    if keeper.logbook.take() is some(current) { current.stop(now()) }
+    if keeper.logbook.take() is some(current) {
+      current.stop(some(now()) catch _ { none })
+    }
   })
 }

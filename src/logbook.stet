@@ -46,7 +46,7 @@ pub type Logbook {
   late: Supplements = Supplements.new(),
   receipts: Receipts,
   last_sign: Instant,        // the latest time at which the logger is known to have been alive
-  absence: Cause?,           // why the last run ended, until that's been recorded
+  absence: Cause?,           // why the log wasn't being kept, until that's been recorded
   is_offline: Bool,          // whether it's open for `submit_offline`, and not for a logger
   opening: ProofOnly<Book>,  // what the file's heading stands for
 }
@@ -162,8 +162,8 @@ const heartbeat = 10 * ship_time.minute
 // This long without one, and the logger wasn't running.
 const longest_silence = ship_time.hour
 
-// Returns the outage that ends now, if there was one. `absence` is why the last run ended, if this
-// run has only just begun.
+// Returns the outage that ends now, if there was one. `absence` is why the log wasn't being kept,
+// if that's known.
 fn outage_since(last_sign: Instant, now: Instant, absence: Cause?) -> Outage? {
   // The hour is the one in NOTES.md, so this doesn't name `longest_silence`.
   claim (result is not none)
@@ -192,12 +192,26 @@ pub ClockTooFarAhead is Shown {
   }
 }
 
+pub fn Logbook.check_clock(self, now: Instant, policy: Policy) {
+  days = (now - @book.calendar.end()) / ship_time.full_day
+  if days > policy.max_gap_days { fail ClockTooFarAhead { now, days } }
+}
+
+// Looks after the files while the system's clock can't be believed, and leaves no sign of life. The
+// time is recorded as an outage once the clock is right, however short it was.
+pub fn Logbook.stand_by(edit self) {
+  claim @last_sign == old @last_sign and @absence == (old @absence else :stalled)
+
+  @absence = @absence else :stalled
+  @save()
+  @receipts.commit(@folder, @last_sign)
+}
+
 // Records any downtime since the last call, and seals the days that are due.
 pub fn Logbook.catch_up(edit self, now: Instant, policy: Policy) {
   claim if succeeds { @book.calendar.end() + policy.grace.micros() > now }
 
-  days = (now - @book.calendar.end()) / ship_time.full_day
-  if days > policy.max_gap_days { fail ClockTooFarAhead { now, days } }
+  @check_clock(now, policy)
 
   // A clock that's behind the last sign of life can't tell how long the logger was away.
   absence = if now < @last_sign { none } else { @absence.take() }
@@ -217,9 +231,18 @@ pub fn Logbook.catch_up(edit self, now: Instant, policy: Policy) {
   }
 }
 
-// Leaves word that the logger didn't crash.
-pub fn Logbook.stop(take self, now: Instant) {
-  @write(:stopped, now)
+// Leaves word that the logger didn't crash. `now` is none if the system's clock isn't set.
+pub fn Logbook.stop(take self, now: Instant?) {
+  // That word is a sign of life, so it mustn't cover an outage that hasn't been recorded. One from
+  // a clock that's far ahead would hide all downtime until then.
+  claim before Logbook.write(_, _, at) {
+    at <= old @last_sign or (old @absence is none and at - old @last_sign < 3_600_000_000)
+  }
+
+  var at = @last_sign
+  if now is some(time) and outage_since(@last_sign, time, @absence) is none { at = time }
+  @save()
+  @write(:stopped, at)
   @file.commit(@folder)
 }
 

@@ -42,7 +42,7 @@ pub fn Ship.restart(edit self) {
 }
 
 pub fn Ship.stop_until(edit self, when: Str) {
-  Logbook.open(@folder).stop(@now)
+  replace(edit @log, Logbook.open(@folder)).stop(@now)
   @now = instant(when)
   @restart()
 }
