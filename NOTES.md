@@ -85,6 +85,9 @@ SPEC.md is a brief, so these were decided without the owner.
   clock's jump, unless the logger is stopped or killed meanwhile. That stop is no sign of life.
 - While the disk is full or failing, a running logger answers `failed` and keeps trying. At startup it
   exits instead, as it does if open.log is older than the sealed days. It ignores SIGHUP.
+- `status` has the logger write nothing to test the disk, so it tells of a full one only once a write
+  has failed: at the next entry, or the next sign of life. It prints nothing and exits with 1 if it
+  can't read open.log, or if the clock is outside 1970 to 9998.
 - If open.log is deleted, changed or replaced while the logger runs, it's written anew from memory
   within a minute, and before the next `ok`. Lines that the logger didn't have go to unreadable.log.
   So stop the logger before you put a copy of open.log back.

@@ -24,9 +24,29 @@ pub fn Client.connect(socket: Path) -> Client {
   Client { connection: net.connect_at(socket), replies: LineReader.new(system.no_limit) }
 }
 
-pub fn can_reach(socket: Path) -> Bool {
-  _ = tasks.limit_waits(5s, () => net.connect_at(socket)) catch _ { return false }
-  true
+fn reach(socket: Path) -> Client? {
+  some(tasks.limit_waits(5s, () => Client.connect(socket))) catch _ { none }
+}
+
+pub fn can_reach(socket: Path) -> Bool { reach(socket) is not none }
+
+pub type Health = not_running | running | not_logging(reason: Text)
+
+// A logger that doesn't answer in time, or is too old to know the question, counts as running.
+pub fn health(socket: Path) -> Health {
+  var logger = reach(socket) else return :not_running
+  has_answered = tasks.limit_waits(2s, () => {
+    logger.connection.add("status\n")
+    logger.connection.next_line(edit logger.replies)
+  }) catch _ {
+    false
+  }
+
+  if has_answered and logger.replies.line().strip_prefix("failed ") is some(reason) {
+    :not_logging(reason.utf8_lossy())
+  } else {
+    :running
+  }
 }
 
 // Sends whole lines, and prints the reply to each.

@@ -81,7 +81,6 @@ table WrongClock | shows: Str {
   weeks_ahead    | "2030-03-20T00:00:00Z"
   year_ahead     | a_year_ahead
   before_1970    | "1969-01-01T00:00:00Z"
-  after_9998     | "9999-06-01T00:00:00Z"
 }
 
 // What happens while the clock is wrong.

@@ -100,11 +100,12 @@ fn Keeper.time_to_wait(self) -> Duration {
   (due - Clock.now()).clamp(0s, 1m)
 }
 
-type Parsed = change(Change) | loss(supplement: Text) | malformed(Text)
+type Parsed = change(Change) | loss(supplement: Text) | status | malformed(Text)
 
 fn parse(request: Request) -> Parsed {
   line = request.line else return :malformed("the line is over {senders.max_line_bytes} bytes")
   text = line.utf8() else return :malformed("the line isn't UTF-8")
+  if text == "status" { return :status }
   if text.strip_prefix("accept-loss ") is some(supplement) { return :loss(supplement) }
   :change(Change.parse(text) catch e {
     return match e {
@@ -145,6 +146,7 @@ fn Keeper.answer(edit self, requests: [Request]) -> List<Text> {
   parsed.map(each => match each {
     :malformed(problem) => "refused {problem}"
     :loss(supplement) => reply_to(@accept_loss(supplement)) catch e { "failed {e}" }
+    :status => if @trouble is some(reason) { "failed {reason}" } else { "ok" }
     :change(_) => {
       answered += 1
       replies[answered - 1]

@@ -204,7 +204,7 @@ fn perform(top: Path, command: Command) -> u8 {
     :order(time, zone) =>
       return reorder(top, socket, :order(Order { at: instant_of(time), zone: zone_of(zone) }))
     :status => io.write_stdout(
-      status.report(io.Folder.open_to_read(top), client.can_reach(socket), daemon.now())
+      status.report(io.Folder.open_to_read(top), client.health(socket), daemon.now())
     )
     :read(wanted) => return read_record(top, wanted.request())
     :verify => return check_record(top)

@@ -1,15 +1,22 @@
 // Where the log stands, read from its files so that it works while the logger is down.
 import io
+import ./client { Health }
 import ./journal
 import ./open_file
 import ./ship_time { Instant, date_text, length_text, stamp, zone_text }
 
-pub fn report(folder: io.Folder, is_running: Bool, now: Instant) -> Text {
+pub fn report(folder: io.Folder, health: Health, now: Instant) -> Text {
   book = open_file.replay(journal.load(folder, open_file.name)).book
   calendar = book.calendar
   end = calendar.end()
+  state = match health {
+    :running => "running"
+    :not_logging(reason) => "running, but NOT LOGGING: {reason}"
+    :not_running => "NOT RUNNING"
+  }
+
   var text = """
-    the logger is {if is_running { "running" } else { "NOT RUNNING" }}
+    the logger is {state}
     ship's time {stamp(now, calendar.zone_at(now))}
     open day {book.number} {date_text(calendar.date())}
     from {stamp(calendar.start, calendar.zone)}
