@@ -5,7 +5,7 @@ import server/scenarios {
   start_command, write_file,
 }
 import ./main
-import ./voyage { ask, begin_at, day_text, file_names, shiplog, start_logger, time_until }
+import ./voyage { ask, begin_at, day_text, file_names, shiplog, start_logger, stop, time_until }
 
 with scenarios
 
@@ -98,5 +98,26 @@ test "a day that's moved away holds up neither of its neighbors" {
   two_voyages(scene: _ => {
     remove_file("voyage/days/{second_day}")
     for day in [1, 3] { expect ask(fog_on(day)) == late_reply(day) }
+  })
+}
+
+test "a start beside another voyage's supplement leaves the right one lacking nothing" {
+  supplement = "0001_2030-03-01.supplement.log"
+  two_voyages(scene: logger => {
+    expect ask("log --at 2030-03-01T11:00:00+12:00 --id b Whistle") == late_reply(1)
+    tell_engine("log --at 2030-03-01T11:00:00+12:00 --id b Bilge")
+    stop(logger)
+    with_wrong_files([supplement, first_day][..each(1, 2)], () => {
+      stop(start_logger())
+      expect shiplog("verify").exit_code == 1
+    })
+
+    expect shiplog("verify").exit_code == 0
+    extract = ask("read --day 1")
+    expect extract.contains(" a Deck\n") and extract.contains(" b Whistle\n")
+    expect not extract.contains("LOST") and extract.ends_with("is sound: entries 2")
+
+    remove_file("voyage/days/{supplement}")
+    expect shiplog("verify").stdout.contains("\nPROBLEM {supplement}: it lacks 1 of ")
   })
 }
