@@ -154,3 +154,48 @@ test "another voyage's file that's left beside a day's own takes no entries, and
   expect extract_of(deck, :span(Span { from: 0, until: now }), now)
     .ends_with("is sound: entries 12")
 }
+
+// What's in a supplement's place. Another voyage's may have a line that fails its checksum.
+type Late = own | foreign | foreign_and_damaged
+
+data Visit { stands: [Stand; days], supplements: [Late; days] }
+
+test "whatever a logger has met in the supplements' places, just a real loss is reported" (
+  zone: ZoneHours,
+  visits: List<Visit>,
+) {
+  (deck, engine) = (io.Folder.open_or_create("deck"), io.Folder.open_or_create("engine"))
+  times = List.filled_by(2 * days + 1, half => half * 12 * hour)
+  var theirs = sail(engine, "engine", zone, now + full_day), log = sail(deck, "deck", 0, now)
+  _ = theirs.submit(times.map(at => fog(at, "theirs")), now + full_day)
+
+  // The deck's last day has no supplement to begin with.
+  _ = log.submit(List.filled_by(days - 1, day => fog(day * full_day, "ours")), now)
+  (own, foreign) = (day_files(deck), day_files(engine))
+  for visit in visits.filter(each => not is_hidden(each.stands)) {
+    arrange(deck, visit.stands, own, foreign)
+    var displaced = Map<Text, Text?>()
+    for day, late in visit.supplements {
+      path = archive.supplement_of(foreign[day].path)
+      if late is :own or not engine.exists(path) { continue }
+      displaced[path] = if deck.exists(path) { some(deck.read_text(path)) } else { none }
+      deck.save(path, engine.read_text(path) + if late is :foreign { "" } else { "a note\n" })
+    }
+
+    log = Logbook.open(deck)
+    _ = log.submit(List.filled_by(days, day => fog(day * full_day, "ours")), now)
+    for path, text in displaced {
+      if text is some(was) { deck.save(path, was) } else { deck.remove(path) }
+    }
+
+    arrange(deck, [:own; days], own, foreign)
+    expect verify.check(deck).problems == []
+  }
+
+  for file in archive.list(deck).filter(each => each.is_supplement()) {
+    expect log.accept_loss(file.name, now) == :already
+    deck.remove(archive.path_of(file.name))
+    expect verify.check(deck).problems
+      .has("{file.name}: it lacks 1 of the entries that were filed in it")
+  }
+}
