@@ -103,6 +103,9 @@ SPEC.md is a brief, so these were decided without the owner.
   at each start, and when the day next gets an entry. So an old folder's supplements are protected
   from the first run, or, if one can't be read then, from when it next can. What one had lost before
   that isn't known.
+- That's only for a supplement that quotes this voyage's day, by the day's own file or the next day's.
+  Any other is left as it is, with no receipts and no lines set aside. So is one whose day is held up
+  by a wrong backup, or is missing along with the next day, until those files are back.
 - Accepting a loss covers just what that supplement lacks at the time. An entry that comes back, or
   is sent again, is protected again once the logger has seen it.
 - If receipts.log is changed while the logger runs, it's mended from memory within a minute, and

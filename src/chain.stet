@@ -31,9 +31,9 @@ pub type Chain {
   disowned: Disowned? = none,
 }
 
-pub fn Chain.new(days: [Listed], book: Book) -> Chain {
+pub fn Chain.new(files: [Listed], book: Book) -> Chain {
   Chain {
-    days: days.group_by(file => file.number),
+    days: files.filter(file => not file.is_supplement()).group_by(file => file.number),
     earliest: book.number,
     quote: book.follows.map(link => Quote { link, start: book.calendar.start, file: none }),
     vouched_from: book.number,

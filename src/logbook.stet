@@ -2,6 +2,7 @@
 import io
 import ./archive
 import ./book { Book, Verdict }
+import ./chain { Chain }
 import ./change { Change }
 import ./entry { Entry }
 import ./history { History }
@@ -88,13 +89,14 @@ fn Logbook.load(folder: io.Folder, is_offline: Bool) -> Logbook {
   contents = open_file.upgraded(found, files)
   state = open_file.replay(contents)
   var receipts = Receipts.open(folder, is_needed: had_receipts)
+  var chain = Chain.new(files, state.book)
   for file in files {
     if state.is_older_than(file.number) {
       fail Damaged { name: open_file.name, problem: "it's older than {archive.path_of(file.name)}" }
     }
 
     if file.is_supplement() {
-      supplements.tidy(folder, file.name, edit receipts, state.last_sign)
+      supplements.tidy(folder, file, edit chain, edit receipts, state.last_sign)
     }
   }
 

@@ -1,9 +1,9 @@
 // Late entries. Those for one sealed day go into a journal beside it, which quotes its digest.
 import io
-import ./archive
+import ./archive { Listed }
 import ./book { Book }
 import ./calendar { Order, zone_under }
-import ./chain { Disowned }
+import ./chain { Chain, Disowned }
 import ./day_file { Heading, Link, Sealed }
 import ./entry { Entry }
 import ./journal { Contents, Damaged, Journal }
@@ -47,25 +47,31 @@ fn fingerprints_in(contents: Contents) -> List<Fingerprint> {
 
 // Sets aside the lines that a crash tore, and records the entries that have no receipt, for the
 // caller to commit. A supplement that can't be read mustn't stop today's log.
-pub fn tidy(folder: io.Folder, supplement: Str, edit receipts: Receipts, now: Instant) {
-  proved require supplement.ends_with(".supplement.log")
+pub fn tidy(
+  folder: io.Folder,
+  file: Listed,
+  edit chain: Chain,
+  edit receipts: Receipts,
+  now: Instant,
+) {
+  proved require file.name.ends_with(".supplement.log")
 
-  name = archive.path_of(supplement)
+  name = archive.path_of(file.name)
   contents = journal.load(folder, name) catch e { return Log.line("can't check a supplement: {e}") }
+  entries = fingerprints_in(contents)
+  needs_receipts = entries.any(entry => receipts.ledger.standing(file.name, entry) != :filed)
+  if not needs_receipts and contents.unreadable.is_empty() { return }
 
-  // Another day's file under this name mustn't get receipts that the right one would then lack.
-  day = Link { name: supplement.replace(".supplement", ""), digest: "" }
-  entries = if contents.heading.starts_with(heading_for(day)) {
-    fingerprints_in(contents)
-  } else {
-    []
-  }
+  // Another day's file, or another voyage's, is left as it is. Its receipts and its damaged lines
+  // would still be reported once the right one was back.
+  day = chain.link(folder, file.number) else return
+  if contents.heading != heading_for(day) or file.name != archive.supplement_of(day.name) { return }
 
-  if entries.any(entry => receipts.ledger.standing(supplement, entry) != :filed) {
+  if needs_receipts {
     // They have to be on the disk first. A file that the logger may not write has none in doubt.
     _ = Journal.resume(folder, name, contents) catch io.Error { reason: :denied, .. } {}
-    receipts.record(supplement, :filed, entries, now)
-  } else if not contents.unreadable.is_empty() {
+    receipts.record(file.name, :filed, entries, now)
+  } else {
     _ = Journal.resume(folder, name, contents) catch e { Log.line("can't mend a supplement: {e}") }
   }
 }
