@@ -84,6 +84,25 @@ test "a mistake shows in an extract at once, and can be withdrawn" {
   })
 }
 
+test "a touch of open.log sets nothing aside, though an order was withdrawn or corrected" {
+  while_down(() => {
+    correction = "order 2030-03-06T02:00:00.000+12:00 +11:00"
+    (second, restarts) = (each("withdraw 2030-03-06T02:00:00+12:00", correction), each(false, true))
+    logger = start_logger()
+    expect ask("order 2030-03-06T02:00:00+12:00 +13:00") == "ok" and ask(second) == "ok"
+    if restarts {
+      stop(logger)
+      _ = start_logger()
+    }
+
+    scenarios.wait(1s)
+    write_file("voyage/open.log", read_file("voyage/open.log") else panic("there's no open.log"))
+    expect ask("log Fog") == "ok" and read_file("voyage/unreadable.log") is none
+    expect shiplog("verify").exit_code == 0 and shiplog("read --day 1").exit_code == 0
+    expect ask("status").ends_with(if second == correction { correction } else { "entries 1" })
+  })
+}
+
 test "entries still need a running logger" {
   while_down(() => {
     expect shiplog("log Fog").exit_code == 3
