@@ -399,6 +399,92 @@ fn Reordering.change(self) -> Change {
   :order(Order { at: @hours * hour, zone: zone * 60 })
 }
 
+// `put_back` picks any version that the open day's file has had in this run, and `garble` changes a
+// byte in any of its lines. `add` adds an order that was never given, with a true checksum.
+type Meddling = touch | put_back(Size) | garble(Size, Size) | add(OrderHour)
+
+// Orders are for one of three instants, so that they often undo each other.
+type Doing = reorder(Reordering) | offline(Reordering) | restart | seal | meddle(Meddling)
+
+test "whatever was ordered and undone, just the lines that someone changed or added are set aside" (
+  doings: List<Doing>,
+) {
+  folder = new_voyage()
+  var logbook = Logbook.open(folder), now: Instant = 0, versions = List<Text>()
+  for doing in doings {
+    versions.push(folder.read_text(open_file.name))
+    match doing {
+      :reorder(order) | :offline(order) => {
+        change = Reordering { ..order, hours: order.hours % 3 * 24 }.change()
+        if doing is :reorder(_) {
+          _ = logbook.submit([change], now)
+        } else {
+          _ = submit_offline(folder, change, now)
+        }
+      }
+      :restart => {}
+      :seal => {
+        now = logbook.book.calendar.end()
+        logbook.catch_up(now, prompt)
+        versions.clear()
+      }
+      :meddle(meddling) => {
+        Disk.time += 1_000_000_000
+        stranger = meddle(folder, meddling, versions)
+        _ = logbook.submit([], now)
+        expect open_file.replay(journal.load(folder, open_file.name)).book == logbook.book
+        if stranger is some(line) {
+          expect folder.read_text(journal.unreadable_name) == "DAMAGED open.log: {line}\n"
+          folder.remove(journal.unreadable_name)
+        }
+      }
+    }
+
+    if doing is :offline(_) | :restart {
+      logbook = Logbook.open(folder)
+      versions.clear()
+    }
+
+    expect not folder.exists(journal.unreadable_name)
+  }
+}
+
+// Returns the line that the logger didn't put there, if there is one.
+fn meddle(folder: io.Folder, meddling: Meddling, versions: [Text]) -> Text? {
+  text = folder.read_text(open_file.name)
+  match meddling {
+    :touch => folder.save(open_file.name, text)
+    :put_back(version) => folder.save(open_file.name, versions[version % versions.size])
+    :garble(line, at) => {
+      var lines = text.lines().map(each => copy each)
+      index = line % lines.size
+      cut = at % lines[index].size
+      lines[index] = "{lines[index][..cut]}~{lines[index][cut + 1..]}"
+      folder.save(open_file.name, lines.join("\n") + "\n")
+      return lines[index]
+    }
+    :add(hours) => {
+      var file = Journal.resume(folder, open_file.name, journal.load(folder, open_file.name))
+      Record.change(:order(Order { at: hours % 3 * full_day, zone: 30 })).add_to(edit file, 0)
+      file.commit(folder)
+      return folder.read_text(open_file.name).lines().last().map(line => copy line)
+    }
+  }
+
+  none
+}
+
+test "a withdrawn order's line is set aside if someone adds it again" {
+  folder = new_voyage()
+  var logbook = Logbook.open(folder)
+  expect logbook.submit([retard, :withdrawal(20 * hour)], hour) == [:taken, :taken]
+  text = folder.read_text(open_file.name)
+  order = text.lines().first_where(line => line.contains(" order ")) else panic("it isn't there")
+  folder.append_lines(open_file.name, "{order}\n")
+  _ = logbook.submit([], hour)
+  expect folder.read_text(journal.unreadable_name) == "DAMAGED open.log: {order}\n"
+}
+
 // Returns the sealed days' lines, but for those that depend on when the logger was running.
 fn days_in(folder: io.Folder) -> List<Text> {
   day_names(folder)
