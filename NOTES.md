@@ -89,8 +89,9 @@ SPEC.md is a brief, so these were decided without the owner.
   has failed: at the next entry, or the next sign of life. It prints nothing and exits with 1 if it
   can't read open.log, or if the clock is outside 1970 to 9998.
 - If open.log is deleted, changed or replaced while the logger runs, it's written anew from memory
-  within a minute, and before the next `ok`. Lines that the logger didn't have go to unreadable.log.
-  So stop the logger before you put a copy of open.log back.
+  within a minute, and before the next `ok`. Lines that fail their checksums, or that the logger didn't
+  have, go to unreadable.log. So stop the logger before you put a copy of open.log back. Its own
+  lines don't, even for an order that was since withdrawn or replaced.
 - `verify` needn't notice lines that open.log lost while the logger was down, or zeros near its end.
 - A day whose file was edited or moved away takes no late entries until it's put back, and `verify`
   reports it. Other days aren't held up.

@@ -28,7 +28,7 @@ pub Damaged is Shown {
 // The heading goes into every other line's checksum, so old bytes from another file don't pass.
 fn checksum(heading: Str, line: Str) -> Text { crc.crc32(crc.crc32(0, heading), line).hex(8) }
 
-fn checked(heading: Str, raw: [u8]) -> Text? {
+pub fn checked(heading: Str, raw: [u8]) -> Text? {
   (sum, rest) = (try raw.utf8()).cut(' ')
   line = try rest
   if sum == checksum(heading, line) { line } else { none }
@@ -96,7 +96,7 @@ pub fn names_with_damage(folder: io.Folder) -> Set<Text> {
 
 pub type Journal {
   name: Text,
-  heading: Text,
+  pub readonly heading: Text,
   pub readonly may_replace: Bool,
   saved_size: Size = 0,
   saved_as: io.Stat? = none,  // the file, as the last commit left it

@@ -10,6 +10,7 @@ import ./journal { Damaged, Journal }
 import ./open_file { Record, records_in }
 import ./outage { Cause, Outage }
 import ./receipts { Receipts }
+import ./reorders { Reorders }
 import ./ship_time { Instant, Zone }
 import ./supplements { Supplements }
 
@@ -44,6 +45,7 @@ pub type Logbook {
   folder: read io.Folder,
   pub readonly book: Book,
   file: Journal,
+  reorders: Reorders,
   late: Supplements = Supplements.new(),
   receipts: Receipts,
   last_sign: Instant,        // the latest time at which the logger is known to have been alive
@@ -106,6 +108,7 @@ fn Logbook.load(folder: io.Folder, is_offline: Bool) -> Logbook {
     folder,
     book: state.book,
     file,
+    reorders: state.reorders,
     receipts,
     last_sign: state.last_sign,
     absence: state.ending,
@@ -135,6 +138,7 @@ fn Logbook.write(edit self, record: Record, now: Instant) -> ignorable Verdict {
   if verdict is :taken {
     prove history.then(record).leads_to(@book)
     record.add_to(edit @file, now)
+    if record is :change(change) | :offline(change) { @reorders.note(change) }
     @last_sign = max(@last_sign, now)
   }
 
@@ -149,7 +153,8 @@ fn Logbook.save(edit self) {
 
   @file.commit(@folder) catch io.Error { reason: :changed, .. } {
     found = @folder.read(open_file.name) catch io.Error { reason: :missing, .. } { [] }
-    journal.set_aside(@folder, open_file.name, open_file.strange_lines(found, @book))
+    strange = open_file.strange_lines(found, @file, @book, @reorders)
+    journal.set_aside(@folder, open_file.name, strange)
     var file = open_file.journal_of(@book, @last_sign)
     file.commit(@folder)
     @file = file
@@ -260,6 +265,7 @@ fn Logbook.finish_closing(edit self, at: Instant) {
   var file = open_file.journal_of(closed.next, @last_sign)
   file.commit(@folder)
   @file = file
+  @reorders = Reorders.of(closed.next.calendar.orders)
   @opening = proof_only(closed.next)
   @book = closed.next
   Log.line("sealed {closed.day.heading.name()}")

@@ -10,6 +10,7 @@ import ./day_file { Link, Number }
 import ./history { History, entries_in, last_order, outages_in }
 import ./journal { Contents, Damaged, Journal, Unreadable }
 import ./outage { Cause, Outage }
+import ./reorders { Reorders }
 import ./ship_time {
   Date, Instant, date_text, parse_instant, parse_stamp, parse_zone, stamp, utc, zone_text,
 }
@@ -199,25 +200,35 @@ pub fn journal_of(book: Book, now: Instant, may_replace: Bool = true) -> Journal
   file
 }
 
-// Given a file that someone else has left in open.log's place, returns the lines that may say
-// something that the book doesn't.
-pub fn strange_lines(found: [u8], take book: Book) -> List<Unreadable> {
+// Given what someone else has left in the place of `file`, returns the lines that fail their
+// checksums, or that it never had and that may say something that the book doesn't.
+pub fn strange_lines(
+  found: [u8],
+  file: Journal,
+  take book: Book,
+  take had: Reorders,
+) -> List<Unreadable> {
+  // An older copy may have another heading, and the checksums that go with it.
+  its_heading = journal.checked("", found.cut('\n').0) else file.heading
   var strange = List<Unreadable>()
   for raw in found.split('\n') {
-    (_, line) = raw.cut(' ')
-    if not raw.is_empty() and is_news((line else []).utf8_lossy(), edit book) {
-      strange.push(Unreadable { raw: copy raw, flaw: :damaged })
+    line = journal.checked(its_heading, raw) else journal.checked("", raw)
+    if raw.is_empty() or (line is some(text) and not is_news(text, edit book, edit had)) {
+      continue
     }
+
+    strange.push(Unreadable { raw: copy raw, flaw: :damaged })
   }
 
   strange
 }
 
-// A change is applied, so that a later line which undoes it is news too.
-fn is_news(line: Str, edit book: Book) -> Bool {
+// Someone else's change is applied, so that a later line which undoes it is news too.
+fn is_news(line: Str, edit book: Book, edit had: Reorders) -> Bool {
   (_, record) = parse_record(line) else return parse_heading(line)?.number != book.number
   match record {
-    :change(change) | :offline(change) => book.apply(change) is not :already
+    :change(change) | :offline(change) =>
+      not had.cross_off(change) and book.apply(change) is not :already
     :down(outage) => not book.outages.has(outage)
     :running | :stopped | :closing => false
   }
@@ -226,6 +237,7 @@ fn is_news(line: Str, edit book: Book) -> Bool {
 pub data Replayed {
   opening: ProofOnly<Book>,  // what the heading says
   book: Book,
+  reorders: Reorders = Reorders.of([]),
   last_written: Instant,
   // the latest time that a logger wrote, which a clock that went back may not end with
   last_sign: Instant,
@@ -334,7 +346,10 @@ fn Replayed.follow(edit self, record: Record, written: Instant) -> Bool {
 
   @last_written = written
   match record {
-    :change(change) | :offline(change) => @book.apply(change) is not :sealed
+    :change(change) | :offline(change) => {
+      @reorders.note(change)
+      @book.apply(change) is not :sealed
+    }
     :down(outage) => {
       @book.note(outage)
       true
