@@ -96,8 +96,8 @@ SPEC.md is a brief, so these were decided without the owner.
 - A day whose file was edited or moved away takes no late entries until it's put back, and `verify`
   reports it. Other days aren't held up.
 - While a wrong backup holds days up, an order in their time is refused even if their files have it,
-  and an entry from before the voyage gets `failed`. A day that the logger has in memory, and had
-  found to be its own, may go on taking entries.
+  and an entry from before the voyage gets `failed`. A running logger remembers the links that it has
+  followed, so it may go on taking entries for an earlier day that it knows to be its own.
 - A supplement that was deleted, cut or replaced by an older copy still takes new entries. One whose
   first line was changed takes none until it's put back or removed.
 - An entry that the logger finds in a supplement is protected as if it had been acknowledged. It looks

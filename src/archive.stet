@@ -3,7 +3,7 @@ import io
 import time
 import ./book { Book }
 import ./calendar { Calendar }
-import ./chain { Chain }
+import ./chain { Chain, Memory }
 import ./day_file { Heading, Link, Number, Sealed }
 import ./journal { Damaged }
 import ./ship_time { Instant, date_at }
@@ -45,9 +45,9 @@ pub proof fn no_day_is_passed_over(calendar: Calendar, at: Instant) {
 // once, however many entries are for it.
 pub type Search { days: List<Listed>, pub chain: Chain, damage: Map<Text, Damaged> = Map() }
 
-pub fn Search.new(folder: io.Folder, book: Book) -> Search {
+pub fn Search.new(folder: io.Folder, book: Book, take memory: Memory) -> Search {
   days = list(folder).filter(file => not file.is_supplement())
-  Search { chain: Chain.new(days, book), days }
+  Search { chain: Chain.new(days, book, memory), days }
 }
 
 // Notes why the day with this name can't take late entries.
@@ -55,7 +55,7 @@ pub fn Search.rule_out(edit self, name: Str, damage: Damaged) { @damage[name] = 
 
 // Returns this voyage's day that has this instant. Trouble with a file is reported only if no other
 // has it.
-pub fn Search.find(edit self, folder: io.Folder, at: Instant) -> Sealed? {
+pub fn Search.find(edit self, folder: io.Folder, book: Book, at: Instant) -> Sealed? {
   claim if succeeds and result is some(day) { day.heading.covers(at) }
 
   var trouble: Damaged? = none
@@ -79,7 +79,9 @@ pub fn Search.find(edit self, folder: io.Folder, at: Instant) -> Sealed? {
     trouble = stray
   }
 
-  // Another voyage's day may be shorter, and leave this instant with no file.
+  // Another voyage's day may be shorter, and leave this instant with no file. What's remembered
+  // can't show that a file has been replaced since.
+  if not @chain.is_fresh { @chain = Chain.new(@days, book) }
   @chain.check(folder, at)
   if trouble is some(damage) { fail damage }
   none

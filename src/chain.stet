@@ -19,8 +19,14 @@ pub Disowned is Shown {
   }
 }
 
-// What a day says of the one before it. `file` is none for the open day.
+// What a day says of the one before it. `file` is none if that needs no checking.
 data Quote { link: Link, start: Instant, file: Text? }
+
+// The quotes that were found to be true, by the days that have them. With these, a backlog
+// for old days doesn't open all the later ones for each batch.
+pub type Memory { quotes: Map<Link, Quote> }
+
+pub fn Memory.new() -> Memory { Memory { quotes: Map() } }
 
 pub type Chain {
   days: Map<Number, List<Listed>>,
@@ -29,10 +35,14 @@ pub type Chain {
   links: Map<Number, Link> = Map(),
   vouched_from: Number,  // from this day on, none is taken on trust
   disowned: Disowned? = none,
+  pub memory: Memory,
+  pub readonly is_fresh: Bool,  // whether it goes only by the files as they are now
 }
 
-pub fn Chain.new(files: [Listed], book: Book) -> Chain {
+pub fn Chain.new(files: [Listed], book: Book, take memory: Memory = Memory.new()) -> Chain {
   Chain {
+    is_fresh: memory.quotes.is_empty(),
+    memory,
     days: files.filter(file => not file.is_supplement()).group_by(file => file.number),
     earliest: book.number,
     quote: book.follows.map(link => Quote { link, start: book.calendar.start, file: none }),
@@ -51,15 +61,22 @@ pub fn Chain.vouches_for(self, number: Number) -> Bool { number >= @vouched_from
 
 // Fails if this instant's day is disowned, or comes before one that is.
 pub fn Chain.check(edit self, folder: io.Folder, at: Instant) {
+  require @is_fresh
+
   _ = @link(folder, 1)
   if @disowned is some(day) and at < day.until { fail day }
 }
 
 fn Chain.step_back(edit self, folder: io.Folder) {
   @earliest -= 1
-  var quote = @quote.take(), found = @file_for(folder, @earliest, quote?.link)
+  var quote = @quote.take()
+  if quote is some(quoted) and @memory.quotes.get(quoted.link) is some(known) {
+    @quote = known
+    return @confirm(quoted)
+  }
 
   // Where the two disagree, either file may merely have been edited.
+  var found = @file_for(folder, @earliest, quote?.link)
   if quote is some(quoted) and found is some((name, outline)) and outline.link != quoted.link {
     if not archive.is_whole(folder, name) {
       found = none
@@ -76,11 +93,19 @@ fn Chain.step_back(edit self, folder: io.Folder) {
     return
   }
 
-  if quote is not none and @vouched_from == @earliest + 1 { @vouched_from = @earliest }
-  @links[@earliest] = outline.link
+  if quote is some(quoted) { @confirm(quoted) } else { @links[@earliest] = outline.link }
   @quote = outline.heading.follows.map(link => {
     Quote { link, start: outline.heading.start, file: name }
   })
+}
+
+// The earliest day is the one that the next day quotes.
+fn Chain.confirm(edit self, quote: Quote) {
+  @links[@earliest] = quote.link
+  if @vouched_from == @earliest + 1 { @vouched_from = @earliest }
+  if quote.file is not none and @links.get(@earliest + 1) is some(next) {
+    @memory.quotes[next] = Quote { ..quote, file: none }
+  }
 }
 
 // A stray file may have the same number as the day's own.

@@ -199,3 +199,13 @@ test "whatever a logger has met in the supplements' places, just a real loss is 
       .has("{file.name}: it lacks 1 of the entries that were filed in it")
   }
 }
+
+test "a day whose link is edited doesn't hold up the one before, which the logger has been past" {
+  deck = io.Folder.open_or_create("deck")
+  var log = sail(deck, "deck", 0, now)
+  own = day_files(deck)
+  arrange(deck, [:own, :own, :edited(:link), :own], own, own)
+  for day in 0..2 {
+    expect log.submit([fog(day * full_day, "a")], now)[0] is :late(_)
+  }
+}

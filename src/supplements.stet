@@ -3,7 +3,7 @@ import io
 import ./archive { Listed }
 import ./book { Book }
 import ./calendar { Order, zone_under }
-import ./chain { Chain, Disowned }
+import ./chain { Chain, Disowned, Memory }
 import ./day_file { Heading, Link, Sealed }
 import ./entry { Entry }
 import ./journal { Contents, Damaged, Journal }
@@ -176,11 +176,18 @@ const entries_kept = 1_000_000
 
 // `shelves` are in use until the next commit. `idle` ones are from earlier batches, oldest first,
 // and someone may have changed their files since.
-pub type Supplements { shelves: List<Shelf>, idle: List<Shelf>, search: archive.Search? }
+pub type Supplements {
+  shelves: List<Shelf>,
+  idle: List<Shelf>,
+  search: archive.Search?,
+  memory: Memory,
+}
   // Two shelves for one day wouldn't know of each other's entries.
   claim every i in 0..@shelves.size, j in 0..i { @shelves[i].heading != @shelves[j].heading }
 
-pub fn Supplements.new() -> Supplements { Supplements { shelves: [], idle: [], search: none } }
+pub fn Supplements.new() -> Supplements {
+  Supplements { shelves: [], idle: [], search: none, memory: Memory.new() }
+}
 
 // Returns the position of the shelf for this instant, or none if no day's file has it.
 fn Supplements.find(edit self, folder: io.Folder, book: Book, at: Instant) -> Int? {
@@ -204,15 +211,22 @@ fn Supplements.take_idle(edit self, folder: io.Folder, book: Book, at: Instant) 
   if not shelf.is_current(folder) { return none }
   if shelf.is_vouched_for { return shelf }
 
-  if @search is none { @search = archive.Search.new(folder, book) }
-  edit search = @search else panic("it has just been made")
+  @begin_search(folder, book)
+  edit search = @search else panic("it has just been begun")
   if search.chain.link(folder, shelf.heading.number) == shelf.link { shelf } else { none }
 }
 
+// The search lasts until the next commit, and has the chain's memory meanwhile.
+fn Supplements.begin_search(edit self, folder: io.Folder, book: Book) {
+  if @search is none {
+    @search = archive.Search.new(folder, book, replace(edit @memory, Memory.new()))
+  }
+}
+
 fn Supplements.load(edit self, folder: io.Folder, book: Book, at: Instant) -> Shelf? {
-  if @search is none { @search = archive.Search.new(folder, book) }
-  edit search = @search else panic("it has just been made")
-  day = try search.find(folder, at)
+  @begin_search(folder, book)
+  edit search = @search else panic("it has just been begun")
+  day = try search.find(folder, book, at)
   name = day.heading.name()
   supplement = archive.path_of(day.heading.supplement_name())
   Shelf.load(folder, day) catch e {
@@ -285,7 +299,7 @@ pub fn Supplements.commit(edit self, folder: io.Folder, edit receipts: Receipts,
     receipts.record(shelf.heading.supplement_name(), :filed, entries, now)
   }
 
-  @search = none
+  if @search.take() is some(search) { @memory = search.chain.memory }
   @idle.append(replace(edit @shelves, []))
   @let_go(entries_kept)
 }

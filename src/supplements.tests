@@ -152,6 +152,16 @@ test "a backlog that's spread over a week doesn't read those days again for each
   expect reads_so_far() == before
 }
 
+test "a backlog for old days doesn't open all the later ones for each batch" {
+  folder = io.Folder.open_or_create("log")
+  var log = after_days(folder, 60)
+  if each(false, true) { folder.remove(path_for(58, "")) }
+  _ = send_to_days(edit log, [1], 0)
+  before = Disk.open.calls.size
+  expect send_to_days(edit log, [1, 2], 1).all(outcome => outcome is :late(_))
+  expect Disk.open.calls.size - before < 30
+}
+
 type DayState = sound | edited | gone | ruined_supplement
 type DayNumber = Int where 0 <= it <= 8
 
