@@ -2,10 +2,11 @@
 
 ## Open questions
 SPEC.md is a brief, so these were decided without the owner.
-- **Should an order be taken inside a half-closed day whose file is already in days/?** `status` still
-  shows that day as open, so the ticket would have `order` and `withdraw` take its time. But rules 3
-  and 5 come first: they count that day as sealed, and move open.log on to the next, which `status`
-  then shows. If the crash came before the file was stored, they take the day's time as usual.
+- **Should a clock that was only a little ahead be able to hide downtime?** A jump within `--max-gap` is
+  believed, and once the clock is put back, the logger can't tell which of the two times was wrong. It
+  keeps its latest sign of life, so a stop or a crash before the clock gets there again has no `down`
+  line of its own. A jump of an hour or more has one for the time that it skipped, but a shorter one
+  can hide up to an hour. So rule 16 is kept in full only for a clock that isn't believed.
 
 ## Rules that must always hold
 1. Every instant of the voyage belongs to exactly one day: there's no gap and no overlap.
@@ -21,7 +22,7 @@ SPEC.md is a brief, so these were decided without the owner.
    and its sealed days don't change.
 9. A sound extract has, exactly once, every entry for its time that was acknowledged before it began,
    and none for another time: during a feed, during a sealing and after a crash. The only exceptions
-   are accepted losses, and the limits that README.md gives for `verify`.
+   are accepted losses, and the limits that README.md gives for `verify` and for the wrong backup.
 10. Once a day is over, sealing it changes nothing in its extract but `open` to `sealed`.
 11. `read` changes nothing, and never passes over damage to a day that's asked for, or that might be.
 12. An order or a withdrawal that was answered `ok` outlasts a crash or a power cut, with or without a
@@ -46,6 +47,8 @@ SPEC.md is a brief, so these were decided without the owner.
   before that mark named a day, they're found from the files' names at the first run, and a half-closed
   day whose file was already stored stays as it is.
 - Any order inside a sealed day is refused, even one that would leave its boundaries alone.
+- A half-closed day whose file is already in days/ counts as sealed, though `status` still shows it as
+  open. An order or a withdrawal inside it is refused, and moves open.log on to the next day.
 - An order or a withdrawal that's taken without the logger is no sign of life. The outage keeps its
   start and its cause, and its days their `DOWNTIME` marks. Its line in open.log says `offline`, and
   earlier versions can't open the folder until a day has been sealed since.
@@ -89,9 +92,9 @@ SPEC.md is a brief, so these were decided without the owner.
   has failed: at the next entry, or the next sign of life. It prints nothing and exits with 1 if it
   can't read open.log, or if the clock is outside 1970 to 9998.
 - If open.log is deleted, changed or replaced while the logger runs, it's written anew from memory
-  within a minute, and before the next `ok`. Lines that fail their checksums, or that the logger didn't
-  have, go to unreadable.log. So stop the logger before you put a copy of open.log back. Its own
-  lines don't, even for an order that was since withdrawn or replaced.
+  within a minute, and before the next `ok`. Lines that fail their checksums, or that the logger
+  didn't have, go to unreadable.log. So stop the logger before you put a copy of open.log back. The
+  logger's own lines are never set aside, even for an order that was since withdrawn or replaced.
 - `verify` needn't notice lines that open.log lost while the logger was down, or zeros near its end.
 - A day whose file was edited or moved away takes no late entries until it's put back, and `verify`
   reports it. Other days aren't held up.
