@@ -1,13 +1,5 @@
 # Notes
 
-## Open questions
-SPEC.md is a brief, so these were decided without the owner.
-- **Should a clock that was only a little ahead be able to hide downtime?** A jump within `--max-gap` is
-  believed, and once the clock is put back, the logger can't tell which of the two times was wrong. It
-  keeps its latest sign of life, so a stop or a crash before the clock gets there again has no `down`
-  line of its own. A jump of an hour or more has one for the time that it skipped, but a shorter one
-  can hide up to an hour. So rule 16 is kept in full only for a clock that isn't believed.
-
 ## Rules that must always hold
 1. Every instant of the voyage belongs to exactly one day: there's no gap and no overlap.
 2. Every entry that was acknowledged appears once, whatever crashes and however often it's sent.
@@ -33,7 +25,8 @@ SPEC.md is a brief, so these were decided without the owner.
     ones stood in is in the record once, and no loss is reported that didn't happen. The only
     exception is where the folder can't show whose a file is, as README.md says.
 15. `begin` never destroys what someone else wrote.
-16. A wrong clock is never recorded as a crash, and never hides later downtime.
+16. A wrong clock is never recorded as a crash. One that the logger didn't believe never hides later
+    downtime. One that was believed and then put back can, as README.md says.
 
 ## Other rules
 - `begin` changes nothing and exits with 1 beside an open.log, a day's file or someone else's
