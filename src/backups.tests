@@ -4,8 +4,9 @@ import server/scenarios {
   CommandResult, HostProcess, becomes_true, move_clock, read_file, remove_file, run_command,
   start_command, write_file,
 }
-import ./main
-import ./voyage { ask, begin_at, day_text, file_names, shiplog, start_logger, stop, time_until }
+import ./program_helpers {
+  aboard, ask, begin_at, day_text, file_names, shiplog, start_logger, stop, time_until,
+}
 
 with scenarios
 
@@ -18,7 +19,7 @@ fn tell_engine(arguments: Str) { expect run_command("engine {arguments}").exit_c
 
 // Plays a scene on March 4, with both loggers running. The engine room gives `command` on March 2.
 fn two_voyages(command: Str = "status", scene: fn(HostProcess)) {
-  scenarios.run(main.main, autostart: false, () => {
+  aboard(() => {
     begin_at(began, "+12:00")
     tell_engine("begin +12:00 --from {began}")
     logger = start_logger()

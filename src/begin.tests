@@ -1,19 +1,14 @@
 // `begin` in a folder that isn't empty, on the real program.
 import server/scenarios { CommandResult, main_host, power_loss, read_file, remove_file, write_file }
-import ./main
-import ./voyage { ask, shiplog, start_logger }
+import ./program_helpers { aboard, ask, files_and_folders, shiplog, start_logger }
 
 with scenarios
 
 fn in_a_folder(scene: fn()) {
-  scenarios.run(main.main, autostart: false, () => {
+  aboard(() => {
     main_host().edit_disk(disk => { disk.folders["voyage"] = true })
     scene()
   })
-}
-
-fn files_and_folders() -> (Map<Text, List<u8>>, List<Text>) {
-  main_host().edit_disk(disk => (copy disk.files, disk.folders.keys()))
 }
 
 const bunkers = "bunkers USD 41,000\n"

@@ -1,6 +1,5 @@
 import ./ship_time { date_text, hour, parse_instant, parse_zone }
-
-fn instant(text: Str) -> Instant { parse_instant(text) else panic("not a time") }
+import ./time_helpers { ZoneHours, instant }
 
 fn order(at: Str, zone: Str) -> Order {
   Order { at: instant(at), zone: parse_zone(zone) else panic("not a zone") }
@@ -57,7 +56,6 @@ test "an order that ended a sealed day can't be withdrawn" {
 }
 
 type Hour = Int where 0 <= it <= 72
-type ZoneHours = Int where -14 <= it <= 14
 type Step = give(Hour, ZoneHours) | give_at_start(ZoneHours) | withdraw(Hour) | seal
 
 // Walks the whole voyage an hour at a time, and returns the hours at which its days begin.

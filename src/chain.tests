@@ -7,16 +7,15 @@ import ./change { Change }
 import ./entry { Entry }
 import ./logbook { Logbook, Policy }
 import ./request { Request, Span }
-import ./ship { extract_of, ids_in }
+import ./logbook_helpers { extract_of, ids_in, prompt }
 import ./ship_time { Instant, full_day, hour }
+import ./time_helpers { ZoneHours }
 import ./verify
 
 with Fs, Disk, FileInfo, FileControl = FakeDisk.new(), Log = FakeLog.new()
 
 const days = 4
 const now = days * full_day
-
-type ZoneHours = Int where -14 <= it <= 14
 
 fn fog(at: Instant, id: Str) -> Change { :entry(Entry { at, id: "{id}", text: "Fog" }) }
 
@@ -26,7 +25,7 @@ fn sail(folder: io.Folder, id: Str, zone: ZoneHours, until: Instant) -> Logbook 
   var log = Logbook.open(folder)
   entries = List.filled_by(days, day => fog(day * full_day + hour, id))
   _ = log.submit(entries + [:order(Order { at: 20 * hour, zone: zone * 60 })], now)
-  log.catch_up(until, Policy { grace: 0s, max_gap_days: 9 })
+  log.catch_up(until, prompt)
   log
 }
 

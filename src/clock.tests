@@ -1,8 +1,9 @@
 // A system clock that's wrong for a while under a running logger, on the real program.
 import server/scenarios { HostProcess, move_clock, read_file, set_disk_fault, wait, write_file }
-import ./main
 import ./outage { Cause }
-import ./voyage { ask, begin_at, day_text, file_names, shiplog, start_logger, stop, time_until }
+import ./program_helpers {
+  aboard, ask, begin_at, day_text, feed, file_names, shiplog, start_logger, stop, time_until,
+}
 
 with scenarios
 
@@ -10,7 +11,7 @@ fn set_clock(when: Str) { move_clock(time_until(when)) }
 
 // Plays a scene in which the logger has just left a sign of life, at 12:09.
 fn under_way(scene: fn(HostProcess)) {
-  scenarios.run(main.main, autostart: false, () => {
+  aboard(() => {
     begin_at("2030-03-01T12:00:00+12:00", "+12:00")
     logger = start_logger()
     set_clock("2030-03-01T12:09:00+12:00")
@@ -102,7 +103,7 @@ test "whatever happens while the clock is wrong, each outage has its true times 
       wait(61s)
       for event in spell.meanwhile {
         match event {
-          :entry => expect voyage.feed("2030-03-01T00:00:00Z a Fog\n").stdout.starts_with("failed ")
+          :entry => expect feed("2030-03-01T00:00:00Z a Fog\n").stdout.starts_with("failed ")
           :status => expect not shiplog("status").stdout.starts_with("the logger is running\n")
           :accept_loss =>
             expect shiplog("accept-loss 0001_2030-03-01.supplement.log").exit_code == 3

@@ -1,4 +1,4 @@
-fn instant(text: Str) -> Instant { parse_instant(text) else panic("not a time") }
+import ./time_helpers { instant }
 
 fn sample() -> Day {
   start = instant("2027-03-01T12:00:00Z")

@@ -4,8 +4,9 @@ import ./open_file
 import ./entry { Entry }
 import ./calendar { Order }
 import ./request { Span, all_time }
-import ./ship { Ship, date, extract_of, ids_in, instant, span }
+import ./logbook_helpers { Ship, date, extract_of, ids_in, span }
 import ./ship_time { Zone, hour }
+import ./time_helpers { instant }
 import ./verify
 
 with Fs, Disk, FileInfo, FileControl = FakeDisk.new(), Log = FakeLog.new()
@@ -25,7 +26,7 @@ test "a span across midnight is one record" {
     """
 }
 
-test "a span has its first instant, and not its last" {
+test "a span has its first and not its last" {
   folder = io.Folder.open_or_create("log")
   ship = Ship.after_collision(folder)
   expect ship.extract(span(until: "2030-03-01T11:30:00Z")) == """

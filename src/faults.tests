@@ -2,14 +2,13 @@
 // The files are judged by their text, with none of the program's own readers.
 import time
 import server/scenarios { HostProcess, move_clock, power_loss, read_file, start_command, wait }
-import ./main
-import ./voyage {
-  ask, day_text, feed, file_names, places_of, set_sail, shiplog, start_logger, time_in, time_until,
+import ./program_helpers {
+  aboard, ask, day_text, feed, file_names, places_of, set_sail, shiplog, start_logger, time_in,
+  time_until,
 }
+import ./time_helpers { ZoneHours }
 
 with scenarios
-
-fn aboard(scene: fn()) { scenarios.run(main.main, autostart: false, scene) }
 
 fn sealed_names() -> List<Text> {
   file_names().filter(name => name.ends_with(".log") and not name.contains("supplement"))
@@ -99,7 +98,6 @@ test "whatever fails while the logger recovers, the next run completes the recor
 }
 
 type Hours = Int where -30 <= it <= 30
-type ZoneHours = Int where -14 <= it <= 14
 type Action = log(Hours) | resend | order(Hours, ZoneHours) | pass(Hours) | power_cut(Hours)
 type Actions = List<Action> where it.size <= 14
 

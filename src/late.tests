@@ -1,6 +1,6 @@
 import system { FakeDisk, FakeLog }
 import ./journal { Journal }
-import ./ship { Ship, ids_in, span }
+import ./logbook_helpers { Ship, ids_in, span }
 
 with Fs, Disk, FileInfo, FileControl = FakeDisk.new(), Log = FakeLog.new()
 

@@ -1,12 +1,13 @@
 import system { FakeDisk, FakeLog }
 import ./calendar { Order }
 import ./entry { Entry }
+import ./logbook_helpers { prompt }
 import ./ship_time { full_day, hour, minute }
+import ./time_helpers { ZoneHours }
 
 with Fs, Disk, FileInfo, FileControl = FakeDisk.new(), Log = FakeLog.new()
 
-const prompt = Policy { grace: 0s, max_gap_days: 9 }
-const graceful = Policy { grace: 1h, max_gap_days: 9 }
+const graceful = Policy { ..prompt, grace: 1h }
 
 fn new_voyage() -> io.Folder {
   folder = io.Folder.open_or_create("log")
@@ -256,8 +257,6 @@ test "however the clock jumps, an outage runs from about the latest time the log
     }
   }
 }
-
-type ZoneHours = Int where -14 <= it <= 14
 
 // Before each leg the logger may restart, and the sealed days may be moved out of the folder.
 data Leg { hours: Hour, zone: ZoneHours, restarts: Bool, moves_days_away: Bool }

@@ -1,9 +1,8 @@
 // Late entries that go missing, on the real program.
 import tasks
 import server/scenarios { HostProcess, move_clock, power_loss, remove_file, write_file }
-import ./main
-import ./voyage {
-  ask, begin_at, day_text, feed, file_names, shiplog, start_logger, stop, time_until,
+import ./program_helpers {
+  aboard, ask, begin_at, day_text, feed, file_names, shiplog, start_logger, stop, time_until,
 }
 
 with scenarios
@@ -15,7 +14,7 @@ fn expect_filed(line: Str) { expect feed("{line}\n").stdout == "ok late {supplem
 
 // Plays a scene in which day 1 is sealed and has two late entries, and the logger is running.
 fn with_two_late_entries(scene: fn(HostProcess)) {
-  scenarios.run(main.main, autostart: false, () => {
+  aboard(() => {
     begin_at("2030-03-01T08:00:00Z")
     logger = start_logger()
     move_clock(time_until("2030-03-02T08:00:00Z"))

@@ -4,14 +4,12 @@ import server/scenarios {
 }
 import tasks
 import ./outage
-import ./voyage {
-  ask, begin_at, stop, day_text, feed, moment, time_until, start_logger, file_names, set_sail,
-  shiplog, wait_until,
+import ./program_helpers {
+  aboard, ask, begin_at, day_text, feed, file_names, moment, set_sail, shiplog, start_logger, stop,
+  time_until, wait_until,
 }
 
 with scenarios
-
-fn aboard(scene: fn()) { scenarios.run(main, autostart: false, scene) }
 
 test "the logger seals each day a minute after the ship's midnight" {
   aboard(() => {

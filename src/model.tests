@@ -2,9 +2,8 @@
 // is compared, and each day's name, bounds, marks and entries, in its file and in extracts.
 import time
 import server/scenarios { HostProcess, move_clock, power_loss }
-import ./main
-import ./voyage {
-  ask, day_text, feed, file_names, moment, places_of, shiplog, start_logger, time_in,
+import ./program_helpers {
+  aboard, ask, day_text, feed, file_names, moment, places_of, shiplog, start_logger, time_in,
 }
 
 with scenarios
@@ -314,7 +313,7 @@ fn Model.compare_extracts(self) {
 // The voyage began `lead` minutes before the logger first runs. Returns the marks of each day.
 fn sail(zone: Zone, grace: Grace, lead: Lead, actions: [Action]) -> List<Text> {
   var marks = List<Text>()
-  scenarios.run(main.main, autostart: false, () => {
+  aboard(() => {
     now = scenarios.checkpoint().at / 60_000
     start = now - lead
     set_clock(now)

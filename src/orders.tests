@@ -1,24 +1,15 @@
 // `order` and `withdraw` while the logger is down, on the real program.
-import io
 import tasks
 import server/scenarios {
   CommandResult, main_host, move_clock, power_loss, read_file, remove_file, set_disk_fault,
   write_file,
 }
-import ./main
-import ./voyage { ask, begin_at, day_text, file_names, shiplog, start_logger, stop, time_until }
+import ./program_helpers {
+  aboard, ask, begin_at, day_text, feed, file_names, files_and_folders, remove_socket, shiplog,
+  start_logger, stop, time_until,
+}
 
 with scenarios
-
-// This runs as a program of its own, since `remove_file` doesn't see a socket.
-fn delete_socket(_name: Str) -> u8 {
-  io.remove("voyage/socket") catch _ { return 1 }
-  0
-}
-
-fn aboard(scene: fn()) {
-  scenarios.run(main.main, autostart: false, other_programs: delete_socket, scene)
-}
 
 // Plays a scene in which day 1 is sealed, and day 2 ended ten hours ago with the logger stopped.
 fn while_down(scene: fn()) {
@@ -34,8 +25,6 @@ fn while_down(scene: fn()) {
 
 const second_day = "0002_2030-03-02.log"
 const retard = "order 2030-03-02T20:00:00+12:00 +11:00"
-
-fn all_files() -> Map<Text, List<u8>> { main_host().edit_disk(disk => copy disk.files) }
 
 test "a date line that was crossed while the logger was down repeats its date" {
   while_down(() => {
@@ -106,7 +95,7 @@ test "a touch of open.log sets nothing aside, though an order was withdrawn or c
 test "entries still need a running logger" {
   while_down(() => {
     expect shiplog("log Fog").exit_code == 3
-    expect voyage.feed("2030-03-02T10:00:00Z a Fog\n").exit_code == 3
+    expect feed("2030-03-02T10:00:00Z a Fog\n").exit_code == 3
   })
 }
 
@@ -145,16 +134,16 @@ const in_use = CommandResult {
 test "nothing is changed behind a logger that can't be reached" {
   while_down(() => {
     _ = start_logger()
-    expect scenarios.run_command("", program: "delete-socket").exit_code == 0
-    before = all_files()
+    remove_socket()
+    before = files_and_folders()
     expect shiplog("order 2030-03-03T20:00:00+12:00 +11:00") == in_use
-    expect all_files() == before and not ask("status").contains("\norder ")
+    expect files_and_folders() == before and not ask("status").contains("\norder ")
   })
 }
 
 test "sealed time is refused as a running logger would refuse it" {
   while_down(() => {
-    before = all_files()
+    before = files_and_folders()
     command = each(
       "order 2030-03-01T20:00:00+12:00 +11:00",
       "order 2030-03-02T00:00:00+12:00 +11:00",
@@ -163,7 +152,7 @@ test "sealed time is refused as a running logger would refuse it" {
     )
     expect shiplog(command)
       == CommandResult { exit_code: 1, stdout: "refused that would change a sealed day\n" }
-    expect all_files() == before
+    expect files_and_folders() == before
   })
 }
 

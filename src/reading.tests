@@ -1,9 +1,10 @@
 // The `read` command, on the real program.
 import tasks
 import server/scenarios { CommandResult, HostProcess, main_host, move_clock, remove_file, wait }
-import ./main
-import ./ship { ids_in }
-import ./voyage { ask, begin_at, day_text, feed, shiplog, start_logger, stop, time_until }
+import ./logbook_helpers { ids_in }
+import ./program_helpers {
+  aboard, ask, begin_at, day_text, feed, shiplog, start_logger, stop, time_until,
+}
 
 with scenarios
 
@@ -24,7 +25,7 @@ fn send_on_time(line: Str) {
 
 // Plays a scene in which day 1 is sealed, day 2 is open, and the logger is running.
 fn after_collision(scene: fn(HostProcess)) {
-  scenarios.run(main.main, autostart: false, () => {
+  aboard(() => {
     begin_at("2030-03-01T08:00:00+12:00", "+12:00")
     logger = start_logger()
     expect ask("order 2030-03-02T02:00:00+12:00 +11:00") == "ok"
@@ -83,7 +84,7 @@ test "if no day meets the request, only standard error says so" {
 }
 
 test "a request is of one kind, and a span isn't empty" {
-  scenarios.run(main.main, autostart: false, () => {
+  aboard(() => {
     arguments = each(
       "--day 0",
       "--date 2030-02-30",

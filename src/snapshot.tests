@@ -1,13 +1,10 @@
 import system { FakeDisk, FakeLog }
-import ./ship { Ship, extract_of, ids_in, instant, span }
+import ./logbook_helpers { Ship, extract_of, ids_in, replace_in, span }
+import ./time_helpers { instant }
 
 with Fs, Disk, FileInfo, FileControl = FakeDisk.new(), Log = FakeLog.new()
 
 const supplement = "days/0001_2030-03-01.supplement.log"
-
-fn replace_in(folder: io.Folder, name: Str, from: Str, to: Str) {
-  folder.save(name, folder.read_text(name).replace(from, to))
-}
 
 // Returns which of the first three days' extracts have a problem with this file.
 fn days_spoiled_by(ship: Ship, name: Str) -> List<Int> {

@@ -1,5 +1,6 @@
 import system { FakeDisk, FakeLog }
 import ./logbook { Logbook, Outcome, Policy }
+import ./logbook_helpers { prompt, replace_in, text_of }
 import ./ship_time { full_day, hour }
 
 with Fs, Disk, FileInfo, FileControl = FakeDisk.new(), Log = FakeLog.new()
@@ -13,16 +14,12 @@ fn after_first_day(folder: io.Folder) -> Logbook {
   logbook.begin(folder, 0, 0)
   var log = Logbook.open(folder)
   expect send(edit log, [0]) == [:taken]
-  log.catch_up(full_day, Policy { grace: 0s, max_gap_days: 9 })
+  log.catch_up(full_day, prompt)
   log
 }
 
 fn send(edit log: Logbook, ids: [Int]) -> List<Outcome> {
   log.submit(ids.map(id => :entry(Entry { at: hour, id: "e{id}", text: "Fog" })), full_day)
-}
-
-fn text_of(folder: io.Folder, path: Str) -> Text {
-  folder.read_text(path) catch io.Error { reason: :missing, .. } { "" }
 }
 
 test "a supplement that's put back while the logger runs isn't written over" {
@@ -104,7 +101,7 @@ test "whatever the crew does to a day's files, the replies are true of them and 
 fn after_days(folder: io.Folder, count: Int) -> Logbook {
   logbook.begin(folder, full_day, 0)
   var log = Logbook.open(folder)
-  log.catch_up((count + 1) * full_day, Policy { grace: 0s, max_gap_days: 99 })
+  log.catch_up((count + 1) * full_day, Policy { ..prompt, max_gap_days: 99 })
   log
 }
 
@@ -119,10 +116,7 @@ fn path_for(day: Int, kind: Str) -> Text {
 }
 
 fn edit_day(folder: io.Folder, day: Int) {
-  path = path_for(day, "")
-  edited = folder.read_text(path).replace("entries 0", "entries 1")
-  folder.remove(path)
-  folder.save(path, edited)
+  replace_in(folder, path_for(day, ""), "entries 0", "entries 1")
 }
 
 // Counts the files that have been read whole, and the listings of a folder.

@@ -2,7 +2,7 @@ import codec
 import sha256
 import system { FakeDisk, FakeLog }
 import ./request { Request }
-import ./ship { Ship, date, ids_in, span }
+import ./logbook_helpers { Ship, date, ids_in, span }
 
 with Fs, Disk, FileInfo, FileControl = FakeDisk.new(), Log = FakeLog.new()
 

@@ -5,7 +5,7 @@ import system { FakeDisk, FakeLog }
 import ./change { Change }
 import ./logbook { Logbook, Policy }
 import ./request { all_time }
-import ./ship { extract_of }
+import ./logbook_helpers { extract_of, prompt }
 import ./ship_time { hour }
 import ./verify
 
@@ -152,7 +152,7 @@ test "a supplement that was away at the first run is protected once it's used" {
 test "a supplement that's under another day's name gets no receipts there" {
   folder = old_folder()
   var log = Logbook.open(folder)
-  log.catch_up(36 * hour, Policy { grace: 0s, max_gap_days: 9 })
+  log.catch_up(36 * hour, prompt)
   stray = "days/0002_1970-01-01.supplement.log"
   folder.save(stray, late_entries)
   _ = Logbook.open(folder)
@@ -171,7 +171,7 @@ test "a day that the old program sealed counts as an earlier one" {
   }
 
   var log = Logbook.open(folder)
-  log.catch_up(60 * hour, Policy { grace: 0s, max_gap_days: 9 })
+  log.catch_up(60 * hour, prompt)
   expect folder.read_text(third_path).contains(third_mark)
 }
 
@@ -223,7 +223,7 @@ test "an old folder takes an order before its first run, unless that would chang
   expect folder.exists(third_path) == was_stored and verify.check(folder).problems.is_empty()
 
   var log = Logbook.open(folder)
-  log.catch_up(61 * hour, Policy { grace: 0s, max_gap_days: 9 })
+  log.catch_up(61 * hour, prompt)
   text = folder.read_text(third_path)
   expect if was_stored { text == third_day } else { text.contains("\nlength 23h00m00s\n") }
   expect_protected(folder)

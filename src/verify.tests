@@ -3,7 +3,7 @@ import ./change { Change }
 import ./day_file { Day, Heading }
 import ./journal { Journal }
 import ./logbook { Logbook, Policy }
-import ./ship { extract_of, ids_in }
+import ./logbook_helpers { extract_of, ids_in, prompt, replace_in, text_of }
 import ./ship_time { full_day, hour }
 
 with Fs, Disk, FileInfo, FileControl = FakeDisk.new(), Log = FakeLog.new()
@@ -23,7 +23,7 @@ fn sound_voyage() -> io.Folder {
   logbook.begin(folder, 0, 0)
   var log = Logbook.open(folder)
   _ = log.submit([:entry(fog(hour))], hour)
-  log.catch_up(2 * full_day, Policy { grace: 0s, max_gap_days: 9 })
+  log.catch_up(2 * full_day, prompt)
   _ = log.submit([:entry(fog(0)), :entry(fog(2 * full_day))], 2 * full_day)
   folder
 }
@@ -32,12 +32,6 @@ fn problems_after(tamper: fn(io.Folder) fails io.Error | Damaged) -> List<Text> 
   folder = sound_voyage()
   tamper(folder)
   check(folder).problems
-}
-
-fn replace_in(folder: io.Folder, name: Str, from: Str, to: Str) {
-  text = folder.read_text(name).replace(from, to)
-  folder.remove(name)
-  folder.save(name, text)
 }
 
 test "a sound voyage is listed" {
@@ -242,7 +236,7 @@ test "a day is found changed if a replacement character in it becomes bytes that
   logbook.begin(folder, 0, 0)
   var log = Logbook.open(folder)
   _ = log.submit([:entry(Entry { ..fog(0), text: "36\u{fffd}S" })], 0)
-  log.catch_up(full_day, Policy { grace: 0s, max_gap_days: 9 })
+  log.catch_up(full_day, prompt)
 
   changed = folder.read(first).replace("\u{fffd}", [u8(0xff)])
   folder.remove(first)
@@ -265,12 +259,10 @@ type Step =
 
 const supplement_names = ["0001_1970-01-01.supplement.log", "0002_1970-01-02.supplement.log"]
 
-fn supplement_text(folder: io.Folder, day: SealedDay) -> Text {
-  folder.read_text("days/{supplement_names[day]}") catch io.Error { reason: :missing, .. } { "" }
-}
+fn supplement_path(day: SealedDay) -> Text { "days/{supplement_names[day]}" }
 
 fn is_there(folder: io.Folder, day: SealedDay, id: LateId) -> Bool {
-  supplement_text(folder, day).contains(" e{id} Fog")
+  text_of(folder, supplement_path(day)).contains(" e{id} Fog")
 }
 
 // Returns what a mishap leaves of a supplement, given all its versions so far.
@@ -288,11 +280,10 @@ fn after_mishap(mishap: Mishap, text: Str, versions: [Text]) -> Text? {
 }
 
 fn expect_just_the_real_losses(steps: [Step]) {
-  policy = Policy { grace: 0s, max_gap_days: 9 }
   folder = io.Folder.open_or_create("log")
   logbook.begin(folder, 0, 0)
   var log = Logbook.open(folder), now = 2 * full_day
-  log.catch_up(now, policy)
+  log.catch_up(now, prompt)
 
   // An entry leaves `acknowledged` when its loss is accepted, and is back once the logger has seen
   // it.
@@ -310,7 +301,7 @@ fn expect_just_the_real_losses(steps: [Step]) {
         }))
 
         expect batch.all(sent => acknowledged.has(sent))
-        for (day, _) in batch { versions[day].push(supplement_text(folder, day)) }
+        for (day, _) in batch { versions[day].push(text_of(folder, supplement_path(day))) }
       }
       :restart => {
         log = Logbook.open(folder)
@@ -324,11 +315,11 @@ fn expect_just_the_real_losses(steps: [Step]) {
       }
       :seal => {
         now += full_day
-        log.catch_up(now, policy)
+        log.catch_up(now, prompt)
       }
       :harm(day, mishap) => {
-        path = "days/{supplement_names[day]}"
-        left = after_mishap(mishap, supplement_text(folder, day), versions[day])
+        path = supplement_path(day)
+        left = after_mishap(mishap, text_of(folder, path), versions[day])
         folder.remove(path)
         if left is some(text) { folder.save(path, text) }
       }

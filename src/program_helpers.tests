@@ -1,8 +1,26 @@
-// Helpers for tests that run the real program. Its machine starts at 09:00 UTC on 2027-03-01.
+// Helpers for tests that run the whole program, on a simulated machine whose clock starts at 09:00
+// UTC on 2027-03-01.
+import io
 import time
 import server/scenarios {
   CommandResult, HostProcess, becomes_true, main_host, move_clock, read_file, run_command,
   start_command, wait,
+}
+import ./main
+
+// Plays a scene on that machine. Nothing is running yet.
+pub fn aboard(scene: fn()) {
+  scenarios.run(main.main, autostart: false, other_programs: socket_remover, scene)
+}
+
+// This runs as a program of its own, since `remove_file` doesn't see a socket.
+fn socket_remover(_name: Str) -> u8 {
+  io.remove("voyage/socket") catch _ { return 1 }
+  0
+}
+
+pub fn remove_socket() {
+  expect run_command("", program: "remove-socket").exit_code == 0
 }
 
 pub fn shiplog(arguments: Str) -> CommandResult { run_command("voyage {arguments}") }
@@ -43,6 +61,10 @@ pub fn wait_until(when: Str) { wait(time_until(when)) }
 pub fn file_names() -> List<Text> {
   paths = main_host().edit_disk(disk => disk.files.keys())
   paths.filter_map(path => path.strip_prefix("voyage/days/").map(name => copy name)).sorted()
+}
+
+pub fn files_and_folders() -> (Map<Text, List<u8>>, List<Text>) {
+  main_host().edit_disk(disk => (copy disk.files, disk.folders.keys()))
 }
 
 pub fn day_text(name: Str) -> Text {

@@ -1,12 +1,26 @@
-// Helpers for tests that drive a logbook directly, so that every time in an extract is exact.
+// Helpers for tests that drive a logbook directly, on a fake disk, so that every time is exact.
 import io
 import ./change { Change }
 import ./extract
 import ./logbook { Grace, Logbook, Outcome, Policy }
 import ./request { Request, Span, all_time }
 import ./ship_time { Instant, minute }
+import ./time_helpers { instant }
 
-pub fn instant(text: Str) -> Instant { ship_time.parse_instant(text) else panic("not a time") }
+// Seals each day as soon as it ends.
+pub const prompt = Policy { grace: 0s, max_gap_days: 9 }
+
+// A file that's missing has no text.
+pub fn text_of(folder: io.Folder, path: Str) -> Text {
+  folder.read_text(path) catch io.Error { reason: :missing, .. } { "" }
+}
+
+// This works on a read-only file too.
+pub fn replace_in(folder: io.Folder, path: Str, from: Str, to: Str) {
+  text = folder.read_text(path).replace(from, to)
+  folder.remove(path)
+  folder.save(path, text)
+}
 
 pub fn span(from: Str = "", until: Str = "") -> Request {
   :span(Span {
