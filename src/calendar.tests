@@ -1,5 +1,5 @@
 import ./ship_time { date_text, hour, parse_instant, parse_zone }
-import ./time_helpers { ZoneHours, instant }
+import ./time_helpers { OrderHour, ZoneHours, instant }
 
 fn order(at: Str, zone: Str) -> Order {
   Order { at: instant(at), zone: parse_zone(zone) else panic("not a zone") }
@@ -55,8 +55,7 @@ test "an order that ended a sealed day can't be withdrawn" {
   expect calendar.withdraw(advance.at) and calendar.end() == calendar.start + full_day
 }
 
-type Hour = Int where 0 <= it <= 72
-type Step = give(Hour, ZoneHours) | give_at_start(ZoneHours) | withdraw(Hour) | seal
+type Step = give(OrderHour, ZoneHours) | give_at_start(ZoneHours) | withdraw(OrderHour) | seal
 
 // Walks the whole voyage an hour at a time, and returns the hours at which its days begin.
 fn model_starts(orders: Map<Int, Int>, count: Int) -> List<Int> {

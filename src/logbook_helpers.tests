@@ -1,14 +1,39 @@
 // Helpers for tests that drive a logbook directly, on a fake disk, so that every time is exact.
 import io
+import ./archive
+import ./calendar { Order }
 import ./change { Change }
+import ./entry { Entry }
 import ./extract
 import ./logbook { Grace, Logbook, Outcome, Policy }
 import ./request { Request, Span, all_time }
-import ./ship_time { Instant, minute }
-import ./time_helpers { instant }
+import ./ship_time { Instant, hour, minute }
+import ./time_helpers { OrderHour, ZoneHours, instant }
 
 // Seals each day as soon as it ends.
 pub const prompt = Policy { grace: 0s, max_gap_days: 9 }
+
+// Begins a voyage at the first instant of 1970, in UTC.
+pub fn new_voyage() -> io.Folder {
+  folder = io.Folder.open_or_create("log")
+  logbook.begin(folder, 0, 0)
+  folder
+}
+
+pub fn entry_at(hours: Int) -> Change { :entry(Entry { at: hours * hour, id: "a", text: "Fog" }) }
+
+// Makes the first day 25 hours long.
+pub const retard = Change.order(Order { at: 20 * hour, zone: -60 })
+
+// A zone of none withdraws the order.
+pub data Reordering { hours: OrderHour, zone: ZoneHours? }
+
+pub fn Reordering.change(self) -> Change {
+  zone = @zone else return :withdrawal(@hours * hour)
+  :order(Order { at: @hours * hour, zone: zone * 60 })
+}
+
+pub fn day_names(folder: io.Folder) -> List<Text> { archive.list(folder).map(file => file.name) }
 
 // A file that's missing has no text.
 pub fn text_of(folder: io.Folder, path: Str) -> Text {

@@ -5,3 +5,7 @@ pub fn instant(text: Str) -> Instant { ship_time.parse_instant(text) else panic(
 
 // A zone of whole hours.
 pub type ZoneHours = Int where -14 <= it <= 14
+
+// Hours into a voyage: within its first day, and within its first three.
+pub type Hour = Int where 0 <= it <= 24
+pub type OrderHour = Int where 0 <= it <= 72

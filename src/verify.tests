@@ -3,7 +3,7 @@ import ./change { Change }
 import ./day_file { Day, Heading }
 import ./journal { Journal }
 import ./logbook { Logbook, Policy }
-import ./logbook_helpers { extract_of, ids_in, prompt, replace_in, text_of }
+import ./logbook_helpers { extract_of, ids_in, new_voyage, prompt, replace_in, text_of }
 import ./ship_time { full_day, hour }
 
 with Fs, Disk, FileInfo, FileControl = FakeDisk.new(), Log = FakeLog.new()
@@ -19,8 +19,7 @@ fn fog(at: Instant) -> Entry { Entry { at, id: "a", text: "Fog" } }
 
 // Returns a voyage with two sealed days, and a late entry for the first.
 fn sound_voyage() -> io.Folder {
-  folder = io.Folder.open_or_create("log")
-  logbook.begin(folder, 0, 0)
+  folder = new_voyage()
   var log = Logbook.open(folder)
   _ = log.submit([:entry(fog(hour))], hour)
   log.catch_up(2 * full_day, prompt)
@@ -232,8 +231,7 @@ test "stray files are found" {
 }
 
 test "a day is found changed if a replacement character in it becomes bytes that aren't UTF-8" {
-  folder = io.Folder.open_or_create("log")
-  logbook.begin(folder, 0, 0)
+  folder = new_voyage()
   var log = Logbook.open(folder)
   _ = log.submit([:entry(Entry { ..fog(0), text: "36\u{fffd}S" })], 0)
   log.catch_up(full_day, prompt)
@@ -280,8 +278,7 @@ fn after_mishap(mishap: Mishap, text: Str, versions: [Text]) -> Text? {
 }
 
 fn expect_just_the_real_losses(steps: [Step]) {
-  folder = io.Folder.open_or_create("log")
-  logbook.begin(folder, 0, 0)
+  folder = new_voyage()
   var log = Logbook.open(folder), now = 2 * full_day
   log.catch_up(now, prompt)
 
