@@ -1,10 +1,12 @@
 // Signs of life, and the outages that are dated from them.
+import io
 import system { FakeDisk, FakeLog }
 import ./calendar { Order }
 import ./logbook { Logbook, Policy }
-import ./logbook_helpers { new_voyage, prompt }
+import ./logbook_helpers { Ship, new_voyage, prompt }
 import ./outage { Outage }
 import ./ship_time { Instant, hour, minute }
+import ./time_helpers { instant }
 
 with Fs, Disk, FileInfo, FileControl = FakeDisk.new(), Log = FakeLog.new()
 
@@ -61,4 +63,24 @@ test "however the clock jumps, an outage runs from about the latest time the log
       logbook.catch_up(now, prompt)
     }
   }
+}
+
+// README.md gives this limit.
+test "a clock that was believed and then put back hides downtime until the time that it showed" {
+  folder = io.Folder.open_or_create("log")
+  var ship = Ship.begin(folder, "2030-03-01T08:00:00+12:00")
+  ship.log_on_time("2030-03-01T08:00:00+12:00 a Deck")
+  ship.sail_until("2030-03-01T12:00:00+12:00")
+  for time in ["12:30", "12:01"] {
+    ship.now = instant("2030-03-01T{time}:00+12:00")
+    ship.log.catch_up(ship.now, ship.policy)
+  }
+
+  ship.stop_until("2030-03-01T12:45:00+12:00")
+  expect ship.extract() == """
+    day 1 2030-03-01 open
+    entry 2030-03-01T08:00:00.000+12:00 a Deck
+    down 2030-03-01T12:30:00.000+12:00 until 2030-03-01T12:45:00.000+12:00: the logger was stopped
+    the extract is sound: entries 1
+    """
 }

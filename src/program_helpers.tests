@@ -6,17 +6,27 @@ import server/scenarios {
   CommandResult, HostProcess, becomes_true, main_host, move_clock, read_file, run_command,
   start_command, wait,
 }
+import ./client
 import ./main
 
 // Plays a scene on that machine. Nothing is running yet.
 pub fn aboard(scene: fn()) {
-  scenarios.run(main.main, autostart: false, other_programs: socket_remover, scene)
+  scenarios.run(main.main, autostart: false, other_programs: socket_tool, scene)
 }
 
-// This runs as a program of its own, since `remove_file` doesn't see a socket.
-fn socket_remover(_name: Str) -> u8 {
+// These run as programs of their own, since a test can't see the machine's sockets.
+fn socket_tool(name: Str) -> u8 {
+  if name == "write-socket" {
+    return client.session("voyage/socket", logger => logger.exchange(io.read_stdin()))
+  }
+
   io.remove("voyage/socket") catch _ { return 1 }
   0
+}
+
+// Writes these lines in one go, and returns the replies.
+pub fn write_socket(lines: Str) -> Text {
+  run_command("", input: lines, program: "write-socket").stdout
 }
 
 pub fn remove_socket() {
