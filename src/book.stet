@@ -91,12 +91,12 @@ pub fn Book.apply(edit self, change: Change) -> Verdict {
       if entry.at < @calendar.start { return :sealed }
       if @entries.add(entry) { :taken } else { :already }
     }
-    :order(order) => @reorder(calendar => calendar.give(order))
-    :withdrawal(at) => @reorder(calendar => calendar.withdraw(at))
+    :order(order) => @change_calendar(calendar => calendar.give(order))
+    :withdrawal(at) => @change_calendar(calendar => calendar.withdraw(at))
   }
 }
 
-fn Book.reorder(edit self, attempt: fn(edit Calendar) -> Bool) -> Verdict {
+fn Book.change_calendar(edit self, attempt: fn(edit Calendar) -> Bool) -> Verdict {
   var changed = @calendar
   if not attempt(edit changed) { return :sealed }
   if changed == @calendar { return :already }

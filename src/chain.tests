@@ -155,9 +155,9 @@ test "another voyage's file that's left beside a day's own takes no entries, and
 }
 
 // What's in a supplement's place. Another voyage's may have a line that fails its checksum.
-type Late = own | foreign | foreign_and_damaged
+type SupplementStand = own | foreign | foreign_and_damaged
 
-data Visit { stands: [Stand; days], supplements: [Late; days] }
+data Visit { stands: [Stand; days], supplements: [SupplementStand; days] }
 
 test "whatever a logger has met in the supplements' places, just a real loss is reported" (
   zone: ZoneHours,

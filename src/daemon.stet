@@ -7,7 +7,7 @@ import tasks
 import ./change { Change }
 import ./entry
 import ./logbook { Logbook, Outcome, Policy }
-import ./senders { Request, Senders }
+import ./senders { SentLine, Senders }
 import ./ship_time { Instant }
 
 pub fn now() -> Instant {
@@ -102,9 +102,9 @@ fn Keeper.time_to_wait(self) -> Duration {
 
 type Parsed = change(Change) | loss(supplement: Text) | status | malformed(Text)
 
-fn parse(request: Request) -> Parsed {
-  line = request.line else return :malformed("the line is over {senders.max_line_bytes} bytes")
-  text = line.utf8() else return :malformed("the line isn't UTF-8")
+fn parse(line: SentLine) -> Parsed {
+  bytes = line.bytes else return :malformed("the line is over {senders.max_line_bytes} bytes")
+  text = bytes.utf8() else return :malformed("the line isn't UTF-8")
   if text == "status" { return :status }
   if text.strip_prefix("accept-loss ") is some(supplement) { return :loss(supplement) }
   :change(Change.parse(text) catch e {
@@ -125,9 +125,9 @@ fn reply_to(outcome: Outcome) -> Text {
   }
 }
 
-// Returns a reply for each request. All that arrived together share one sync.
-fn Keeper.answer(edit self, requests: [Request]) -> List<Text> {
-  parsed = requests.map(request => parse(request))
+// Returns a reply for each line. All that arrived together share one sync.
+fn Keeper.answer(edit self, lines: [SentLine]) -> List<Text> {
+  parsed = lines.map(line => parse(line))
   changes = parsed.filter_map(each => if each is :change(change) { change } else { none })
   was_working = @logbook is not none and @trouble is none
   @trouble = none
@@ -165,8 +165,8 @@ pub fn run(top: Path, socket: Path, policy: Policy) {
     loop {
       pause = keeper.time_to_wait()
       (_, signal) = tasks.race(() => callers.wait(), () => signals.next(pause))
-      requests = callers.requests()
-      callers.reply(requests, keeper.answer(requests))
+      lines = callers.take_lines()
+      callers.reply(lines, keeper.answer(lines))
 
       // Other loggers reopen their files at SIGHUP, so it's sent out of habit. It's ignored.
       if signal is some(:int | :term) { break }

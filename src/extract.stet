@@ -7,7 +7,7 @@ import ./book { Book }
 import ./day_file { Number, Sealed }
 import ./excerpt { Excerpt, State }
 import ./journal { Damaged }
-import ./late { Late }
+import ./late_lines { LateLines }
 import ./receipts { Ledger }
 import ./request { Reach, Request }
 import ./ship_time { Instant }
@@ -133,7 +133,7 @@ fn Reader.read_sealed_day(edit self, place: Place) -> Text {
 
   known = link else return ""
   ledger = @take_ledger(archive.supplement_of(known.name))
-  late = Late.read(@folder, known, loaded?.0, ledger, @request.time(), edit @report)
+  late = LateLines.read(@folder, known, loaded?.0, ledger, @request.time(), edit @report)
   if loaded is some((day, text)) {
     return @show(place.number, day.heading.date(), :sealed, text, late)
   }
@@ -180,7 +180,7 @@ fn Reader.read_open_days(edit self, take first: Book, now: Instant, write: fn(St
     closed = book.close(end)
     heading = closed.day.heading
     if @request.meets(heading) {
-      write(@show(heading.number, heading.date(), :open(now), closed.text, Late.nothing()))
+      write(@show(heading.number, heading.date(), :open(now), closed.text, LateLines.nothing()))
     }
 
     if closed.next.entries.is_empty() { return }
@@ -189,7 +189,14 @@ fn Reader.read_open_days(edit self, take first: Book, now: Instant, write: fn(St
 }
 
 // Counts a day and its entries, and returns what to print for it.
-fn Reader.show(edit self, number: Number, date: Int, state: State, text: Str, late: Late) -> Text {
+fn Reader.show(
+  edit self,
+  number: Number,
+  date: Int,
+  state: State,
+  text: Str,
+  late: LateLines,
+) -> Text {
   day = Excerpt {
     number,
     date,

@@ -10,7 +10,7 @@ import ./journal { Damaged, Journal }
 import ./open_file { Record, records_in }
 import ./outage { Cause, Outage }
 import ./receipts { Receipts }
-import ./reorders { Reorders }
+import ./order_trail { OrderTrail }
 import ./ship_time { Instant, Zone }
 import ./supplements { Supplements }
 
@@ -45,7 +45,7 @@ pub type Logbook {
   folder: read io.Folder,
   pub readonly book: Book,
   file: Journal,
-  reorders: Reorders,
+  order_trail: OrderTrail,
   late: Supplements = Supplements.new(),
   receipts: Receipts,
   last_sign: Instant,        // the latest time at which the logger is known to have been alive
@@ -71,7 +71,7 @@ pub fn submit_offline(folder: io.Folder, change: Change, now: Instant) -> Outcom
     }
   }
 
-  claim before Logbook.write(_, record, _) { record == :offline(change) }
+  claim before Logbook.stage(_, record, _) { record == :offline(change) }
 
   // The answer comes from the code that gives a running logger's, once that has synced.
   claim if succeeds {
@@ -108,7 +108,7 @@ fn Logbook.load(folder: io.Folder, is_offline: Bool) -> Logbook {
     folder,
     book: state.book,
     file,
-    reorders: state.reorders,
+    order_trail: state.order_trail,
     receipts,
     last_sign: state.last_sign,
     absence: state.ending,
@@ -125,8 +125,9 @@ fn Logbook.load(folder: io.Folder, is_offline: Bool) -> Logbook {
   logbook
 }
 
-// Puts a record in both the book and the file, unless it's a change that the book doesn't take.
-fn Logbook.write(edit self, record: Record, now: Instant) -> ignorable Verdict {
+// Puts a record in the book and among the file's unsaved lines, unless it's a change that the book
+// doesn't take. Nothing reaches the disk until the file is committed.
+fn Logbook.stage(edit self, record: Record, now: Instant) -> ignorable Verdict {
   spec history = History { opening: @opening, records: records_in(@file.lines) }
   if record is :down(outage) { @book.note(outage) }
   verdict: Verdict = if record is :change(change) | :offline(change) {
@@ -138,14 +139,14 @@ fn Logbook.write(edit self, record: Record, now: Instant) -> ignorable Verdict {
   if verdict is :taken {
     prove history.then(record).leads_to(@book)
     record.add_to(edit @file, now)
-    if record is :change(change) | :offline(change) { @reorders.note(change) }
+    if record is :change(change) | :offline(change) { @order_trail.note(change) }
     @last_sign = max(@last_sign, now)
   }
 
   verdict
 }
 
-// Makes what was written durable. If someone has changed open.log, the book may be the only whole
+// Makes what was staged durable. If someone has changed open.log, the book may be the only whole
 // copy of the day, so the file is written anew from it.
 fn Logbook.save(edit self) {
   claim identical(@book, old @book)
@@ -153,7 +154,7 @@ fn Logbook.save(edit self) {
 
   @file.commit(@folder) catch io.Error { reason: :changed, .. } {
     found = @folder.read(open_file.name) catch io.Error { reason: :missing, .. } { [] }
-    strange = open_file.strange_lines(found, @file, @book, @reorders)
+    strange = open_file.strange_lines(found, @file, @book, @order_trail)
     journal.set_aside(@folder, open_file.name, strange)
     var file = open_file.journal_of(@book, @last_sign)
     file.commit(@folder)
@@ -223,16 +224,16 @@ pub fn Logbook.catch_up(edit self, now: Instant, policy: Policy) {
   // A clock that's behind the last sign of life can't tell how long the logger was away.
   absence = if now < @last_sign { none } else { @absence.take() }
   if outage_since(@last_sign, now, absence) is some(outage) {
-    @write(:down(outage), now)
+    @stage(:down(outage), now)
   } else if absence is not none or now - @last_sign >= heartbeat {
-    @write(:running, now)
+    @stage(:running, now)
   }
 
   @save()
   while @book.calendar.end() + policy.grace.micros() <= now {
     // The day's file is decided by the journal up to this record. So after a crash the next run
     // writes the same bytes, even if the clock has gone back.
-    @write(:closing, now)
+    @stage(:closing, now)
     @file.commit(@folder)
     @finish_closing(now)
   }
@@ -242,14 +243,14 @@ pub fn Logbook.catch_up(edit self, now: Instant, policy: Policy) {
 pub fn Logbook.stop(take self, now: Instant?) {
   // That word is a sign of life, so it mustn't cover an outage that hasn't been recorded. One from
   // a clock that's far ahead would hide all downtime until then.
-  claim before Logbook.write(_, _, at) {
+  claim before Logbook.stage(_, _, at) {
     at <= old @last_sign or (old @absence is none and at - old @last_sign < 3_600_000_000)
   }
 
   var at = @last_sign
   if now is some(time) and outage_since(@last_sign, time, @absence) is none { at = time }
   @save()
-  @write(:stopped, at)
+  @stage(:stopped, at)
   @file.commit(@folder)
 }
 
@@ -265,7 +266,7 @@ fn Logbook.finish_closing(edit self, at: Instant) {
   var file = open_file.journal_of(closed.next, @last_sign)
   file.commit(@folder)
   @file = file
-  @reorders = Reorders.of(closed.next.calendar.orders)
+  @order_trail = OrderTrail.of(closed.next.calendar.orders)
   @opening = proof_only(closed.next)
   @book = closed.next
   Log.line("sealed {closed.day.heading.name()}")
@@ -361,7 +362,7 @@ fn Logbook.consider(edit self, change: Change, now: Instant) -> Outcome {
   if change is :entry(entry) and @is_premature(entry, now) { return :refused(:future) }
 
   record: Record = if @is_offline { :offline(change) } else { :change(change) }
-  match @write(record, now) {
+  match @stage(record, now) {
     :taken => :taken
     :already => :already
     :sealed => @consider_late(change, now)

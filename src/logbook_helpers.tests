@@ -26,9 +26,9 @@ pub fn entry_at(hours: Int) -> Change { :entry(Entry { at: hours * hour, id: "a"
 pub const retard = Change.order(Order { at: 20 * hour, zone: -60 })
 
 // A zone of none withdraws the order.
-pub data Reordering { hours: OrderHour, zone: ZoneHours? }
+pub data OrderChange { hours: OrderHour, zone: ZoneHours? }
 
-pub fn Reordering.change(self) -> Change {
+pub fn OrderChange.change(self) -> Change {
   zone = @zone else return :withdrawal(@hours * hour)
   :order(Order { at: @hours * hour, zone: zone * 60 })
 }

@@ -122,7 +122,7 @@ fn send(socket: Path, change: Change) -> u8 {
 }
 
 // Gives an order or a withdrawal to the logger, or does without if none is running.
-fn reorder(top: Path, socket: Path, change: Change) -> u8 {
+fn change_orders(top: Path, socket: Path, change: Change) -> u8 {
   connected = client.Client.connect(socket) catch _ { return reorder_alone(top, change) }
   connected.converse(logger => logger.exchange("{change.line()}\n"))
 }
@@ -202,14 +202,14 @@ fn perform(top: Path, command: Command) -> u8 {
     :log(text, options) => return make_entry(socket, text, options)
     :feed => return client.session(socket, logger => logger.feed())
     :order(time, zone) =>
-      return reorder(top, socket, :order(Order { at: instant_of(time), zone: zone_of(zone) }))
+      return change_orders(top, socket, :order(Order { at: instant_of(time), zone: zone_of(zone) }))
     :status => io.write_stdout(
       status.report(io.Folder.open_to_read(top), client.health(socket), daemon.now())
     )
     :read(wanted) => return read_record(top, wanted.request())
     :verify => return check_record(top)
     :accept_loss(supplement) => return accept_loss(top, socket, supplement)
-    :withdraw(time) => return reorder(top, socket, :withdrawal(instant_of(time)))
+    :withdraw(time) => return change_orders(top, socket, :withdrawal(instant_of(time)))
   }
 
   0

@@ -4,7 +4,7 @@ import system { FakeDisk, FakeLog }
 import ./calendar { Order }
 import ./journal { Journal }
 import ./logbook { Logbook, submit_offline }
-import ./logbook_helpers { Reordering, entry_at, new_voyage, prompt, retard }
+import ./logbook_helpers { OrderChange, entry_at, new_voyage, prompt, retard }
 import ./open_file { Record }
 import ./ship_time { Instant, full_day, hour }
 import ./time_helpers { Hour, OrderHour }
@@ -88,7 +88,7 @@ test "what someone else put in a running logger's open.log is set aside, and not
 type Meddling = touch | put_back(Size) | garble(Size, Size) | add(OrderHour)
 
 // Orders are for one of three instants, so that they often undo each other.
-type Doing = reorder(Reordering) | offline(Reordering) | restart | seal | meddle(Meddling)
+type Doing = online(OrderChange) | offline(OrderChange) | restart | seal | meddle(Meddling)
 
 test "whatever was ordered and undone, just the lines that someone changed or added are set aside" (
   doings: List<Doing>,
@@ -98,9 +98,9 @@ test "whatever was ordered and undone, just the lines that someone changed or ad
   for doing in doings {
     versions.push(folder.read_text(open_file.name))
     match doing {
-      :reorder(order) | :offline(order) => {
-        change = Reordering { ..order, hours: order.hours % 3 * 24 }.change()
-        if doing is :reorder(_) {
+      :online(order) | :offline(order) => {
+        change = OrderChange { ..order, hours: order.hours % 3 * 24 }.change()
+        if doing is :online(_) {
           _ = logbook.submit([change], now)
         } else {
           _ = submit_offline(folder, change, now)

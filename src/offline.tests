@@ -6,7 +6,7 @@ import ./calendar { Order }
 import ./change { Change }
 import ./journal { Journal }
 import ./logbook { Logbook, Outcome, begin, submit_offline }
-import ./logbook_helpers { Reordering, day_names, entry_at, new_voyage, prompt, retard }
+import ./logbook_helpers { OrderChange, day_names, entry_at, new_voyage, prompt, retard }
 import ./open_file { Record }
 import ./outage { Cause, Outage }
 import ./ship_time { full_day, hour, minute }
@@ -106,7 +106,7 @@ fn days_in(folder: io.Folder) -> List<Text> {
 }
 
 test "offline orders, in any sequence, make the days that orders in good time would have" (
-  orders: List<Reordering>,
+  orders: List<OrderChange>,
   entries: List<Hour>,
 ) {
   (timely, missed) = (io.Folder.open_or_create("timely"), io.Folder.open_or_create("missed"))

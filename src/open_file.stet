@@ -10,7 +10,7 @@ import ./day_file { Link, Number }
 import ./history { History, entries_in, last_order, outages_in }
 import ./journal { Contents, Damaged, Journal, Unreadable }
 import ./outage { Cause, Outage }
-import ./reorders { Reorders }
+import ./order_trail { OrderTrail }
 import ./ship_time {
   Date, Instant, date_text, parse_instant, parse_stamp, parse_zone, stamp, utc, zone_text,
 }
@@ -206,7 +206,7 @@ pub fn strange_lines(
   found: [u8],
   file: Journal,
   take book: Book,
-  take had: Reorders,
+  take had: OrderTrail,
 ) -> List<Unreadable> {
   // An older copy may have another heading, and the checksums that go with it.
   its_heading = journal.checked("", found.cut('\n').0) else file.heading
@@ -224,7 +224,7 @@ pub fn strange_lines(
 }
 
 // Someone else's change is applied, so that a later line which undoes it is news too.
-fn is_news(line: Str, edit book: Book, edit had: Reorders) -> Bool {
+fn is_news(line: Str, edit book: Book, edit had: OrderTrail) -> Bool {
   (_, record) = parse_record(line) else return parse_heading(line)?.number != book.number
   match record {
     :change(change) | :offline(change) =>
@@ -237,7 +237,7 @@ fn is_news(line: Str, edit book: Book, edit had: Reorders) -> Bool {
 pub data Replayed {
   opening: ProofOnly<Book>,  // what the heading says
   book: Book,
-  reorders: Reorders = Reorders.of([]),
+  order_trail: OrderTrail = OrderTrail.of([]),
   last_written: Instant,
   // the latest time that a logger wrote, which a clock that went back may not end with
   last_sign: Instant,
@@ -347,7 +347,7 @@ fn Replayed.follow(edit self, record: Record, written: Instant) -> Bool {
   @last_written = written
   match record {
     :change(change) | :offline(change) => {
-      @reorders.note(change)
+      @order_trail.note(change)
       @book.apply(change) is not :sealed
     }
     :down(outage) => {

@@ -6,8 +6,8 @@ import tasks
 
 pub const max_line_bytes = 1 << 16
 
-// `line` is none if it was too long.
-pub data Request { sender: Int, line: List<u8>? }
+// `bytes` is none if it was too long.
+pub data SentLine { sender: Int, bytes: List<u8>? }
 
 pub type Senders {
   listener: net.Conn,
@@ -34,8 +34,8 @@ pub fn Senders.wait(edit self) { @connections.wait_and_accept([@listener.id()]) 
 
 // Returns the whole lines that have arrived. A line that its sender never finished is dropped,
 // since it may be only the beginning of an entry.
-pub fn Senders.requests(edit self) -> List<Request> {
-  var requests = List<Request>()
+pub fn Senders.take_lines(edit self) -> List<SentLine> {
+  var lines = List<SentLine>()
   while @connections.next() is some(event) {
     match take event {
       :accepted(connection, _) => {
@@ -46,7 +46,7 @@ pub fn Senders.requests(edit self) -> List<Request> {
       }
       :data(sender, bytes) => {
         edit reader = @readers.get(sender) else panic("every connection has a reader")
-        requests.append(split_lines(edit reader, sender, bytes))
+        lines.append(split_lines(edit reader, sender, bytes))
       }
       :read_closed(sender) => @finished.push(sender)
       :closed(sender, _) => _ = @readers.swap_remove(sender)
@@ -54,29 +54,29 @@ pub fn Senders.requests(edit self) -> List<Request> {
     }
   }
 
-  requests
+  lines
 }
 
-fn split_lines(edit reader: LineReader, sender: Int, take bytes: List<u8>) -> List<Request> {
-  var requests = List<Request>()
+fn split_lines(edit reader: LineReader, sender: Int, take bytes: List<u8>) -> List<SentLine> {
+  var lines = List<SentLine>()
   loop {
     has_line = reader.next_from_buffer(edit bytes, false) catch _ {
-      requests.push(Request { sender, line: none })
+      lines.push(SentLine { sender, bytes: none })
       continue
     }
 
-    if not has_line { return requests }
-    requests.push(Request { sender, line: copy reader.line() })
+    if not has_line { return lines }
+    lines.push(SentLine { sender, bytes: copy reader.line() })
   }
 }
 
-pub fn Senders.reply(edit self, requests: [Request], replies: [Text]) {
-  require requests.size == replies.size
+pub fn Senders.reply(edit self, lines: [SentLine], replies: [Text]) {
+  require lines.size == replies.size
 
-  for index, request in requests {
+  for index, line in lines {
     // A sender that doesn't read is cut off, as it would mismatch the replies if one were left out.
-    if @connections.send(request.sender, "{replies[index]}\n") is :full {
-      @connections.abort(request.sender)
+    if @connections.send(line.sender, "{replies[index]}\n") is :full {
+      @connections.abort(line.sender)
     }
   }
 

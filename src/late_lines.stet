@@ -1,4 +1,4 @@
-// What a day's supplement adds to an extract.
+// What a day's supplement adds to an extract. Only `read` uses this.
 import io
 import ./archive
 import ./day_file { Line, Link, Sealed }
@@ -11,20 +11,20 @@ import ./verify { Report, Supplement }
 data Arrival { at: Instant, turn: Int, text: Text }
 
 // `lost` counts the entries whose loss a person accepted.
-pub type Late { arrivals: List<Arrival> = [], pub readonly lost: Size = 0 }
+pub type LateLines { arrivals: List<Arrival> = [], pub readonly lost: Size = 0 }
 
-pub fn Late.nothing() -> Late { Late {} }
+pub fn LateLines.nothing() -> LateLines { LateLines {} }
 
 // Returns the late entries for this time, and reports what `verify` would of them and the day's
 // own. The ledger has to have been read first, since an entry is filed before it has a receipt.
-pub fn Late.read(
+pub fn LateLines.read(
   folder: io.Folder,
   link: Link,
   day: Sealed?,  // none if its file can't be trusted
   ledger: Ledger,
   time: Span,
   edit report: Report,
-) -> Late {
+) -> LateLines {
   name = archive.supplement_of(link.name)
   found = report.read_supplement(folder, name, link, ledger) catch io.Error(error) {
     if error.reason is not :missing { report.fault(name, "{error.reason}") }
@@ -51,7 +51,7 @@ pub fn Late.read(
   }
 
   arrivals.sort_by_int(line => line.turn)
-  Late { arrivals, lost: ledger.absent(name, :lost, present).size }
+  LateLines { arrivals, lost: ledger.absent(name, :lost, present).size }
 }
 
 // A supplement's line is "RECEIVED entry STAMP ID TEXT".
@@ -62,4 +62,6 @@ fn reworded(line: Str) -> Text {
 }
 
 // In the order that they came.
-pub fn Late.lines(self) -> List<Line> { @arrivals.map(line => Line.at(:entry, line.at, line.text)) }
+pub fn LateLines.lines(self) -> List<Line> {
+  @arrivals.map(line => Line.at(:entry, line.at, line.text))
+}
