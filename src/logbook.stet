@@ -7,12 +7,14 @@ import ./change { Change }
 import ./entry { Entry }
 import ./history { History }
 import ./journal { Damaged, Journal }
+import ./meddling
 import ./open_file { Record, records_in }
 import ./outage { Cause, Outage }
 import ./receipts { Receipts }
 import ./order_trail { OrderTrail }
 import ./ship_time { Instant, Zone }
 import ./supplements { Supplements }
+import ./upgrade
 
 pub data AlreadyBegun {}
 
@@ -88,7 +90,7 @@ fn Logbook.load(folder: io.Folder, is_offline: Bool) -> Logbook {
   found = journal.load(folder, open_file.name)
   had_receipts = not open_file.is_old_format(found)
   files = archive.list(folder)
-  contents = open_file.upgraded(found, files)
+  contents = upgrade.with_dates(found, files)
   state = open_file.replay(contents)
   var receipts = Receipts.open(folder, is_needed: had_receipts)
   var chain = Chain.new(files, state.book)
@@ -154,8 +156,8 @@ fn Logbook.save(edit self) {
 
   @file.commit(@folder) catch io.Error { reason: :changed, .. } {
     found = @folder.read(open_file.name) catch io.Error { reason: :missing, .. } { [] }
-    strange = open_file.strange_lines(found, @file, @book, @order_trail)
-    journal.set_aside(@folder, open_file.name, strange)
+    unknown = meddling.lines_to_set_aside(found, @file, @book, @order_trail)
+    journal.set_aside(@folder, open_file.name, unknown)
     var file = open_file.journal_of(@book, @last_sign)
     file.commit(@folder)
     @file = file

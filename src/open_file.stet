@@ -2,13 +2,12 @@
 // is a record with the time that it was written.
 import io
 import time
-import ./archive { Listed }
 import ./book { Book }
 import ./calendar { Calendar }
 import ./change { Change }
 import ./day_file { Link, Number }
 import ./history { History, entries_in, last_order, outages_in }
-import ./journal { Contents, Damaged, Journal, Unreadable }
+import ./journal { Contents, Damaged, Journal }
 import ./outage { Cause, Outage }
 import ./order_trail { OrderTrail }
 import ./ship_time {
@@ -35,7 +34,7 @@ pub fn Record.line(self, written: Instant) -> Text {
   "{utc(written)} {what}"
 }
 
-fn parse_record(line: Str) -> (Instant, Record)? {
+pub fn parse_record(line: Str) -> (Instant, Record)? {
   claim never panics
   claim terminates
 
@@ -70,32 +69,7 @@ const format_mark = "; format 2"
 
 pub fn is_old_format(contents: Contents) -> Bool { not contents.heading.ends_with(format_mark) }
 
-// Returns the same records, under a heading in today's format. An old one has no dates, so they're
-// taken from the names of `files`, which are in the order of their days.
-pub fn upgraded(take contents: Contents, files: [Listed]) -> Contents {
-  if not is_old_format(contents) { return contents }
-  book = parse_heading(contents.heading) else return contents
-
-  var dates = Map<Date, Number>()
-  for file in files {
-    date = Date.of(file.date.day_number()) else continue
-    if file.number < book.number { dates[date] = file.number }
-  }
-
-  if book.calendar.date_before is some(date) and Number.of(book.number - 1) is some(number) {
-    dates[date] = number
-  }
-
-  // A half-closed day that's already stored names no earlier day, and has to come out the same.
-  for file in files.filter(each => each.number == book.number) {
-    dates.retain((date, _) => date != file.date.day_number())
-  }
-
-  contents.heading = heading(Book.new(book.number, book.follows, book.calendar, dates))
-  contents
-}
-
-fn heading(book: Book) -> Text {
+pub fn heading(book: Book) -> Text {
   calendar = book.calendar
   var text = "day {book.number} from {stamp(calendar.start, calendar.zone)}"
   text.add(" after {zone_text(calendar.zone_before)}")
@@ -107,7 +81,7 @@ fn heading(book: Book) -> Text {
   text + format_mark
 }
 
-fn parse_heading(text: Str) -> Book? {
+pub fn parse_heading(text: Str) -> Book? {
   claim if result is some(book) { History { opening: book, records: [] }.leads_to(book) }
 
   parts = text.trim_suffix(format_mark).split(',').list()
@@ -198,40 +172,6 @@ pub fn journal_of(book: Book, now: Instant, may_replace: Bool = true) -> Journal
 
   Record.running.add_to(edit file, now)
   file
-}
-
-// Given what someone else has left in the place of `file`, returns the lines that fail their
-// checksums, or that it never had and that may say something that the book doesn't.
-pub fn strange_lines(
-  found: [u8],
-  file: Journal,
-  take book: Book,
-  take had: OrderTrail,
-) -> List<Unreadable> {
-  // An older copy may have another heading, and the checksums that go with it.
-  its_heading = journal.checked("", found.cut('\n').0) else file.heading
-  var strange = List<Unreadable>()
-  for raw in found.split('\n') {
-    line = journal.checked(its_heading, raw) else journal.checked("", raw)
-    if raw.is_empty() or (line is some(text) and not is_news(text, edit book, edit had)) {
-      continue
-    }
-
-    strange.push(Unreadable { raw: copy raw, flaw: :damaged })
-  }
-
-  strange
-}
-
-// Someone else's change is applied, so that a later line which undoes it is news too.
-fn is_news(line: Str, edit book: Book, edit had: OrderTrail) -> Bool {
-  (_, record) = parse_record(line) else return parse_heading(line)?.number != book.number
-  match record {
-    :change(change) | :offline(change) =>
-      not had.cross_off(change) and book.apply(change) is not :already
-    :down(outage) => not book.outages.has(outage)
-    :running | :stopped | :closing => false
-  }
 }
 
 pub data Replayed {

@@ -9,6 +9,7 @@ import ./open_file
 import ./request { Reach, Span, all_time }
 import ./ship_time { Instant }
 import ./survey { Opening, Place }
+import ./upgrade
 import ./verify { Report }
 
 pub data Snapshot {
@@ -43,7 +44,7 @@ pub fn Snapshot.of(folder: io.Folder, now: Instant) -> Snapshot {
   contents = take loaded else return without_book(folder, files, report)
   has_receipts = not open_file.is_old_format(contents)
   unreadable = contents.unreadable
-  upgraded = open_file.upgraded(contents, files)
+  upgraded = upgrade.with_dates(contents, files)
   state = report.attempt(open_file.name, () => open_file.replay(upgraded))
     else return without_book(folder, files, report)
 
