@@ -14,27 +14,29 @@ pub const in_doubt: u8 = 3
 // The logger may have days to seal before it answers.
 const patience = 2m
 
+// How long `status` and `accept-loss` wait for a connection.
+pub const short_wait = 5s
+
 pub type Client {
   connection: net.Conn,
   replies: LineReader,
   pub readonly exit_code: u8 = acknowledged,
 }
 
-pub fn Client.connect(socket: Path) -> Client {
+fn Client.connect(socket: Path) -> Client {
   Client { connection: net.connect_at(socket), replies: LineReader.new(system.no_limit) }
 }
 
-fn reach(socket: Path) -> Client? {
-  some(tasks.limit_waits(5s, () => Client.connect(socket))) catch _ { none }
+// Returns none if there's no logger, or it has no room for another connection in this time.
+pub fn reach(socket: Path, wait: Duration) -> Client? {
+  some(tasks.limit_waits(wait, () => Client.connect(socket))) catch _ { none }
 }
-
-pub fn can_reach(socket: Path) -> Bool { reach(socket) is not none }
 
 pub type Health = not_running | running | not_logging(reason: Text)
 
 // A logger that doesn't answer in time, or is too old to know the question, counts as running.
 pub fn health(socket: Path) -> Health {
-  var logger = reach(socket) else return :not_running
+  var logger = reach(socket, short_wait) else return :not_running
   has_answered = tasks.limit_waits(2s, () => {
     logger.connection.add("status\n")
     logger.connection.next_line(edit logger.replies)

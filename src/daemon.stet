@@ -1,5 +1,4 @@
 // The running logger: one loop that owns the logbook, and waits for senders, midnight and signals.
-import error
 import io
 import sockets
 import system
@@ -9,17 +8,6 @@ import ./entry
 import ./logbook { Logbook, Outcome, Policy }
 import ./senders { SentLine, Senders }
 import ./ship_time { Instant }
-
-pub fn now() -> Instant {
-  Instant.of(Clock.now().micros()) else fail error.other("the system's clock isn't set")
-}
-
-// The system releases the lock however this process ends, so it's never left stale.
-pub fn lock(folder: io.Folder) -> io.Lock {
-  folder.lock(0s) catch io.Error { reason: :busy, .. } {
-    fail error.other("a logger is already running in this folder")
-  }
-}
 
 // `logbook` is none after a failure, such as a full disk, until it can be opened again. That's
 // recorded as a crash, so a wrong clock doesn't drop it.
@@ -50,7 +38,7 @@ fn Keeper.submit(edit self, changes: [Change]) -> List<Outcome> {
 }
 
 fn Keeper.believed_time(self, current: Logbook) -> Instant {
-  time = now()
+  time = ship_time.now()
   current.check_clock(time, @policy)
   time
 }
@@ -58,38 +46,11 @@ fn Keeper.believed_time(self, current: Logbook) -> Instant {
 fn Keeper.accept_loss(edit self, supplement: Str) -> Outcome {
   not_now = Outcome.failed("the logger can't keep the log just now")
   if @trouble is not none { return not_now }
-  time = now()
+  time = ship_time.now()
   var current = @logbook.take() else return not_now
   outcome = current.accept_loss(supplement, time)
   @logbook = current
   outcome
-}
-
-// Does the same while no logger is running, and returns the reply.
-pub fn accept_loss_alone(top: Path, supplement: Str) -> Text {
-  folder = io.Folder.open_to_edit(top)
-  _lock = lock(folder)
-  var current = Logbook.open(folder)
-  reply_to(current.accept_loss(supplement, now()))
-}
-
-// Why a change wasn't even tried.
-pub type Obstacle = no_voyage | in_use
-
-// Makes a change while no logger is running, and returns the reply that one would give.
-pub fn submit_alone(top: Path, change: Change) -> Text {
-  {
-    folder = io.Folder.open_to_edit(top) catch io.Error { reason: :missing | :not_folder, .. } {
-      fail Obstacle.no_voyage
-    }
-
-    _lock = folder.lock(0s) catch io.Error { reason: :busy, .. } { fail Obstacle.in_use }
-    if not logbook.has_begun(folder) { fail Obstacle.no_voyage }
-    reply_to(logbook.submit_offline(folder, change, now()))
-  } catch e {
-    if e is Obstacle(obstacle) { fail obstacle }
-    reply_to(:failed("{e}"))
-  }
 }
 
 // The limit is for a system clock that's set, and for a disk that recovers.
@@ -115,23 +76,13 @@ fn parse(line: SentLine) -> Parsed {
   })
 }
 
-fn reply_to(outcome: Outcome) -> Text {
-  match outcome {
-    :taken => "ok"
-    :late(supplement) => "ok late {supplement}"
-    :already => "ok already"
-    :failed(reason) => "failed {reason}"
-    :refused(refusal) => "refused {refusal.message}"
-  }
-}
-
 // Returns a reply for each line. All that arrived together share one sync.
 fn Keeper.answer(edit self, lines: [SentLine]) -> List<Text> {
   parsed = lines.map(line => parse(line))
   changes = parsed.filter_map(each => if each is :change(change) { change } else { none })
   was_working = @logbook is not none and @trouble is none
   @trouble = none
-  replies = @submit(changes).map(outcome => reply_to(outcome)) catch e {
+  replies = @submit(changes).map(outcome => outcome.reply()) catch e {
     if was_working {
       Log.line("can't keep the log, and will try again: {system.unquoted_line("{e}")}")
     }
@@ -145,7 +96,7 @@ fn Keeper.answer(edit self, lines: [SentLine]) -> List<Text> {
   var answered = 0
   parsed.map(each => match each {
     :malformed(problem) => "refused {problem}"
-    :loss(supplement) => reply_to(@accept_loss(supplement)) catch e { "failed {e}" }
+    :loss(supplement) => @accept_loss(supplement).reply() catch e { "failed {e}" }
     :status => if @trouble is some(reason) { "failed {reason}" } else { "ok" }
     :change(_) => {
       answered += 1
@@ -157,7 +108,7 @@ fn Keeper.answer(edit self, lines: [SentLine]) -> List<Text> {
 // Runs until a signal tells it to stop.
 pub fn run(top: Path, socket: Path, policy: Policy) {
   folder = io.Folder.open_to_edit(top)
-  _lock = lock(folder)
+  _lock = logbook.lock(folder)
   sockets.receive_signals([:int, :term, :hup], signals => {
     var callers = Senders.listen(socket), keeper = Keeper { folder, policy }
     _ = keeper.submit([])
@@ -174,7 +125,7 @@ pub fn run(top: Path, socket: Path, policy: Policy) {
 
     callers.hang_up()
     if keeper.logbook.take() is some(current) {
-      current.stop(some(now()) catch _ { none })
+      current.stop(some(ship_time.now()) catch _ { none })
     }
   })
 }

@@ -27,6 +27,17 @@ pub fn has_begun(folder: io.Folder) -> Bool {
     or (folder.exists(archive.folder_name) and not archive.list(folder).is_empty())
 }
 
+pub data InUse {}
+
+pub InUse is Shown {
+  fn text(self) -> Text { "a logger is already running in this folder" }
+}
+
+// The system releases the lock however this process ends, so it's never left stale.
+pub fn lock(folder: io.Folder) -> io.Lock {
+  folder.lock(0s) catch io.Error { reason: :busy, .. } { fail InUse {} }
+}
+
 // The caller holds the folder's lock, here and for as long as it has a Logbook.
 pub fn begin(folder: io.Folder, start: Instant, zone: Zone) {
   // Nothing here can replace or remove a file.
@@ -276,6 +287,16 @@ fn Logbook.finish_closing(edit self, at: Instant) {
 
 // `failed` means that an old day's files couldn't be read, which holds up no other change.
 pub type Outcome = taken | late(supplement: Text) | already | refused(Refusal) | failed(Text)
+
+pub fn Outcome.reply(self) -> Text {
+  match self {
+    :taken => "ok"
+    :late(supplement) => "ok late {supplement}"
+    :already => "ok already"
+    :failed(reason) => "failed {reason}"
+    :refused(refusal) => "refused {refusal.message}"
+  }
+}
 
 pub table Refusal | message: Str {
   sealed          | "that would change a sealed day"

@@ -17,6 +17,7 @@ import ./entry { Entry }
 import ./extract
 import ./journal
 import ./logbook
+import ./offline
 import ./request { Request, Span, all_time }
 import ./ship_time { Instant, Zone }
 import ./status
@@ -107,13 +108,13 @@ fn instant_of(text: TimeText) -> Instant {
 }
 
 fn instant_or_now(text: TimeText?) -> Instant {
-  if text is some(given) { instant_of(given) } else { daemon.now() }
+  if text is some(given) { instant_of(given) } else { ship_time.now() }
 }
 
 fn begin(top: Path, start: Instant, zone: Zone) {
-  if start > daemon.now() { fail error.other("a voyage can't begin in the future") }
+  if start > ship_time.now() { fail error.other("a voyage can't begin in the future") }
   folder = io.Folder.open_or_create(top)
-  _lock = daemon.lock(folder)
+  _lock = logbook.lock(folder)
   logbook.begin(folder, start, zone)
 }
 
@@ -121,28 +122,25 @@ fn send(socket: Path, change: Change) -> u8 {
   client.session(socket, logger => logger.exchange("{change.line()}\n"))
 }
 
-// Gives an order or a withdrawal to the logger, or does without if none is running.
-fn change_orders(top: Path, socket: Path, change: Change) -> u8 {
-  connected = client.Client.connect(socket) catch _ { return reorder_alone(top, change) }
-  connected.converse(logger => logger.exchange("{change.line()}\n"))
+// Works offline if no logger takes the connection in this time.
+fn send_or_work_offline<E>(
+  socket: Path,
+  line: Str,
+  wait: Duration,
+  work: fn() -> u8 fails E,
+) -> u8 {
+  connected = client.reach(socket, wait) else return work()
+  connected.converse(logger => logger.exchange("{line}\n"))
 }
 
-fn reorder_alone(top: Path, change: Change) -> u8 {
-  reply = daemon.submit_alone(top, change) catch e {
-    return match e {
-      :no_voyage => io.report(1, "shiplog: no voyage has begun in this folder")
-      :in_use => io.report(
-        client.in_doubt,
-        "shiplog: the folder is in use by another command, or by a logger that can't be reached",
-      )
-    }
-  }
+// Like an entry, an order or a withdrawal waits its turn at a logger that has no room for it.
+fn change_orders(top: Path, socket: Path, change: Change) -> u8 {
+  send_or_work_offline(socket, change.line(), forever, () => offline.change_orders(top, change))
+}
 
-  io.write_stdout("{reply}\n") catch e {
-    return io.report(client.in_doubt, "shiplog: the reply was lost: {e}")
-  }
-
-  client.exit_code_for(reply)
+fn accept_loss(top: Path, socket: Path, supplement: SupplementName) -> u8 {
+  line = "accept-loss {supplement}"
+  send_or_work_offline(socket, line, client.short_wait, () => offline.accept_loss(top, supplement))
 }
 
 fn make_entry(socket: Path, take text: entry.Message, options: NewEntry) -> u8 {
@@ -177,18 +175,8 @@ fn read_record(top: Path, request: Request) -> u8 {
   claim never uses files except [files.read]
 
   folder = io.Folder.open_to_read(top)
-  is_sound = extract.print(folder, request, daemon.now(), text => io.write_stdout(text))
+  is_sound = extract.print(folder, request, ship_time.now(), text => io.write_stdout(text))
   if is_sound { 0 } else { 1 }
-}
-
-fn accept_loss(top: Path, socket: Path, supplement: SupplementName) -> u8 {
-  if client.can_reach(socket) {
-    return client.session(socket, logger => logger.exchange("accept-loss {supplement}\n"))
-  }
-
-  reply = daemon.accept_loss_alone(top, supplement)
-  io.write_stdout("{reply}\n")
-  client.exit_code_for(reply)
 }
 
 fn perform(top: Path, command: Command) -> u8 {
@@ -204,7 +192,7 @@ fn perform(top: Path, command: Command) -> u8 {
     :order(time, zone) =>
       return change_orders(top, socket, :order(Order { at: instant_of(time), zone: zone_of(zone) }))
     :status => io.write_stdout(
-      status.report(io.Folder.open_to_read(top), client.health(socket), daemon.now())
+      status.report(io.Folder.open_to_read(top), client.health(socket), ship_time.now())
     )
     :read(wanted) => return read_record(top, wanted.request())
     :verify => return check_record(top)

@@ -1,4 +1,5 @@
 // Instants, zones and dates, and how they're written.
+import error
 import time
 
 pub const minute = 60_000_000
@@ -70,3 +71,7 @@ pub proof fn utc_reads_back(at: Instant) {
 }
 
 pub proof fn zone_reads_back(zone: Zone) { claim parse_zone(zone_text(zone)) == zone }
+
+pub fn now() -> Instant {
+  Instant.of(Clock.now().micros()) else fail error.other("the system's clock isn't set")
+}
