@@ -4,9 +4,11 @@ import time
 import ./book { Book }
 import ./calendar { Calendar }
 import ./chain { Chain, Memory }
+import ./damage { blaming }
 import ./day_file { Heading, Link, Number, Sealed }
-import ./journal { Damaged }
+import ./journal
 import ./ship_time { Instant, date_at }
+import ./damage
 
 pub const folder_name = "days"
 
@@ -43,7 +45,7 @@ pub proof fn no_day_is_passed_over(calendar: Calendar, at: Instant) {
 
 // The folder as one batch of changes finds it. It's listed once, and a day that's damaged is read
 // once, however many entries are for it.
-pub type Search { days: List<Listed>, pub chain: Chain, damage: Map<Text, Damaged> = Map() }
+pub type Search { days: List<Listed>, pub chain: Chain, damage: Map<Text, damage.Damaged> = Map() }
 
 pub fn Search.new(folder: io.Folder, book: Book, take memory: Memory) -> Search {
   days = list(folder).filter(file => not file.is_supplement())
@@ -51,22 +53,19 @@ pub fn Search.new(folder: io.Folder, book: Book, take memory: Memory) -> Search 
 }
 
 // Notes why the day with this name can't take late entries.
-pub fn Search.rule_out(edit self, name: Str, damage: Damaged) { @damage[name] = damage }
+pub fn Search.rule_out(edit self, name: Str, damage: damage.Damaged) { @damage[name] = damage }
 
 // Returns this voyage's day that has this instant. Trouble with a file is reported only if no other
 // has it.
 pub fn Search.find(edit self, folder: io.Folder, book: Book, at: Instant) -> Sealed? {
   claim if succeeds and result is some(day) { day.heading.covers(at) }
 
-  var trouble: Damaged? = none
+  var trouble: damage.Damaged? = none
   for file in @days {
     if not could_have(file.date.day_number(), at) { continue }
-    found = load_if_it_has(folder, file.name, at, @damage.get(file.name)) catch e {
-      damage = match e {
-        Damaged(known) => known
-        io.Error(error) => Damaged { name: path_of(file.name), problem: "{error.reason}" }
-      }
-
+    found = blaming(path_of(file.name), () => {
+      load_if_it_has(folder, file.name, at, @damage.get(file.name))
+    }) catch damage {
       @damage[file.name] = damage
       trouble = damage
       continue
@@ -74,7 +73,11 @@ pub fn Search.find(edit self, folder: io.Folder, book: Book, at: Instant) -> Sea
 
     day = take found else continue
     if @chain.link(folder, day.heading.number) == day.link { return day }
-    stray = Damaged { name: path_of(file.name), problem: "the later days don't lead back to it" }
+    stray = damage.Damaged {
+      name: path_of(file.name),
+      problem: "the later days don't lead back to it",
+    }
+
     @damage[file.name] = stray
     trouble = stray
   }
@@ -88,7 +91,12 @@ pub fn Search.find(edit self, folder: io.Folder, book: Book, at: Instant) -> Sea
 }
 
 // A day's file may be large, so this looks at its heading first.
-fn load_if_it_has(folder: io.Folder, name: Str, at: Instant, known: read Damaged?) -> Sealed? {
+fn load_if_it_has(
+  folder: io.Folder,
+  name: Str,
+  at: Instant,
+  known: read damage.Damaged?,
+) -> Sealed? {
   if not (try heading_of(folder, name)).covers(at) { return none }
   if known is some(damage) { fail damage }
 
@@ -129,11 +137,11 @@ pub fn load(folder: io.Folder, name: Str) -> Sealed { load_with_text(folder, nam
 
 pub fn load_with_text(folder: io.Folder, name: Str) -> (Sealed, Text) {
   path = path_of(name)
-  changed = Damaged { name: path, problem: "it has changed since it was sealed" }
+  changed = damage.Damaged { name: path, problem: "it has changed since it was sealed" }
   text = folder.read(path).into_text() else fail changed
   day = Sealed.parse(text) else fail changed
   if day.link.name != name {
-    fail Damaged { name: path, problem: "it was sealed as {day.link.name}" }
+    fail damage.Damaged { name: path, problem: "it was sealed as {day.link.name}" }
   }
 
   (day, text)
@@ -155,7 +163,7 @@ pub fn store(folder: io.Folder, heading: Heading, text: Str) {
   name = path_of(heading.name())
   folder.save_new(name, text, mode: 0o444) catch io.Error { reason: :exists, .. } {
     if folder.read(name) != text.bytes {
-      fail Damaged { name, problem: "it's in the way of the day that's being sealed" }
+      fail damage.Damaged { name, problem: "it's in the way of the day that's being sealed" }
     }
 
     folder.sync(folder_name)

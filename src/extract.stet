@@ -6,7 +6,7 @@ import ./archive
 import ./book { Book }
 import ./day_file { Number, Sealed }
 import ./excerpt { Excerpt, State }
-import ./journal { Damaged }
+import ./journal
 import ./late_lines { LateLines }
 import ./receipts { Ledger }
 import ./request { Reach, Request }
@@ -15,6 +15,7 @@ import ./snapshot { Snapshot, reach_from }
 import ./supplements
 import ./survey { Place }
 import ./verify { Report }
+import ./damage
 
 pub data NoSuchDay { request: Request }
 
@@ -80,7 +81,7 @@ fn Reader.read_receipts(edit self, is_needed: Bool) {
   contents =
     @report.attempt(receipts.name, () => receipts.load_contents(@folder, is_needed)) else return
   @report.check_receipts(contents)
-  @receipts = receipts.by_supplement(take contents.lines) catch Damaged(damage) {
+  @receipts = receipts.by_supplement(take contents.lines) catch damage.Damaged(damage) {
     return @report.fault(receipts.name, damage.problem)
   }
 }

@@ -3,6 +3,7 @@
 // the time when it was written, which the lines of one commit share.
 import crc
 import io
+import ./damage
 
 // Where lines that fail their checksum are kept, for a person to look at.
 pub const unreadable_name = "unreadable.log"
@@ -17,13 +18,6 @@ pub type Flaw = unfinished | zeroed | damaged
 pub data Unreadable { raw: List<u8>, flaw: Flaw }
 
 pub data Contents { heading: Text, lines: List<Text> = [], unreadable: List<Unreadable> = [] }
-
-// A file that can't be used, and that no crash explains.
-pub data Damaged { name: Text, problem: Text }
-
-pub Damaged is Shown {
-  fn text(self) -> Text { "{@name}: {@problem}" }
-}
 
 // The heading goes into every other line's checksum, so old bytes from another file don't pass.
 fn checksum(heading: Str, line: Str) -> Text { crc.crc32(crc.crc32(0, heading), line).hex(8) }
@@ -50,7 +44,8 @@ pub fn load(folder: io.Folder, name: Str, expected: Str? = none) -> Contents {
   }
 
   (first, rest) = bytes.cut('\n')
-  heading = checked("", first) else fail Damaged { name, problem: "its first line is damaged" }
+  heading = checked("", first)
+    else fail damage.Damaged { name, problem: "its first line is damaged" }
 
   var lines = List<Text>(), failed = List<(Int, [u8])>()
   for raw in (rest else []).split('\n') {

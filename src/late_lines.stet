@@ -1,6 +1,7 @@
 // What a day's supplement adds to an extract. Only `read` uses this.
 import io
 import ./archive
+import ./damage { blaming }
 import ./day_file { Line, Link, Sealed }
 import ./entry { Entry }
 import ./receipts { Ledger, fingerprint }
@@ -26,8 +27,12 @@ pub fn LateLines.read(
   edit report: Report,
 ) -> LateLines {
   name = archive.supplement_of(link.name)
-  found = report.read_supplement(folder, name, link, ledger) catch io.Error(error) {
-    if error.reason is not :missing { report.fault(name, "{error.reason}") }
+  found = blaming(name, () => {
+    report.read_supplement(folder, name, link, ledger) catch io.Error { reason: :missing, .. } {
+      Supplement {}
+    }
+  }) catch damage {
+    report.fault(name, damage.problem)
     Supplement {}
   }
 

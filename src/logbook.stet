@@ -6,7 +6,7 @@ import ./chain { Chain }
 import ./change { Change }
 import ./entry { Entry }
 import ./history { History }
-import ./journal { Damaged, Journal }
+import ./journal { Journal }
 import ./meddling
 import ./open_file { Record, records_in }
 import ./outage { Cause, Outage }
@@ -15,6 +15,7 @@ import ./order_trail { OrderTrail }
 import ./ship_time { Instant, Zone }
 import ./supplements { Supplements }
 import ./upgrade
+import ./damage
 
 pub data AlreadyBegun {}
 
@@ -107,7 +108,10 @@ fn Logbook.load(folder: io.Folder, is_offline: Bool) -> Logbook {
   var chain = Chain.new(files, state.book)
   for file in files {
     if state.is_older_than(file.number) {
-      fail Damaged { name: open_file.name, problem: "it's older than {archive.path_of(file.name)}" }
+      fail damage.Damaged {
+        name: open_file.name,
+        problem: "it's older than {archive.path_of(file.name)}",
+      }
     }
 
     if file.is_supplement() {

@@ -2,6 +2,7 @@
 import system { FakeDisk, FakeLog }
 import ./logbook_helpers { entry_at, new_voyage, prompt }
 import ./ship_time { full_day, hour }
+import ./damage
 
 with Fs, Disk, FileInfo, FileControl = FakeDisk.new(), Log = FakeLog.new()
 
@@ -15,7 +16,7 @@ test "a voyage isn't begun over another, nor resumed from an old copy of its ope
   folder.remove(open_file.name)
   expect begin(folder, 0, 0) fails AlreadyBegun {}
   folder.save(open_file.name, old_copy)
-  expect Logbook.open(folder) fails Damaged { .. }
+  expect Logbook.open(folder) fails damage.Damaged { .. }
 }
 
 test "late entries for many days are each filed once" {

@@ -4,11 +4,13 @@ import ./archive { Listed }
 import ./book { Book }
 import ./calendar { Order, zone_under }
 import ./chain { Chain, Disowned, Memory }
+import ./damage { blaming }
 import ./day_file { Heading, Link, Sealed }
 import ./entry { Entry }
-import ./journal { Contents, Damaged, Journal }
+import ./journal { Contents, Journal }
 import ./receipts { Fingerprint, Receipts, fingerprint }
 import ./ship_time { Instant, stamp, utc }
+import ./damage
 
 fn heading_for(day: Link) -> Text { "supplement to {day.line()}" }
 
@@ -20,13 +22,13 @@ pub fn load(folder: io.Folder, name: Str, day: Link) -> Contents {
 // Returns the entries in a supplement, which has to be the one for this day.
 pub fn entries_in(name: Str, contents: Contents, day: Link) -> List<Entry> {
   if contents.heading != heading_for(day) {
-    fail Damaged { name, problem: "it isn't linked to {day.name}" }
+    fail damage.Damaged { name, problem: "it isn't linked to {day.name}" }
   }
 
   contents.lines.map(line => {
     (_, rest) = line.cut_text(" entry ")
     Entry.parse(rest else "") catch _ {
-      fail Damaged { name, problem: "this line doesn't belong: {line}" }
+      fail damage.Damaged { name, problem: "this line doesn't belong: {line}" }
     }
   })
 }
@@ -34,7 +36,7 @@ pub fn entries_in(name: Str, contents: Contents, day: Link) -> List<Entry> {
 // Returns the entries that can be read in a supplement, without a look at its day.
 pub fn present_in(folder: io.Folder, supplement: Str) -> Set<Fingerprint> {
   contents = journal.load(folder, archive.path_of(supplement)) catch e {
-    if e is Damaged(_) | io.Error(io.Error { reason: :missing, .. }) { return Set() }
+    if e is damage.Damaged(_) | io.Error(io.Error { reason: :missing, .. }) { return Set() }
     fail e
   }
 
@@ -229,12 +231,7 @@ fn Supplements.load(edit self, folder: io.Folder, book: Book, at: Instant) -> Sh
   day = try search.find(folder, book, at)
   name = day.heading.name()
   supplement = archive.path_of(day.heading.supplement_name())
-  Shelf.load(folder, day) catch e {
-    damage = match e {
-      Damaged(known) => known
-      io.Error(error) => Damaged { name: supplement, problem: "{error.reason}" }
-    }
-
+  blaming(supplement, () => Shelf.load(folder, day)) catch damage {
     search.rule_out(name, damage)
     fail damage
   }
