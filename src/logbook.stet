@@ -12,8 +12,10 @@ import ./open_file { Record, records_in }
 import ./outage { Cause, Outage }
 import ./receipts { Receipts }
 import ./order_trail { OrderTrail }
+import ./shelves { Shelves }
 import ./ship_time { Instant, Zone }
-import ./supplements { Supplements }
+import ./supplements
+import ./tidy
 import ./upgrade
 import ./damage
 
@@ -60,7 +62,7 @@ pub type Logbook {
   pub readonly book: Book,
   file: Journal,
   order_trail: OrderTrail,
-  late: Supplements = Supplements.new(),
+  shelves: Shelves = Shelves.new(),
   receipts: Receipts,
   last_sign: Instant,        // the latest time at which the logger is known to have been alive
   absence: Cause?,           // why the log wasn't being kept, until that's been recorded
@@ -115,7 +117,7 @@ fn Logbook.load(folder: io.Folder, is_offline: Bool) -> Logbook {
     }
 
     if file.is_supplement() {
-      supplements.tidy(folder, file, edit chain, edit receipts, state.last_sign)
+      tidy.supplement(folder, file, edit chain, edit receipts, state.last_sign)
     }
   }
 
@@ -320,10 +322,10 @@ fn Logbook.is_premature(self, entry: Entry, now: Instant) -> Bool {
 
 // Makes the changes that it can, in order. They're durable when this returns.
 pub fn Logbook.submit(edit self, changes: [Change], now: Instant) -> List<Outcome> {
-  claim if succeeds { Journal.commit returned _ and Supplements.commit returned _ }
+  claim if succeeds { Journal.commit returned _ and Shelves.commit returned _ }
 
   // Receipts are written after their entries, and before any reply.
-  claim before Receipts.commit(_, _, _) { Supplements.commit returned _ }
+  claim before Receipts.commit(_, _, _) { Shelves.commit returned _ }
   claim if succeeds { Receipts.commit returned _ }
   claim if succeeds { @file.is_saved() and result.size == changes.size }
 
@@ -355,7 +357,7 @@ pub fn Logbook.submit(edit self, changes: [Change], now: Instant) -> List<Outcom
   }
 
   @save()
-  @late.commit(@folder, edit @receipts, now)
+  @shelves.commit(@folder, edit @receipts, now)
   @receipts.commit(@folder, now)
   outcomes
 }
@@ -378,12 +380,12 @@ fn Logbook.consider(edit self, change: Change, now: Instant) -> Outcome {
   claim every entry in old @book.entries { @book.entries.has(entry) }
 
   // An entry goes to a supplement just when its time is sealed, and so never to the open day too.
-  claim before Supplements.file(_, _, _, late, _) {
+  claim before Shelves.file(_, _, _, late, _) {
     change == :entry(late) and late.at < (old @book).calendar.start
   }
 
   claim if change is :entry(entry) and entry.at < @book.calendar.start {
-    Supplements.file.calls.size == 1
+    Shelves.file.calls.size == 1
   }
 
   if change is :entry(entry) and @is_premature(entry, now) { return :refused(:future) }
@@ -398,12 +400,12 @@ fn Logbook.consider(edit self, change: Change, now: Instant) -> Outcome {
 
 fn Logbook.consider_late(edit self, change: Change, now: Instant) -> Outcome {
   match change {
-    :entry(entry) => match @late.file(@folder, @book, entry, now) {
+    :entry(entry) => match @shelves.file(@folder, @book, entry, now) {
       :filed(supplement) => :late(supplement)
       :already => :already
       :no_such_day => :refused(:no_such_day)
     }
-    :order(order) if @late.has_order(@folder, @book, order) => :already
+    :order(order) if @shelves.has_order(@folder, @book, order) => :already
     :order(_) | :withdrawal(_) => :refused(:sealed)
   }
 }
@@ -417,6 +419,6 @@ pub fn Logbook.accept_loss(edit self, supplement: Str, now: Instant) -> Outcome 
   @receipts.commit(@folder, now)
 
   // The file may come back just as it was, and its entries then need their receipts again.
-  @late.forget(supplement)
+  @shelves.forget(supplement)
   if missing.is_empty() { :already } else { :taken }
 }

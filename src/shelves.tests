@@ -200,15 +200,15 @@ test "the days that were used longest ago are let go, and read again when they'r
   folder = io.Folder.open_or_create("log")
   log = after_days(folder, 7)
   entries = List.filled_by(7, day => Entry { at: (day + 1) * full_day, id: "a", text: "Fog" })
-  var late = Supplements.new()
-  for entry in entries { expect late.file(folder, log.book, entry, 0) is :filed(_) }
+  var shelves = Shelves.new()
+  for entry in entries { expect shelves.file(folder, log.book, entry, 0) is :filed(_) }
   var receipts = Receipts.open(folder)
-  late.commit(folder, edit receipts, 0)
+  shelves.commit(folder, edit receipts, 0)
 
   (max_entries, oldest_kept) = each((7, 1), (5, 3), (0, 4))
-  late.let_go(max_entries)
-  expect late.idle.map(shelf => shelf.heading.number) == [1, 2, 3, 4, 5, 6, 7][oldest_kept - 1..]
-  for entry in entries { expect late.file(folder, log.book, entry, 0) is :already }
+  shelves.let_go(max_entries)
+  expect shelves.idle.map(shelf => shelf.heading.number) == [1, 2, 3, 4, 5, 6, 7][oldest_kept - 1..]
+  for entry in entries { expect shelves.file(folder, log.book, entry, 0) is :already }
 }
 
 // Syncing a journal takes two calls: one for its bytes, and one for its name.
