@@ -4,9 +4,10 @@ import ./archive
 import ./damage { blaming }
 import ./day_file { Line, Link, Sealed }
 import ./entry { Entry }
-import ./receipts { Ledger, fingerprint }
+import ./receipts { Ledger }
 import ./request { Span }
 import ./ship_time { Instant }
+import ./supplements { Parts, fingerprint }
 import ./verify { Report, Supplement }
 
 data Arrival { at: Instant, turn: Int, text: Text }
@@ -59,11 +60,10 @@ pub fn LateLines.read(
   LateLines { arrivals, lost: ledger.absent(name, :lost, present).size }
 }
 
-// A supplement's line is "RECEIVED entry STAMP ID TEXT".
+// Returns a supplement's line as an extract shows it.
 fn reworded(line: Str) -> Text {
-  (received, some(entry)) = line.cut_text(" entry ") else panic("it was read as an entry")
-  (stamp, some(rest)) = entry.cut(' ') else panic("it was read as an entry")
-  "late {stamp} received {received} {rest}"
+  parts = Parts.of(line)
+  "late {parts.stamp} received {parts.received} {parts.id_and_text}"
 }
 
 // In the order that they came.

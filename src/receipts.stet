@@ -1,7 +1,6 @@
 // The journal that says which entries each supplement has to have. It has a receipt for each entry,
 // since a count couldn't tell a lost entry that's sent again from a new one.
 import io
-import sha256
 import ./journal { Contents, Journal, Unreadable }
 import ./ship_time { Instant, utc }
 import ./damage
@@ -9,13 +8,8 @@ import ./damage
 pub const name = "receipts.log"
 const heading = "receipts for late entries"
 
+// `supplements.fingerprint` gives an entry's.
 pub type Fingerprint = Int where 0 <= it < 1 << 60
-
-// Identifies the entry on a supplement's line, whenever that was written.
-pub fn fingerprint(line: Str) -> Fingerprint {
-  (_, entry) = line.cut(' ')
-  Int((sha256.sha256(entry else "").be64(0) else panic("a digest has 32 bytes")) >> 4)
-}
 
 // An entry is `filed` once it's durable in its supplement, until a person accepts that it's `lost`.
 pub type Standing = filed | lost

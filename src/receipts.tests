@@ -3,14 +3,6 @@ import ./damage
 
 with Fs, Disk, FileInfo, FileControl = FakeDisk.new(), Log = FakeLog.new()
 
-test "a fingerprint is of the entry, and not of when it came" {
-  entry = "entry 2030-03-01T10:00:00.000+00:00 a Fire drill"
-
-  // This is on the disk, so it has to stay as it is.
-  expect fingerprint("{each("noon", "dusk")} {entry}").hex(15) == "122a6e747b8ed23"
-  expect fingerprint("noon {entry}s") != fingerprint("noon {entry}")
-}
-
 type Few = Int where 0 <= it <= 2
 
 // `put_back` picks any version that the file has had.

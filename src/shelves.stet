@@ -9,9 +9,9 @@ import ./damage { blaming }
 import ./day_file { Heading, Link, Sealed }
 import ./entry { Entry }
 import ./journal { Journal }
-import ./receipts { Fingerprint, Receipts, fingerprint }
-import ./ship_time { Instant, stamp, utc }
-import ./supplements { entries_in, fingerprints_in, heading_for }
+import ./receipts { Fingerprint, Receipts }
+import ./ship_time { Instant }
+import ./supplements { entries_in, fingerprint, fingerprints_in, heading_for }
 
 // What's known of a sealed day. `entries` has those in its file and those in its supplement.
 type Shelf {
@@ -102,8 +102,7 @@ fn Shelf.add(edit self, entry: Entry, now: Instant) -> Bool {
 }
 
 fn Shelf.line_for(self, entry: Entry, now: Instant) -> Text {
-  zone = zone_under(@heading.zone, @orders, entry.at)
-  "{utc(now)} entry {entry.line(stamp(entry.at, zone))}"
+  supplements.line_for(entry, zone_under(@heading.zone, @orders, entry.at), now)
 }
 
 // A backlog keeps coming back to the same days. So this many stay in memory whatever their size,

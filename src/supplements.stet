@@ -1,13 +1,42 @@
 // The file of a sealed day's late entries. It's a journal beside the day, and quotes its digest.
 import io
+import sha256
 import ./archive
 import ./damage { Damaged }
 import ./day_file { Link }
 import ./entry { Entry }
 import ./journal { Contents }
-import ./receipts { Fingerprint, fingerprint }
+import ./receipts { Fingerprint }
+import ./ship_time { Instant, Zone, stamp, utc }
 
 pub fn heading_for(day: Link) -> Text { "supplement to {day.line()}" }
+
+// A line is "RECEIVED entry STAMP ID TEXT", and its stamp is in the zone that the clocks kept then.
+pub fn line_for(entry: Entry, zone: Zone, received: Instant) -> Text {
+  "{utc(received)} entry {entry.line(stamp(entry.at, zone))}"
+}
+
+// Any part that a line lacks is empty.
+pub data Parts {
+  received: Str,
+  identity: Str,  // all but the first word, so it's the same whenever the entry is sent
+  entry: Str,     // STAMP ID TEXT
+  stamp: Str,
+  id_and_text: Str,
+}
+
+pub fn Parts.of(line: Str) -> Parts {
+  (received, after_mark) = line.cut_text(" entry ")
+  entry = after_mark else ""
+  (time, rest) = entry.cut(' ')
+  identity = line.cut(' ').1 else ""
+  Parts { received, identity, entry, stamp: time, id_and_text: rest else "" }
+}
+
+// Identifies the entry on a line, for its receipt.
+pub fn fingerprint(line: Str) -> Fingerprint {
+  Int((sha256.sha256(Parts.of(line).identity).be64(0) else panic("a digest has 32 bytes")) >> 4)
+}
 
 // Reads a day's supplement, however short it's been cut.
 pub fn load(folder: io.Folder, name: Str, day: Link) -> Contents {
@@ -21,8 +50,7 @@ pub fn entries_in(name: Str, contents: Contents, day: Link) -> List<Entry> {
   }
 
   contents.lines.map(line => {
-    (_, rest) = line.cut_text(" entry ")
-    Entry.parse(rest else "") catch _ {
+    Entry.parse(Parts.of(line).entry) catch _ {
       fail damage.Damaged { name, problem: "this line doesn't belong: {line}" }
     }
   })
