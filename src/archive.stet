@@ -1,13 +1,9 @@
 // The folder of sealed days.
 import io
 import time
-import ./book { Book }
-import ./calendar { Calendar }
-import ./chain { Chain, Memory }
-import ./damage { blaming }
+import ./damage { Damaged }
 import ./day_file { Heading, Link, Number, Sealed }
 import ./journal
-import ./ship_time { Instant, date_at }
 import ./damage
 
 pub const folder_name = "days"
@@ -35,78 +31,8 @@ pub fn listed(name: Str) -> Listed? {
   Listed { number, date, name }
 }
 
-// A day begins and ends within 14 hours of its date in UTC, since no zone is further off.
-fn could_have(date: Int, at: Instant) -> Bool { (date - date_at(at, 0)).abs() <= 1 }
-
-// Whatever was ordered, a search doesn't pass over the day that has an instant because of its date.
-pub proof fn no_day_is_passed_over(calendar: Calendar, at: Instant) {
-  claim if calendar.start <= at < calendar.end() { could_have(calendar.date(), at) }
-}
-
-// The folder as one batch of changes finds it. It's listed once, and a day that's damaged is read
-// once, however many entries are for it.
-pub type Search { days: List<Listed>, pub chain: Chain, damage: Map<Text, damage.Damaged> = Map() }
-
-pub fn Search.new(folder: io.Folder, book: Book, take memory: Memory) -> Search {
-  days = list(folder).filter(file => not file.is_supplement())
-  Search { chain: Chain.new(days, book, memory), days }
-}
-
-// Notes why the day with this name can't take late entries.
-pub fn Search.rule_out(edit self, name: Str, damage: damage.Damaged) { @damage[name] = damage }
-
-// Returns this voyage's day that has this instant. Trouble with a file is reported only if no other
-// has it.
-pub fn Search.find(edit self, folder: io.Folder, book: Book, at: Instant) -> Sealed? {
-  claim if succeeds and result is some(day) { day.heading.covers(at) }
-
-  var trouble: damage.Damaged? = none
-  for file in @days {
-    if not could_have(file.date.day_number(), at) { continue }
-    found = blaming(path_of(file.name), () => {
-      load_if_it_has(folder, file.name, at, @damage.get(file.name))
-    }) catch damage {
-      @damage[file.name] = damage
-      trouble = damage
-      continue
-    }
-
-    day = take found else continue
-    if @chain.link(folder, day.heading.number) == day.link { return day }
-    stray = damage.Damaged {
-      name: path_of(file.name),
-      problem: "the later days don't lead back to it",
-    }
-
-    @damage[file.name] = stray
-    trouble = stray
-  }
-
-  // Another voyage's day may be shorter, and leave this instant with no file. What's remembered
-  // can't show that a file has been replaced since.
-  if not @chain.is_fresh { @chain = Chain.new(@days, book) }
-  @chain.check(folder, at)
-  if trouble is some(damage) { fail damage }
-  none
-}
-
-// A day's file may be large, so this looks at its heading first.
-fn load_if_it_has(
-  folder: io.Folder,
-  name: Str,
-  at: Instant,
-  known: read damage.Damaged?,
-) -> Sealed? {
-  if not (try heading_of(folder, name)).covers(at) { return none }
-  if known is some(damage) { fail damage }
-
-  // Someone may have replaced the file between the two reads.
-  day = load(folder, name)
-  if day.heading.covers(at) { day } else { none }
-}
-
 // Reads just the start of a day's file, so nothing vouches for the result.
-fn heading_of(folder: io.Folder, name: Str) -> Heading? {
+pub fn heading_of(folder: io.Folder, name: Str) -> Heading? {
   var start = List.filled(day_file.heading_bytes, u8(0))
   size = folder.open(path_of(name)).read_at(0, edit start)
   Heading.parse(start[..size].utf8_lossy())

@@ -22,89 +22,116 @@ pub Disowned is Shown {
 // What a day says of the one before it. `file` is none if that needs no checking.
 data Quote { link: Link, start: Instant, file: Text? }
 
-// The quotes that were found to be true, by the days that have them. With these, a backlog
-// for old days doesn't open all the later ones for each batch.
-pub type Memory { quotes: Map<Link, Quote> }
+// A file that's `certain` was reached with no gap, so no other file can tell against it. One that's
+// taken `on_trust` may yet be disowned, by a later day that's put back.
+pub type Ownership = certain | on_trust | stray
 
-pub fn Memory.new() -> Memory { Memory { quotes: Map() } }
+// What this voyage's file for a day is taken to be.
+data OwnDay { link: Link, ownership: Ownership }
 
-pub type Chain {
-  days: Map<Number, List<Listed>>,
-  earliest: Number,  // the day that it's been followed back to
-  quote: Quote?,     // what that day says, if it can be read
-  links: Map<Number, Link> = Map(),
-  vouched_from: Number,  // from this day on, none is taken on trust
+// How far back the quotes have been followed in one listing of the folder, and what they showed.
+data Walk {
+  earliest: Number,
+  quote: Quote?,  // what that day says, if it can be read
+  own: Map<Number, OwnDay> = Map(),
+  has_gap: Bool = false,
   disowned: Disowned? = none,
-  pub memory: Memory,
-  pub readonly is_fresh: Bool,  // whether it goes only by the files as they are now
+  is_resumed: Bool = false,  // whether it began with quotes that an earlier walk had found
 }
 
-pub fn Chain.new(files: [Listed], book: Book, take memory: Memory = Memory.new()) -> Chain {
-  Chain {
-    is_fresh: memory.quotes.is_empty(),
-    memory,
-    days: files.filter(file => not file.is_supplement()).group_by(file => file.number),
-    earliest: book.number,
-    quote: book.follows.map(link => Quote { link, start: book.calendar.start, file: none }),
-    vouched_from: book.number,
-  }
+fn Walk.new(book: Book) -> Walk {
+  quote = book.follows.map(link => Quote { link, start: book.calendar.start, file: none })
+  Walk { earliest: book.number, quote }
+}
+
+// `remembered` has the quotes that were found to be true, by the days that have them. With these, a
+// backlog for old days doesn't open all the later ones for each batch.
+pub type Chain { days: Map<Number, List<Listed>>, walk: Walk, remembered: Map<Link, Quote> = Map() }
+
+pub fn Chain.new(files: [Listed], book: Book) -> Chain {
+  Chain { days: by_number(files), walk: Walk.new(book) }
+}
+
+fn by_number(files: [Listed]) -> Map<Number, List<Listed>> {
+  files.filter(file => not file.is_supplement()).group_by(file => file.number)
+}
+
+// Goes back to the open day, with a new listing, and keeps what's remembered.
+pub fn Chain.start_again(edit self, files: [Listed], book: Book) {
+  @days = by_number(files)
+  @walk = Walk { ..Walk.new(book), is_resumed: not @remembered.is_empty() }
 }
 
 // Returns what this voyage's file for a sealed day is taken to be, or none if nothing says.
 pub fn Chain.link(edit self, folder: io.Folder, number: Number) -> Link? {
-  while @earliest > number and @disowned is none { @step_back(folder) }
-  @links.get(number)
+  @walk_back_to(folder, number)
+  @walk.own.get(number)?.link
 }
 
-// Whether a day that has a link was reached with no gap, so that no other file can tell against it.
-pub fn Chain.vouches_for(self, number: Number) -> Bool { number >= @vouched_from }
+// Whose day the file with this number and link is.
+pub fn Chain.ownership(edit self, folder: io.Folder, number: Number, link: Link) -> Ownership {
+  @walk_back_to(folder, number)
+  if @walk.own.get(number) is some(own) and own.link == link { own.ownership } else { :stray }
+}
 
 // Fails if this instant's day is disowned, or comes before one that is.
-pub fn Chain.check(edit self, folder: io.Folder, at: Instant) {
-  require @is_fresh
+pub fn Chain.check(edit self, folder: io.Folder, book: Book, at: Instant) {
+  // What's remembered from an earlier walk can't show that a file has been replaced since.
+  if @walk.is_resumed {
+    @remembered.clear()
+    @walk = Walk.new(book)
+  }
 
-  _ = @link(folder, 1)
-  if @disowned is some(day) and at < day.until { fail day }
+  @walk_back_to(folder, 1)
+  if @walk.disowned is some(day) and at < day.until { fail day }
+}
+
+fn Chain.walk_back_to(edit self, folder: io.Folder, number: Number) {
+  while @walk.earliest > number and @walk.disowned is none { @step_back(folder) }
 }
 
 fn Chain.step_back(edit self, folder: io.Folder) {
-  @earliest -= 1
-  var quote = @quote.take()
-  if quote is some(quoted) and @memory.quotes.get(quoted.link) is some(known) {
-    @quote = known
+  @walk.earliest -= 1
+  var quote = @walk.quote.take()
+  if quote is some(quoted) and @remembered.get(quoted.link) is some(known) {
+    @walk.quote = known
     return @confirm(quoted)
   }
 
   // Where the two disagree, either file may merely have been edited.
-  var found = @file_for(folder, @earliest, quote?.link)
+  var found = @file_for(folder, @walk.earliest, quote?.link)
   if quote is some(quoted) and found is some((name, outline)) and outline.link != quoted.link {
     if not archive.is_whole(folder, name) {
       found = none
     } else if quoted.file is some(next) and not archive.is_whole(folder, next) {
       quote = none
     } else {
-      @disowned = Disowned { name, until: quoted.start }
+      @walk.disowned = Disowned { name, until: quoted.start }
       return
     }
   }
 
-  (name, outline) = found else {
-    if quote is some(quoted) { @links[@earliest] = quoted.link }
-    return
-  }
-
-  if quote is some(quoted) { @confirm(quoted) } else { @links[@earliest] = outline.link }
-  @quote = outline.heading.follows.map(link => {
+  (name, outline) = found else return @walk.trust(quote?.link)
+  if quote is some(quoted) { @confirm(quoted) } else { @walk.trust(outline.link) }
+  @walk.quote = outline.heading.follows.map(link => {
     Quote { link, start: outline.heading.start, file: name }
   })
 }
 
 // The earliest day is the one that the next day quotes.
 fn Chain.confirm(edit self, quote: Quote) {
-  @links[@earliest] = quote.link
-  if @vouched_from == @earliest + 1 { @vouched_from = @earliest }
-  if quote.file is not none and @links.get(@earliest + 1) is some(next) {
-    @memory.quotes[next] = Quote { ..quote, file: none }
+  ownership: Ownership = if @walk.has_gap { :on_trust } else { :certain }
+  @walk.own[@walk.earliest] = OwnDay { link: quote.link, ownership }
+  if quote.file is not none and @walk.own.get(@walk.earliest + 1) is some(next) {
+    @remembered[next.link] = Quote { ..quote, file: none }
+  }
+}
+
+// The earliest day's file or its quote is missing, so this goes by whichever is left.
+fn Walk.trust(edit self, take link: Link?) {
+  @has_gap = true
+  if take link is some(left) {
+    @own[@earliest] = OwnDay { link: left, ownership: :on_trust }
   }
 }
 

@@ -62,7 +62,7 @@ pub type Logbook {
   pub readonly book: Book,
   file: Journal,
   order_trail: OrderTrail,
-  shelves: Shelves = Shelves.new(),
+  shelves: Shelves,
   receipts: Receipts,
   last_sign: Instant,        // the latest time at which the logger is known to have been alive
   absence: Cause?,           // why the log wasn't being kept, until that's been recorded
@@ -125,6 +125,7 @@ fn Logbook.load(folder: io.Folder, is_offline: Bool) -> Logbook {
   file = Journal.resume(folder, open_file.name, contents)
   var logbook = Logbook {
     folder,
+    shelves: Shelves.new(state.book),
     book: state.book,
     file,
     order_trail: state.order_trail,

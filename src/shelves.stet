@@ -4,12 +4,13 @@ import io
 import ./archive
 import ./book { Book }
 import ./calendar { Order, zone_under }
-import ./chain { Disowned, Memory }
+import ./chain { Disowned, Ownership }
 import ./damage { blaming }
 import ./day_file { Heading, Link, Sealed }
 import ./entry { Entry }
 import ./journal { Journal }
 import ./receipts { Fingerprint, Receipts }
+import ./search { Search }
 import ./ship_time { Instant }
 import ./supplements { entries_in, fingerprint, fingerprints_in, heading_for }
 
@@ -21,11 +22,11 @@ type Shelf {
   entries: Set<Entry>,
   supplement: Journal?,
   day_stat: io.Stat?,
+  ownership: Ownership,
   needs_receipt: List<Fingerprint> = [],  // what the supplement was found with, or has gained since
-  is_vouched_for: Bool = false,           // if not, a day that's put back may yet disown it
 }
 
-fn Shelf.load(folder: io.Folder, take day: Sealed) -> Shelf {
+fn Shelf.load(folder: io.Folder, take day: Sealed, ownership: Ownership) -> Shelf {
   claim if succeeds { result.heading == day.heading and result.link == day.link }
 
   // It knows just the entries that were read, and a supplement that's there is always read.
@@ -42,7 +43,16 @@ fn Shelf.load(folder: io.Folder, take day: Sealed) -> Shelf {
 
   Sealed { heading, link, orders, entries, .. } = take day
   day_stat = folder.stat(archive.path_of(link.name))
-  var shelf = Shelf { heading, link, orders, entries: Set.of(entries), supplement: none, day_stat }
+  var shelf = Shelf {
+    heading,
+    link,
+    orders,
+    entries: Set.of(entries),
+    supplement: none,
+    day_stat,
+    ownership,
+  }
+
   name = archive.path_of(shelf.heading.supplement_name())
   if folder.exists(name) {
     contents = supplements.load(folder, name, shelf.link)
@@ -112,12 +122,12 @@ const entries_kept = 1_000_000
 
 // A shelf is `in_use` until the next commit. `idle` ones are from earlier batches, oldest first,
 // and someone may have changed their files since.
-pub type Shelves { in_use: List<Shelf>, idle: List<Shelf>, search: archive.Search?, memory: Memory }
+pub type Shelves { in_use: List<Shelf>, idle: List<Shelf>, search: Search }
   // Two shelves for one day wouldn't know of each other's entries.
   claim every i in 0..@in_use.size, j in 0..i { @in_use[i].heading != @in_use[j].heading }
 
-pub fn Shelves.new() -> Shelves {
-  Shelves { in_use: [], idle: [], search: none, memory: Memory.new() }
+pub fn Shelves.new(book: Book) -> Shelves {
+  Shelves { in_use: [], idle: [], search: Search.new(book) }
 }
 
 // Returns the position of the shelf for this instant, or none if no day's file has it.
@@ -127,41 +137,28 @@ fn Shelves.find(edit self, folder: io.Folder, book: Book, at: Instant) -> Int? {
   }
 
   if @in_use.find_where(shelf => shelf.heading.covers(at)) is some(position) { return position }
-  var shelf = @take_idle(folder, book, at) else try @load(folder, book, at)
-  if @search is some(search) and search.chain.vouches_for(shelf.heading.number) {
-    shelf.is_vouched_for = true
-  }
-
+  shelf = @take_idle(folder, book, at) else try @load(folder, book, at)
   @in_use.push(shelf)
   @in_use.size - 1
 }
 
 // Returns the idle shelf for this instant, unless its files have changed or are now disowned.
 fn Shelves.take_idle(edit self, folder: io.Folder, book: Book, at: Instant) -> Shelf? {
-  shelf = @idle.remove(try @idle.find_where(each => each.heading.covers(at)))
+  var shelf = @idle.remove(try @idle.find_where(each => each.heading.covers(at)))
   if not shelf.is_current(folder) { return none }
-  if shelf.is_vouched_for { return shelf }
-
-  @begin_search(folder, book)
-  edit search = @search else panic("it has just been begun")
-  if search.chain.link(folder, shelf.heading.number) == shelf.link { shelf } else { none }
-}
-
-// The search lasts until the next commit, and has the chain's memory meanwhile.
-fn Shelves.begin_search(edit self, folder: io.Folder, book: Book) {
-  if @search is none {
-    @search = archive.Search.new(folder, book, replace(edit @memory, Memory.new()))
+  if shelf.ownership is :on_trust {
+    shelf.ownership = @search.ownership(folder, book, shelf.heading.number, shelf.link)
   }
+
+  if shelf.ownership is :stray { none } else { shelf }
 }
 
 fn Shelves.load(edit self, folder: io.Folder, book: Book, at: Instant) -> Shelf? {
-  @begin_search(folder, book)
-  edit search = @search else panic("it has just been begun")
-  day = try search.find(folder, book, at)
+  (day, ownership) = try @search.find(folder, book, at)
   name = day.heading.name()
   supplement = archive.path_of(day.heading.supplement_name())
-  blaming(supplement, () => Shelf.load(folder, day)) catch damage {
-    search.rule_out(name, damage)
+  blaming(supplement, () => Shelf.load(folder, day, ownership)) catch damage {
+    @search.rule_out(name, damage)
     fail damage
   }
 }
@@ -225,7 +222,7 @@ pub fn Shelves.commit(edit self, folder: io.Folder, edit receipts: Receipts, now
     receipts.record(shelf.heading.supplement_name(), :filed, entries, now)
   }
 
-  if @search.take() is some(search) { @memory = search.chain.memory }
+  @search.end_batch()
   @idle.append(replace(edit @in_use, []))
   @let_go(entries_kept)
 }

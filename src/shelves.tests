@@ -200,7 +200,7 @@ test "the days that were used longest ago are let go, and read again when they'r
   folder = io.Folder.open_or_create("log")
   log = after_days(folder, 7)
   entries = List.filled_by(7, day => Entry { at: (day + 1) * full_day, id: "a", text: "Fog" })
-  var shelves = Shelves.new()
+  var shelves = Shelves.new(log.book)
   for entry in entries { expect shelves.file(folder, log.book, entry, 0) is :filed(_) }
   var receipts = Receipts.open(folder)
   shelves.commit(folder, edit receipts, 0)
