@@ -4,7 +4,6 @@ import time
 import ./damage { Damaged }
 import ./day_file { Heading, Link, Number, Sealed }
 import ./journal
-import ./damage
 
 pub const folder_name = "days"
 
@@ -63,11 +62,11 @@ pub fn load(folder: io.Folder, name: Str) -> Sealed { load_with_text(folder, nam
 
 pub fn load_with_text(folder: io.Folder, name: Str) -> (Sealed, Text) {
   path = path_of(name)
-  changed = damage.Damaged { name: path, problem: "it has changed since it was sealed" }
+  changed = Damaged { name: path, problem: "it has changed since it was sealed" }
   text = folder.read(path).into_text() else fail changed
   day = Sealed.parse(text) else fail changed
   if day.link.name != name {
-    fail damage.Damaged { name: path, problem: "it was sealed as {day.link.name}" }
+    fail Damaged { name: path, problem: "it was sealed as {day.link.name}" }
   }
 
   (day, text)
@@ -89,7 +88,7 @@ pub fn store(folder: io.Folder, heading: Heading, text: Str) {
   name = path_of(heading.name())
   folder.save_new(name, text, mode: 0o444) catch io.Error { reason: :exists, .. } {
     if folder.read(name) != text.bytes {
-      fail damage.Damaged { name, problem: "it's in the way of the day that's being sealed" }
+      fail Damaged { name, problem: "it's in the way of the day that's being sealed" }
     }
 
     folder.sync(folder_name)

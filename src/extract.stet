@@ -4,6 +4,7 @@ import error
 import io
 import ./archive
 import ./book { Book }
+import ./damage { Damaged }
 import ./day_file { Number, Sealed }
 import ./excerpt { Excerpt, State }
 import ./journal
@@ -15,7 +16,6 @@ import ./snapshot { Snapshot, reach_from }
 import ./supplements
 import ./survey { Place }
 import ./verify { Report }
-import ./damage
 
 pub data NoSuchDay { request: Request }
 
@@ -81,7 +81,7 @@ fn Reader.read_receipts(edit self, is_needed: Bool) {
   contents =
     @report.attempt(receipts.name, () => receipts.load_contents(@folder, is_needed)) else return
   @report.check_receipts(contents)
-  @receipts = receipts.by_supplement(take contents.lines) catch damage.Damaged(damage) {
+  @receipts = receipts.by_supplement(take contents.lines) catch Damaged(damage) {
     return @report.fault(receipts.name, damage.problem)
   }
 }

@@ -3,7 +3,7 @@
 // the time when it was written, which the lines of one commit share.
 import crc
 import io
-import ./damage
+import ./damage { Damaged }
 
 // Where lines that fail their checksum are kept, for a person to look at.
 pub const unreadable_name = "unreadable.log"
@@ -44,8 +44,7 @@ pub fn load(folder: io.Folder, name: Str, expected: Str? = none) -> Contents {
   }
 
   (first, rest) = bytes.cut('\n')
-  heading = checked("", first)
-    else fail damage.Damaged { name, problem: "its first line is damaged" }
+  heading = checked("", first) else fail Damaged { name, problem: "its first line is damaged" }
 
   var lines = List<Text>(), failed = List<(Int, [u8])>()
   for raw in (rest else []).split('\n') {

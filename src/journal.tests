@@ -1,5 +1,5 @@
 import system { FakeDisk, FakeLog }
-import ./damage
+import ./damage { Damaged }
 
 with Fs, Disk, FileInfo, FileControl = FakeDisk.new(), Log = FakeLog.new()
 
@@ -73,5 +73,5 @@ test "a file that someone else has cut isn't added to" {
   folder.save("a", "")
   journal.add("two")
   expect journal.commit(folder) fails io.Error { reason: :changed, .. }
-  expect load(folder, "a") fails damage.Damaged { .. }
+  expect load(folder, "a") fails Damaged { .. }
 }

@@ -4,20 +4,20 @@ import ./archive
 import ./book { Book, Verdict }
 import ./chain { Chain }
 import ./change { Change }
+import ./damage { Damaged }
 import ./entry { Entry }
 import ./history { History }
 import ./journal { Journal }
 import ./meddling
 import ./open_file { Record, records_in }
+import ./order_trail { OrderTrail }
 import ./outage { Cause, Outage }
 import ./receipts { Receipts }
-import ./order_trail { OrderTrail }
 import ./shelves { Shelves }
 import ./ship_time { Instant, Zone }
 import ./supplements
 import ./tidy
 import ./upgrade
-import ./damage
 
 pub data AlreadyBegun {}
 
@@ -110,10 +110,7 @@ fn Logbook.load(folder: io.Folder, is_offline: Bool) -> Logbook {
   var chain = Chain.new(files, state.book)
   for file in files {
     if state.is_older_than(file.number) {
-      fail damage.Damaged {
-        name: open_file.name,
-        problem: "it's older than {archive.path_of(file.name)}",
-      }
+      fail Damaged { name: open_file.name, problem: "it's older than {archive.path_of(file.name)}" }
     }
 
     if file.is_supplement() {

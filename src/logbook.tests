@@ -1,8 +1,8 @@
 // Beginning and opening a logbook, and the entries that it takes.
 import system { FakeDisk, FakeLog }
+import ./damage { Damaged }
 import ./logbook_helpers { entry_at, new_voyage, prompt }
 import ./ship_time { full_day, hour }
-import ./damage
 
 with Fs, Disk, FileInfo, FileControl = FakeDisk.new(), Log = FakeLog.new()
 
@@ -16,7 +16,7 @@ test "a voyage isn't begun over another, nor resumed from an old copy of its ope
   folder.remove(open_file.name)
   expect begin(folder, 0, 0) fails AlreadyBegun {}
   folder.save(open_file.name, old_copy)
-  expect Logbook.open(folder) fails damage.Damaged { .. }
+  expect Logbook.open(folder) fails Damaged { .. }
 }
 
 test "late entries for many days are each filed once" {

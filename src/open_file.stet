@@ -5,15 +5,15 @@ import time
 import ./book { Book }
 import ./calendar { Calendar }
 import ./change { Change }
+import ./damage { Damaged }
 import ./day_file { Link, Number }
 import ./history { History, entries_in, last_order, outages_in }
 import ./journal { Contents, Journal }
-import ./outage { Cause, Outage }
 import ./order_trail { OrderTrail }
+import ./outage { Cause, Outage }
 import ./ship_time {
   Date, Instant, date_text, parse_instant, parse_stamp, parse_zone, stamp, utc, zone_text,
 }
-import ./damage
 
 pub const name = "open.log"
 
@@ -234,8 +234,7 @@ pub fn replay(contents: Contents) -> Replayed {
     succeeds
   }
 
-  book = parse_heading(contents.heading)
-    else fail damage.Damaged { name, problem: "it isn't an open day" }
+  book = parse_heading(contents.heading) else fail Damaged { name, problem: "it isn't an open day" }
   spec opening = book
   start = book.calendar.start
   var state = Replayed { opening: proof_only(book), last_written: start, last_sign: start, book }
@@ -247,7 +246,7 @@ pub fn replay(contents: Contents) -> Replayed {
 
     prove if parse_record(line) is some((_, record)) { records_in(contents.lines).has(record) }
     if not (parse_record(line) is some((written, record)) and state.follow(record, written)) {
-      fail damage.Damaged { name, problem: "this line doesn't belong: {line}" }
+      fail Damaged { name, problem: "this line doesn't belong: {line}" }
     }
   }
 

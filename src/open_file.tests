@@ -1,6 +1,6 @@
 import system { FakeDisk }
+import ./damage { Damaged }
 import ./ship_time { Zone, full_day }
-import ./damage
 
 with Fs, Disk, FileInfo, FileControl = FakeDisk.new()
 
@@ -53,12 +53,10 @@ test "an offline change is replayed like any other, but says nothing of the logg
 test "a day is closed only once it's over, and nothing comes after that" {
   book = Book.first(0, 0)
   expect saved_and_replayed(book, [:closing], full_day).is_half_closed
-  expect saved_and_replayed(book, [:closing], full_day - 1) fails damage.Damaged { .. }
-  expect saved_and_replayed(
-    book,
-    [:closing, :change(:withdrawal(9))],
-    full_day,
-  ) fails damage.Damaged { .. }
+  expect saved_and_replayed(book, [:closing], full_day - 1) fails Damaged { .. }
+  expect saved_and_replayed(book, [:closing, :change(:withdrawal(9))], full_day) fails Damaged {
+    ..,
+  }
 }
 
 test "a heading or a line that the logger can't have written is refused" {
@@ -67,11 +65,10 @@ test "a heading or a line that the logger can't have written is refused" {
   expect replay(Contents { heading: sound }).book.number == 2
 
   bad_heading = each(day, sound + " more", sound.replace("00 1970-01-01", "00 1970-01-02"))
-  expect replay(Contents { heading: bad_heading }) fails damage.Damaged { .. }
+  expect replay(Contents { heading: bad_heading }) fails Damaged { .. }
 
   what = each("dancing", "down 1970-01-02T00:00:00Z", "entry 1970-01-01T23:59:59Z a Fog")
-  expect replay(Contents {
-    heading: sound,
-    lines: ["1970-01-02T00:00:00Z {what}"],
-  }) fails damage.Damaged { .. }
+  expect replay(Contents { heading: sound, lines: ["1970-01-02T00:00:00Z {what}"] }) fails Damaged {
+    ..,
+  }
 }

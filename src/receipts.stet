@@ -1,9 +1,9 @@
 // The journal that says which entries each supplement has to have. It has a receipt for each entry,
 // since a count couldn't tell a lost entry that's sent again from a new one.
 import io
+import ./damage { Damaged }
 import ./journal { Contents, Journal, Unreadable }
 import ./ship_time { Instant, utc }
-import ./damage
 
 pub const name = "receipts.log"
 const heading = "receipts for late entries"
@@ -86,10 +86,7 @@ pub fn begin(folder: io.Folder) {
     var file = Journal.new(name, heading)
     file.commit(folder)
   } else if not journal.is_blank(folder, name, heading) {
-    fail damage.Damaged {
-      name,
-      problem: "it's in the way of the voyage's own, so move or rename it",
-    }
+    fail Damaged { name, problem: "it's in the way of the voyage's own, so move or rename it" }
   }
 }
 
@@ -101,11 +98,11 @@ pub fn load(folder: io.Folder, is_needed: Bool = true) -> Found {
 // The file is needed, unless the folder is from before there were receipts or they're in memory.
 pub fn load_contents(folder: io.Folder, is_needed: Bool) -> Contents {
   contents = journal.load(folder, name) catch io.Error { reason: :missing, .. } {
-    if is_needed { fail damage.Damaged { name, problem: "it's missing" } }
+    if is_needed { fail Damaged { name, problem: "it's missing" } }
     Contents { heading }
   }
 
-  if contents.heading != heading { fail damage.Damaged { name, problem: "it's another file" } }
+  if contents.heading != heading { fail Damaged { name, problem: "it's another file" } }
   contents
 }
 
@@ -130,8 +127,8 @@ pub fn by_supplement(take lines: List<Text>) -> Map<Text, List<Text>> {
   sorted
 }
 
-fn out_of_place(line: Str) -> damage.Damaged {
-  damage.Damaged { name, problem: "this line doesn't belong: {line}" }
+fn out_of_place(line: Str) -> Damaged {
+  Damaged { name, problem: "this line doesn't belong: {line}" }
 }
 
 // After any failure this may be ahead of the disk, so drop it and open the file again.
@@ -146,7 +143,7 @@ pub fn Receipts.open(folder: io.Folder, is_needed: Bool = true) -> Receipts {
 // Returns what can be read of the file, to be written anew at the next commit. One that's ruined or
 // gone mustn't stop today's log, so word of it is set aside, and `verify` reports it there.
 fn Receipts.take_up(folder: io.Folder, is_needed: Bool) -> Receipts {
-  found = load(folder, is_needed) catch damage.Damaged(damage) {
+  found = load(folder, is_needed) catch Damaged(damage) {
     remains = folder.read(name) catch io.Error { reason: :missing, .. } { [] }
     text = concat([if is_needed { damage.problem } else { "" }, "\n", remains])
     lines = text.split('\n').filter(raw => not raw.is_empty())

@@ -1,5 +1,5 @@
 import system { FakeDisk, FakeLog }
-import ./damage
+import ./damage { Damaged }
 
 with Fs, Disk, FileInfo, FileControl = FakeDisk.new(), Log = FakeLog.new()
 
@@ -57,7 +57,7 @@ test "a copy that's put back in a run keeps the receipts that the logger didn't 
 test "a ruined file is set aside" {
   folder = io.Folder.open_or_create("log")
   folder.save(name, "ruined\n")
-  expect load(folder) fails damage.Damaged { .. }
+  expect load(folder) fails Damaged { .. }
   _ = Receipts.open(folder)
   expect folder.read_text(journal.unreadable_name)
     == "DAMAGED receipts.log: its first line is damaged\nDAMAGED receipts.log: ruined\n"

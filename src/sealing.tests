@@ -3,10 +3,10 @@ import io
 import system { FakeDisk, FakeLog }
 import ./calendar { Order }
 import ./change { Change }
+import ./damage { Damaged }
 import ./logbook { Logbook, Policy }
 import ./logbook_helpers { day_names, entry_at, new_voyage, prompt }
 import ./ship_time { full_day, hour }
-import ./damage
 
 with Fs, Disk, FileInfo, FileControl = FakeDisk.new(), Log = FakeLog.new()
 
@@ -49,7 +49,7 @@ test "a file that has the day's name is never replaced" {
   folder = new_voyage()
   var logbook = Logbook.open(folder)
   folder.save("days/0001_1970-01-01.log", "someone else's")
-  expect logbook.catch_up(full_day, prompt) fails damage.Damaged { .. }
-  expect Logbook.open(folder) fails damage.Damaged { .. }
+  expect logbook.catch_up(full_day, prompt) fails Damaged { .. }
+  expect Logbook.open(folder) fails Damaged { .. }
   expect folder.read_text("days/0001_1970-01-01.log") == "someone else's"
 }

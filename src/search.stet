@@ -58,7 +58,7 @@ pub fn Search.ownership(
 }
 
 // Notes why the day with this name can't take late entries.
-pub fn Search.rule_out(edit self, name: Str, damage: damage.Damaged) { @damage[name] = damage }
+pub fn Search.rule_out(edit self, name: Str, damage: Damaged) { @damage[name] = damage }
 
 // Returns this voyage's day that has this instant. Trouble with a file is reported only if no other
 // has it.
@@ -66,7 +66,7 @@ pub fn Search.find(edit self, folder: io.Folder, book: Book, at: Instant) -> (Se
   claim if succeeds and result is some((day, _)) { day.heading.covers(at) }
 
   @list_once(folder, book)
-  var trouble: damage.Damaged? = none
+  var trouble: Damaged? = none
   for file in @days {
     if not could_have(file.date.day_number(), at) { continue }
     found = blaming(path_of(file.name), () => {
@@ -80,10 +80,7 @@ pub fn Search.find(edit self, folder: io.Folder, book: Book, at: Instant) -> (Se
     day = take found else continue
     ownership = @chain.ownership(folder, day.heading.number, day.link)
     if ownership is not :stray { return (day, ownership) }
-    stray = damage.Damaged {
-      name: path_of(file.name),
-      problem: "the later days don't lead back to it",
-    }
+    stray = Damaged { name: path_of(file.name), problem: "the later days don't lead back to it" }
 
     @damage[file.name] = stray
     trouble = stray
@@ -96,12 +93,7 @@ pub fn Search.find(edit self, folder: io.Folder, book: Book, at: Instant) -> (Se
 }
 
 // A day's file may be large, so this looks at its heading first.
-fn load_if_it_has(
-  folder: io.Folder,
-  name: Str,
-  at: Instant,
-  known: read damage.Damaged?,
-) -> Sealed? {
+fn load_if_it_has(folder: io.Folder, name: Str, at: Instant, known: read Damaged?) -> Sealed? {
   if not (try archive.heading_of(folder, name)).covers(at) { return none }
   if known is some(damage) { fail damage }
 

@@ -46,12 +46,12 @@ pub fn load(folder: io.Folder, name: Str, day: Link) -> Contents {
 // Returns the entries in a supplement, which has to be the one for this day.
 pub fn entries_in(name: Str, contents: Contents, day: Link) -> List<Entry> {
   if contents.heading != heading_for(day) {
-    fail damage.Damaged { name, problem: "it isn't linked to {day.name}" }
+    fail Damaged { name, problem: "it isn't linked to {day.name}" }
   }
 
   contents.lines.map(line => {
     Entry.parse(Parts.of(line).entry) catch _ {
-      fail damage.Damaged { name, problem: "this line doesn't belong: {line}" }
+      fail Damaged { name, problem: "this line doesn't belong: {line}" }
     }
   })
 }
@@ -59,7 +59,7 @@ pub fn entries_in(name: Str, contents: Contents, day: Link) -> List<Entry> {
 // Returns the entries that can be read in a supplement, without a look at its day.
 pub fn present_in(folder: io.Folder, supplement: Str) -> Set<Fingerprint> {
   contents = journal.load(folder, archive.path_of(supplement)) catch e {
-    if e is damage.Damaged(_) | io.Error(io.Error { reason: :missing, .. }) { return Set() }
+    if e is Damaged(_) | io.Error(io.Error { reason: :missing, .. }) { return Set() }
     fail e
   }
 

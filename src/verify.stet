@@ -2,7 +2,7 @@
 // the logger may be running.
 import io
 import ./archive { Listed }
-import ./damage { blaming }
+import ./damage { Damaged, blaming }
 import ./day_file { Link, Number, Sealed }
 import ./entry { Entry }
 import ./journal { Contents, Unreadable }
@@ -10,7 +10,6 @@ import ./open_file
 import ./receipts { Fingerprint, Ledger }
 import ./ship_time { Instant, length_text }
 import ./supplements
-import ./damage
 
 // `rows` has a line for each day.
 pub data Report { rows: List<Text> = [], problems: List<Text> = [] }
@@ -67,7 +66,7 @@ pub fn Report.fault_set_aside(edit self, name: Str) {
 pub fn Report.attempt<T: Owned>(
   edit self,
   name: Str,
-  load: fn() -> T fails damage.Damaged | io.Error,
+  load: fn() -> T fails Damaged | io.Error,
 ) -> T? {
   some(blaming(name, load)) catch damage {
     @fault(name, damage.problem)
@@ -86,7 +85,7 @@ fn Report.check_day(
   file = files.first_where(each => not each.is_supplement())
     else return @fault(files[0].name, "its day's file is missing")
 
-  day = archive.load(folder, file.name) catch damage.Damaged(damage) {
+  day = archive.load(folder, file.name) catch Damaged(damage) {
     return @fault(file.name, damage.problem)
   }
 
@@ -170,14 +169,14 @@ pub fn Report.read_supplement(
 
     entries = supplements.entries_in(name, contents, day)
     Supplement { lines: take contents.lines, entries }
-  } catch damage.Damaged(damage) {
+  } catch Damaged(damage) {
     @fault(name, damage.problem)
     Supplement {}
   }
 }
 
 fn Report.read_receipts(edit self, folder: io.Folder, is_needed: Bool) -> Ledger {
-  found = receipts.load(folder, is_needed) catch damage.Damaged(damage) {
+  found = receipts.load(folder, is_needed) catch Damaged(damage) {
     @fault(damage.name, damage.problem)
     return Ledger.new()
   }

@@ -1,11 +1,11 @@
 import system { FakeDisk, FakeLog }
 import ./change { Change }
+import ./damage { Damaged }
 import ./day_file { Day, Heading }
 import ./journal { Journal }
 import ./logbook { Logbook, Policy }
 import ./logbook_helpers { extract_of, ids_in, new_voyage, prompt, replace_in, text_of }
 import ./ship_time { full_day, hour }
-import ./damage
 
 with Fs, Disk, FileInfo, FileControl = FakeDisk.new(), Log = FakeLog.new()
 
@@ -28,7 +28,7 @@ fn sound_voyage() -> io.Folder {
   folder
 }
 
-fn problems_after(tamper: fn(io.Folder) fails io.Error | damage.Damaged) -> List<Text> {
+fn problems_after(tamper: fn(io.Folder) fails io.Error | Damaged) -> List<Text> {
   folder = sound_voyage()
   tamper(folder)
   check(folder).problems
@@ -118,8 +118,8 @@ test "a change to any byte of a journal is found, before a restart and after it"
     bytes[index] ^= 1
     folder.save(name, bytes)
     for _ in 0..2 {
-      expect (check(folder).problems.size catch damage.Damaged(_) { 1 }) > 0
-      _ = Logbook.open(folder) catch damage.Damaged(_) {}
+      expect (check(folder).problems.size catch Damaged(_) { 1 }) > 0
+      _ = Logbook.open(folder) catch Damaged(_) {}
     }
 
     folder.remove(journal.unreadable_name)
