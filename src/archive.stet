@@ -37,8 +37,9 @@ pub fn heading_of(folder: io.Folder, name: Str) -> Heading? {
   Heading.parse(start[..size].utf8_lossy())
 }
 
-// What a day's file says of itself at its two ends.
-pub data Outline { heading: Heading, link: Link }
+// What a day's file says of itself at its two ends. `file` is the name that it has now, and `link`
+// has the one that it was sealed under.
+pub data Outline { file: Text, heading: Heading, link: Link }
 
 // Whatever is wrong with a file is reported if its day is read.
 pub fn outline_of(folder: io.Folder, file: Listed) -> Outline? {
@@ -50,7 +51,7 @@ fn read_outline(folder: io.Folder, name: Str) -> Outline? {
   heading = try heading_of(folder, name)
   file = folder.open(path_of(name))
   digest = try file.read_exact(try Size.of(file.size() - 65), 64)
-  Outline { link: Link { name: heading.name(), digest: digest.utf8_lossy() }, heading }
+  Outline { file: name, link: Link { name: heading.name(), digest: digest.utf8_lossy() }, heading }
 }
 
 // Whether a file bears out its outline, whatever it's been renamed to.

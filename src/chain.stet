@@ -1,26 +1,11 @@
-// Which of the files in days/ are this voyage's own. open.log quotes the last sealed day, and each
-// day quotes the one before, so this follows the quotes back as far as it's asked to. It reads just
-// the files' two ends, unless they disagree. A day that's missing or damaged shows nothing, so the
-// one before it is taken on trust.
+// Follows the quotes back from open.log for the logger, as far as it's asked to. A day that's
+// missing or damaged shows nothing, so the one before it is taken on trust.
 import io
 import ./archive { Listed, Outline }
 import ./book { Book }
 import ./day_file { Link, Number }
+import ./quotes { Disowned, Quote }
 import ./ship_time { Instant }
-
-// A whole file that isn't the one that the next day quotes. The days before it may have come with
-// it, so no file is believed for the time before `until`.
-pub data Disowned { name: Text, until: Instant }
-
-pub Disowned is Shown {
-  fn text(self) -> Text {
-    "{archive.path_of(@name)}: it isn't the file that the next day quotes, "
-      + "so it and the days before it may be another voyage's"
-  }
-}
-
-// What a day says of the one before it. `file` is none if that needs no checking.
-data Quote { link: Link, start: Instant, file: Text? }
 
 // A file that's `certain` was reached with no gap, so no other file can tell against it. One that's
 // taken `on_trust` may yet be disowned, by a later day that's put back.
@@ -40,8 +25,7 @@ data Walk {
 }
 
 fn Walk.new(book: Book) -> Walk {
-  quote = book.follows.map(link => Quote { link, start: book.calendar.start, file: none })
-  Walk { earliest: book.number, quote }
+  Walk { earliest: book.number, quote: Quote.by_open_day(book) }
 }
 
 // `remembered` has the quotes that were found to be true, by the days that have them. With these, a
@@ -92,52 +76,46 @@ fn Chain.walk_back_to(edit self, folder: io.Folder, number: Number) {
 
 fn Chain.step_back(edit self, folder: io.Folder) {
   @walk.earliest -= 1
-  var quote = @walk.quote.take()
-  if quote is some(quoted) and @remembered.get(quoted.link) is some(known) {
-    @walk.quote = known
-    return @confirm(quoted)
-  }
+  next = @walk.quote.take()
+  (some(quote), some(quoted)) =
+    (next, next?.link) else return @walk.trust_file(@choose_file(folder, none))
 
-  // Where the two disagree, either file may merely have been edited.
-  var found = @file_for(folder, @walk.earliest, quote?.link)
-  if quote is some(quoted) and found is some((name, outline)) and outline.link != quoted.link {
-    if not archive.is_whole(folder, name) {
-      found = none
-    } else if quoted.file is some(next) and not archive.is_whole(folder, next) {
-      quote = none
-    } else {
-      @walk.disowned = Disowned { name, until: quoted.start }
-      return
-    }
-  }
+  if @remembered.get(quoted) is some(its_quote) { return @confirm(quote, quoted, its_quote) }
+  day = @choose_file(folder, quoted) else return @walk.trust_quote(quoted)
+  if day.link == quoted { return @confirm(quote, quoted, Quote.by_sealed_day(day)) }
 
-  (name, outline) = found else return @walk.trust(quote?.link)
-  if quote is some(quoted) { @confirm(quoted) } else { @walk.trust(outline.link) }
-  @walk.quote = outline.heading.follows.map(link => {
-    Quote { link, start: outline.heading.start, file: name }
-  })
+  match quote.settle(folder, day) {
+    :day_was_edited => @walk.trust_quote(quoted)
+    :quote_was_edited => @walk.trust_file(day)
+    :disowned(disowned) => @walk.disowned = disowned
+  }
 }
 
-// The earliest day is the one that the next day quotes.
-fn Chain.confirm(edit self, quote: Quote) {
+fn Chain.choose_file(self, folder: io.Folder, quoted: Link?) -> Outline? {
+  files = try @days.get(@walk.earliest)
+  quotes.choose(files.filter_map(file => archive.outline_of(folder, file)), quoted)
+}
+
+// The earliest day has the link that the next day's quote gives, so the walk goes on by its own.
+fn Chain.confirm(edit self, quote: Quote, link: Link, take its_quote: Quote) {
   ownership: Ownership = if @walk.has_gap { :on_trust } else { :certain }
-  @walk.own[@walk.earliest] = OwnDay { link: quote.link, ownership }
+  @walk.own[@walk.earliest] = OwnDay { link, ownership }
+  @walk.quote = its_quote
   if quote.file is not none and @walk.own.get(@walk.earliest + 1) is some(next) {
     @remembered[next.link] = Quote { ..quote, file: none }
   }
 }
 
-// The earliest day's file or its quote is missing, so this goes by whichever is left.
-fn Walk.trust(edit self, take link: Link?) {
+// No quote can be had for the earliest day, so its file is believed, if it has one.
+fn Walk.trust_file(edit self, file: Outline?) {
   @has_gap = true
-  if take link is some(left) {
-    @own[@earliest] = OwnDay { link: left, ownership: :on_trust }
-  }
+  day = file else return
+  @own[@earliest] = OwnDay { link: day.link, ownership: :on_trust }
+  @quote = Quote.by_sealed_day(day)
 }
 
-// A stray file may have the same number as the day's own.
-fn Chain.file_for(self, folder: io.Folder, number: Number, quoted: Link?) -> (Text, Outline)? {
-  files = try @days.get(number)
-  found = files.filter_map(file => (copy file.name, try archive.outline_of(folder, file)))
-  found.first_where(((_, outline)) => outline.link == quoted) else found.first()
+// The earliest day's file is missing or edited. Its supplement can still be told by the quote.
+fn Walk.trust_quote(edit self, link: Link) {
+  @has_gap = true
+  @own[@earliest] = OwnDay { link, ownership: :on_trust }
 }

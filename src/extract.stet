@@ -119,7 +119,7 @@ fn Reader.check_set_aside(edit self) {
 
 // Returns what to print for a day that might meet the request.
 fn Reader.read_sealed_day(edit self, place: Place) -> Text {
-  @report.problems.extend(place.broken_links)
+  @report.add_all(place.broken_links)
   loaded = @load(place)
   if loaded is some((day, _)) and not @request.meets(day.heading) { return "" }
 

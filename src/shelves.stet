@@ -4,11 +4,12 @@ import io
 import ./archive
 import ./book { Book }
 import ./calendar { Order, zone_under }
-import ./chain { Disowned, Ownership }
+import ./chain { Ownership }
 import ./damage { blaming }
 import ./day_file { Heading, Link, Sealed }
 import ./entry { Entry }
 import ./journal { Journal }
+import ./quotes { Disowned }
 import ./receipts { Fingerprint, Receipts }
 import ./search { Search }
 import ./ship_time { Instant }

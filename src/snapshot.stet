@@ -6,9 +6,10 @@ import ./archive { Listed }
 import ./book { Book }
 import ./journal { Unreadable }
 import ./open_file
+import ./quotes { Quote }
 import ./request { Reach, Span, all_time }
 import ./ship_time { Instant }
-import ./survey { Opening, Place }
+import ./survey { Place }
 import ./upgrade
 import ./verify { Report }
 
@@ -61,11 +62,9 @@ pub fn Snapshot.of(folder: io.Folder, now: Instant) -> Snapshot {
     return Snapshot { ..without_book(folder, files, report), has_receipts, in_doubt }
   }
 
-  opening = Opening { name: open_file.name, start: book.calendar.start, follows: book.follows }
-  sealed = survey.places(folder, files, book.number - 1, opening)
-  if sealed.last() is some(last) {
-    report.problems.extend(survey.broken_links(last, opening) else [])
-  }
+  quote = Quote.by_open_day(book)
+  sealed = survey.places(folder, files, book.number - 1, quote)
+  if sealed.last()?.outline is some(last) { report.add_all(quote.mismatches(last)) }
 
   Snapshot { sealed, book, has_receipts, problems: take report.problems, in_doubt }
 }

@@ -1,21 +1,19 @@
 // Checks a voyage's files from end to end, for a crew that takes it over. It changes nothing, and
 // the logger may be running.
 import io
-import ./archive { Listed }
+import ./archive { Listed, Outline }
 import ./damage { Damaged, blaming }
 import ./day_file { Link, Number, Sealed }
 import ./entry { Entry }
 import ./journal { Contents, Unreadable }
 import ./open_file
+import ./quotes { Quote }
 import ./receipts { Fingerprint, Ledger }
-import ./ship_time { Instant, length_text }
+import ./ship_time { length_text }
 import ./supplements
 
 // `rows` has a line for each day.
 pub data Report { rows: List<Text> = [], problems: List<Text> = [] }
-
-// What the next day has to take up from.
-pub data Tail { number: Number, end: Instant, link: Link }
 
 pub fn check(folder: io.Folder) -> Report {
   var report = Report {}
@@ -32,13 +30,13 @@ pub fn check(folder: io.Folder) -> Report {
 
   // An entry is in its supplement before it has a receipt, so the receipts are read first.
   ledger = report.read_receipts(folder, is_needed: not open_file.is_old_format(contents))
-  var tail: Tail? = none
+  var before: Outline? = none
   for day_files in files.chunks_by(file => file.number) {
-    report.check_day(folder, day_files, ledger, edit tail)
+    report.check_day(folder, day_files, ledger, edit before)
   }
 
   book = state.book
-  report.check_follows(open_file.name, book.number, book.calendar.start, book.follows, tail)
+  report.check_follows(book.number, Quote.by_open_day(book), before)
   report.check_readable(open_file.name, contents.unreadable)
   report.rows.push("{open_file.name}  day {book.number}  entries {book.entries.size}")
 
@@ -57,6 +55,10 @@ pub fn check(folder: io.Folder) -> Report {
 }
 
 pub fn Report.fault(edit self, name: Str, problem: Str) { @problems.push("{name}: {problem}") }
+
+pub fn Report.add_all(edit self, found: [Damaged]) {
+  for damage in found { @fault(damage.name, damage.problem) }
+}
 
 pub fn Report.fault_set_aside(edit self, name: Str) {
   @fault(journal.unreadable_name, "it has a line of {name} that may have been acknowledged")
@@ -80,7 +82,7 @@ fn Report.check_day(
   folder: io.Folder,
   files: [Listed],
   ledger: Ledger,
-  edit tail: Tail?,
+  edit before: Outline?,
 ) {
   file = files.first_where(each => not each.is_supplement())
     else return @fault(files[0].name, "its day's file is missing")
@@ -90,8 +92,9 @@ fn Report.check_day(
   }
 
   heading = day.heading
-  @check_follows(file.name, heading.number, heading.start, heading.follows, tail)
-  tail = Tail { number: heading.number, end: heading.end, link: day.link }
+  outline = Outline { file: file.name, heading, link: day.link }
+  @check_follows(heading.number, Quote.by_sealed_day(outline), before)
+  before = outline
 
   var late = List<Entry>()
   for other in files {
@@ -108,28 +111,13 @@ fn Report.check_day(
   @rows.push("{file.name}  {length}  entries {day.entries.size}  late {late.size}{mark}")
 }
 
-fn Report.check_follows(
-  edit self,
-  name: Str,
-  number: Number,
-  start: Instant,
-  follows: Link?,
-  tail: Tail?,
-) {
-  if number != (tail?.number else 0) + 1 {
-    @fault(name, "day {number - 1}, which comes before it, is missing or damaged")
-  } else if tail is some(before) {
-    @check_link(name, start, follows, before)
-  }
-}
-
-pub fn Report.check_link(edit self, name: Str, start: Instant, follows: Link?, before: Tail) {
-  if start != before.end {
-    @fault(name, "it doesn't begin where {before.link.name} ends")
-  }
-
-  if follows != before.link {
-    @fault(name, "it was written after another {before.link.name}")
+// `quote` is from the day with this number, and `before` is the last earlier one that could be
+// read.
+fn Report.check_follows(edit self, number: Number, quote: Quote, before: Outline?) {
+  if number != (before?.heading.number else 0) + 1 {
+    @fault(quote.by, "day {number - 1}, which comes before it, is missing or damaged")
+  } else if before is some(day) {
+    @add_all(quote.mismatches(day))
   }
 }
 

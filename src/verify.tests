@@ -5,7 +5,7 @@ import ./day_file { Day, Heading }
 import ./journal { Journal }
 import ./logbook { Logbook, Policy }
 import ./logbook_helpers { extract_of, ids_in, new_voyage, prompt, replace_in, text_of }
-import ./ship_time { full_day, hour }
+import ./ship_time { Instant, full_day, hour }
 
 with Fs, Disk, FileInfo, FileControl = FakeDisk.new(), Log = FakeLog.new()
 
