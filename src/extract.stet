@@ -3,6 +3,7 @@
 import error
 import io
 import ./archive
+import ./audit { Audit }
 import ./book { Book }
 import ./damage { Damaged }
 import ./day_file { Number, Sealed }
@@ -15,7 +16,6 @@ import ./ship_time { Instant }
 import ./snapshot { Snapshot, reach_from }
 import ./supplements
 import ./survey { Place }
-import ./verify { Report }
 
 pub data NoSuchDay { request: Request }
 
@@ -29,14 +29,14 @@ pub NoSuchDay is Shown {
   }
 }
 
-// `report` has only the problems that spoil this extract.
+// `audit` has only the problems that spoil this extract.
 type Reader {
   folder: read io.Folder,
   request: Request,
   receipts: Map<Text, List<Text>> = Map(),  // the lines for each supplement
   asked: Set<Number> = Set(),               // the sealed days that meet the request, or might
   asked_from: Number? = none,               // the open day, if it or a later one might
-  report: Report = Report {},
+  audit: Audit = Audit {},
   days: Int = 0,
   entries: Int = 0,
 }
@@ -57,7 +57,7 @@ pub fn print(
   }
 
   if request.might_meet(in_doubt) {
-    reader.report.problems.extend(with_open_file)
+    reader.audit.problems.extend(with_open_file)
     reader.asked_from = in_doubt.first
   }
 
@@ -68,7 +68,7 @@ pub fn print(
   reader.check_set_aside()
 
   // A broken link is a problem with two days, and is printed once.
-  problems = Set.of(reader.report.problems)
+  problems = Set.of(reader.audit.problems)
   if reader.days == 0 and problems.is_empty() { fail NoSuchDay { request } }
   for problem in problems { write("PROBLEM {problem}\n") }
   verdict = if problems.is_empty() { "sound" } else { "NOT sound" }
@@ -79,10 +79,10 @@ pub fn print(
 // A receipt that can't be read may have been for any day.
 fn Reader.read_receipts(edit self, is_needed: Bool) {
   contents =
-    @report.attempt(receipts.name, () => receipts.load_contents(@folder, is_needed)) else return
-  @report.check_receipts(contents)
+    @audit.attempt(receipts.name, () => receipts.load_contents(@folder, is_needed)) else return
+  @audit.check_receipts(contents)
   @receipts = receipts.by_supplement(take contents.lines) catch Damaged(damage) {
-    return @report.fault(receipts.name, damage.problem)
+    return @audit.fault(receipts.name, damage.problem)
   }
 }
 
@@ -101,25 +101,25 @@ fn Reader.depends_on(self, name: Str) -> Bool {
 // Checks the supplements that weren't read with a day, such as those whose days are gone.
 fn Reader.check_other_receipts(edit self) {
   for name in @receipts.keys().filter(each => @depends_on(each)) {
-    present = @report.attempt(name, () => supplements.present_in(@folder, name)) else continue
+    present = @audit.attempt(name, () => supplements.present_in(@folder, name)) else continue
     ledger = @take_ledger(name)
-    @report.check_complete(name, ledger, present)
+    @audit.check_complete(name, ledger, present)
   }
 }
 
 fn Reader.check_set_aside(edit self) {
-  paths = @report.attempt(journal.unreadable_name, () => {
+  paths = @audit.attempt(journal.unreadable_name, () => {
     journal.names_with_damage(@folder) catch io.Error { reason: :missing, .. } { Set() }
   }) else return
 
   for path in paths {
-    if @depends_on(path.trim_prefix("{archive.folder_name}/")) { @report.fault_set_aside(path) }
+    if @depends_on(path.trim_prefix("{archive.folder_name}/")) { @audit.fault_set_aside(path) }
   }
 }
 
 // Returns what to print for a day that might meet the request.
 fn Reader.read_sealed_day(edit self, place: Place) -> Text {
-  @report.add_all(place.broken_links)
+  @audit.add_all(place.broken_links)
   loaded = @load(place)
   if loaded is some((day, _)) and not @request.meets(day.heading) { return "" }
 
@@ -128,13 +128,13 @@ fn Reader.read_sealed_day(edit self, place: Place) -> Text {
   own_names = [place.file, link.map(known => archive.supplement_of(known.name))]
   for file in place.files {
     if link is some(known) and not own_names.has(file.name) {
-      @report.fault(file.name, "it has the same number as {known.name}")
+      @audit.fault(file.name, "it has the same number as {known.name}")
     }
   }
 
   known = link else return ""
   ledger = @take_ledger(archive.supplement_of(known.name))
-  late = LateLines.read(@folder, known, loaded?.0, ledger, @request.time(), edit @report)
+  late = LateLines.read(@folder, known, loaded?.0, ledger, @request.time(), edit @audit)
   if loaded is some((day, text)) {
     return @show(place.number, day.heading.date(), :sealed, text, late)
   }
@@ -152,21 +152,21 @@ fn Reader.read_sealed_day(edit self, place: Place) -> Text {
 // Returns a day and its text, or else reports why its file can't be trusted.
 fn Reader.load(edit self, place: Place) -> (Sealed, Text)? {
   name = place.file else {
-    @report.fault(place.missing_name(), "it's missing")
+    @audit.fault(place.missing_name(), "it's missing")
     return none
   }
 
   if place.disowned_after is some(later) {
-    @report.fault(
+    @audit.fault(
       name,
       "it may be another voyage's, since the day after {later} quotes another file",
     )
     return none
   }
 
-  loaded = try @report.attempt(name, () => archive.load_with_text(@folder, name))
+  loaded = try @audit.attempt(name, () => archive.load_with_text(@folder, name))
   if place.quoted is some(quoted) and quoted != loaded.0.link {
-    @report.fault(name, "it isn't the file that the next day quotes")
+    @audit.fault(name, "it isn't the file that the next day quotes")
     return none
   }
 

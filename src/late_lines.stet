@@ -1,6 +1,7 @@
 // What a day's supplement adds to an extract. Only `read` uses this.
 import io
 import ./archive
+import ./audit { Audit, Supplement }
 import ./damage { blaming }
 import ./day_file { Line, Link, Sealed }
 import ./entry { Entry }
@@ -8,7 +9,6 @@ import ./receipts { Ledger }
 import ./request { Span }
 import ./ship_time { Instant }
 import ./supplements { Parts, fingerprint }
-import ./verify { Report, Supplement }
 
 data Arrival { at: Instant, turn: Int, text: Text }
 
@@ -25,29 +25,29 @@ pub fn LateLines.read(
   day: Sealed?,  // none if its file can't be trusted
   ledger: Ledger,
   time: Span,
-  edit report: Report,
+  edit audit: Audit,
 ) -> LateLines {
   name = archive.supplement_of(link.name)
   found = blaming(name, () => {
-    report.read_supplement(folder, name, link, ledger) catch io.Error { reason: :missing, .. } {
+    audit.read_supplement(folder, name, link, ledger) catch io.Error { reason: :missing, .. } {
       Supplement {}
     }
   }) catch damage {
-    report.fault(name, damage.problem)
+    audit.fault(name, damage.problem)
     Supplement {}
   }
 
   fingerprints = found.lines.map(line => fingerprint(line))
   present = Set.of(fingerprints)
-  report.check_complete(name, ledger, present)
+  audit.check_complete(name, ledger, present)
 
   var seen = Set<Entry>(), arrivals = List<Arrival>()
   if day is some(known) {
-    for entry in known.entries { report.admit(known, entry, edit seen) }
+    for entry in known.entries { audit.admit(known, entry, edit seen) }
   }
 
   for index, entry in found.entries {
-    if day is some(known) and not report.admit(known, entry, edit seen) { continue }
+    if day is some(known) and not audit.admit(known, entry, edit seen) { continue }
     if time.overlaps(entry.at, entry.at + 1) {
       // A supplement that was mended by hand may be out of order, and the system's clock may have
       // gone back. The receipts are in order, and an entry that has none yet is the newest.

@@ -3,6 +3,7 @@
 import error
 import io
 import ./archive { Listed }
+import ./audit { Audit }
 import ./book { Book }
 import ./journal { Unreadable }
 import ./open_file
@@ -11,7 +12,6 @@ import ./request { Reach, Span, all_time }
 import ./ship_time { Instant }
 import ./survey { Place }
 import ./upgrade
-import ./verify { Report }
 
 pub data Snapshot {
   sealed: List<Place>,
@@ -38,35 +38,35 @@ pub fn Snapshot.of(folder: io.Folder, now: Instant) -> Snapshot {
   }
 
   // As in `verify`, a file is too new only if it was there before the open day was read.
-  var report = Report {}
+  var audit = Audit {}
   listed_before = list(folder)
-  loaded = report.attempt(open_file.name, () => journal.load(folder, open_file.name))
+  loaded = audit.attempt(open_file.name, () => journal.load(folder, open_file.name))
   files = list(folder)
-  contents = take loaded else return without_book(folder, files, report)
+  contents = take loaded else return without_book(folder, files, audit)
   has_receipts = not open_file.is_old_format(contents)
   unreadable = contents.unreadable
   upgraded = upgrade.with_dates(contents, files)
-  state = report.attempt(open_file.name, () => open_file.replay(upgraded))
-    else return without_book(folder, files, report)
+  state = audit.attempt(open_file.name, () => open_file.replay(upgraded))
+    else return without_book(folder, files, audit)
 
   newer = listed_before.filter(file => state.is_older_than(file.number))
-  for file in newer { report.fault(file.name, "it's newer than the open day") }
+  for file in newer { audit.fault(file.name, "it's newer than the open day") }
   book = take state.book
-  report.check_readable(
+  audit.check_readable(
     open_file.name,
     unreadable.filter(line => not is_torn_sealing(line, book, now)),
   )
   in_doubt = reach_from(book)
   if not newer.is_empty() and files.any(file => is_sealed_as(folder, book, file)) {
-    report.fault(open_file.name, "it's older than the sealed days")
-    return Snapshot { ..without_book(folder, files, report), has_receipts, in_doubt }
+    audit.fault(open_file.name, "it's older than the sealed days")
+    return Snapshot { ..without_book(folder, files, audit), has_receipts, in_doubt }
   }
 
   quote = Quote.by_open_day(book)
   sealed = survey.places(folder, files, book.number - 1, quote)
-  if sealed.last()?.outline is some(last) { report.add_all(quote.mismatches(last)) }
+  if sealed.last()?.outline is some(last) { audit.add_all(quote.mismatches(last)) }
 
-  Snapshot { sealed, book, has_receipts, problems: take report.problems, in_doubt }
+  Snapshot { sealed, book, has_receipts, problems: take audit.problems, in_doubt }
 }
 
 fn list(folder: io.Folder) -> List<Listed> {
@@ -74,13 +74,13 @@ fn list(folder: io.Folder) -> List<Listed> {
 }
 
 // The sealed days are then those up to the last that has a file, and any of them may be in doubt.
-fn without_book(folder: io.Folder, files: [Listed], report: Report) -> Snapshot {
+fn without_book(folder: io.Folder, files: [Listed], audit: Audit) -> Snapshot {
   last = files.last_where(file => archive.outline_of(folder, file) is not none)?.number else 0
   Snapshot {
     sealed: survey.places(folder, files, last, none),
     book: none,
     has_receipts: false,
-    problems: report.problems,
+    problems: audit.problems,
     in_doubt: Reach { first: 1, last: Int.max_value(), time: all_time },
   }
 }

@@ -1,6 +1,5 @@
 import system { FakeDisk, FakeLog }
 import ./change { Change }
-import ./damage { Damaged }
 import ./day_file { Day, Heading }
 import ./journal { Journal }
 import ./logbook { Logbook, Policy }
