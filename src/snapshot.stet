@@ -6,6 +6,7 @@ import ./archive { Listed }
 import ./audit { Audit }
 import ./book { Book }
 import ./journal { Unreadable }
+import ./listing { Listing }
 import ./open_file
 import ./quotes { Quote }
 import ./request { Reach, Span, all_time }
@@ -37,11 +38,12 @@ pub fn Snapshot.of(folder: io.Folder, now: Instant) -> Snapshot {
     fail error.other("no voyage has begun in this folder")
   }
 
-  // As in `verify`, a file is too new only if it was there before the open day was read.
   var audit = Audit {}
-  listed_before = list(folder)
-  loaded = audit.attempt(open_file.name, () => journal.load(folder, open_file.name))
-  files = list(folder)
+  (loaded, listing) = Listing.around(
+    () => list(folder),
+    () => audit.attempt(open_file.name, () => journal.load(folder, open_file.name)),
+  )
+  files = listing.files
   contents = take loaded else return without_book(folder, files, audit)
   has_receipts = not open_file.is_old_format(contents)
   unreadable = contents.unreadable
@@ -49,8 +51,8 @@ pub fn Snapshot.of(folder: io.Folder, now: Instant) -> Snapshot {
   state = audit.attempt(open_file.name, () => open_file.replay(upgraded))
     else return without_book(folder, files, audit)
 
-  newer = listed_before.filter(file => state.is_older_than(file.number))
-  for file in newer { audit.fault(file.name, "it's newer than the open day") }
+  newer = listing.too_new(state)
+  audit.add_all(newer)
   book = take state.book
   audit.check_readable(
     open_file.name,
@@ -69,6 +71,7 @@ pub fn Snapshot.of(folder: io.Folder, now: Instant) -> Snapshot {
   Snapshot { sealed, book, has_receipts, problems: take audit.problems, in_doubt }
 }
 
+// The open day can be read without days/.
 fn list(folder: io.Folder) -> List<Listed> {
   archive.list(folder) catch io.Error { reason: :missing, .. } { [] }
 }

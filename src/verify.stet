@@ -7,6 +7,7 @@ import ./damage { Damaged }
 import ./day_file { Number, Sealed }
 import ./entry { Entry }
 import ./journal
+import ./listing { Listing }
 import ./open_file
 import ./quotes { Quote }
 import ./receipts { Ledger }
@@ -31,18 +32,11 @@ type Checker { folder: read io.Folder, rows: List<Text> = [], audit: Audit = Aud
 // Unlike `read`, this fails if open.log can't be used, or if the system can't read a file.
 pub fn check(folder: io.Folder) -> Report {
   var checker = Checker { folder }
-
-  // A day may be sealed meanwhile. So a file is too new only if it was there before the open day
-  // was read, and is missing only if it isn't there afterward.
-  listed_before = archive.list(folder)
-  contents = journal.load(folder, open_file.name)
+  (contents, listing) =
+    Listing.around(() => archive.list(folder), () => journal.load(folder, open_file.name))
   state = open_file.replay(contents)
-  files = archive.list(folder).filter(file => file.number < state.book.number)
-  for file in listed_before {
-    if state.is_older_than(file.number) {
-      checker.audit.fault(file.name, "it's newer than the open day")
-    }
-  }
+  checker.audit.add_all(listing.too_new(state))
+  files = listing.files.filter(file => file.number < state.book.number)
 
   // An entry is in its supplement before it has a receipt, so the receipts are read first.
   ledger = checker.read_receipts(is_needed: not open_file.is_old_format(contents))
