@@ -30,19 +30,19 @@ fn Walk.new(book: Book) -> Walk {
 
 // `remembered` has the quotes that were found to be true, by the days that have them. With these, a
 // backlog for old days doesn't open all the later ones for each batch.
-pub type Chain { days: Map<Number, List<Listed>>, walk: Walk, remembered: Map<Link, Quote> = Map() }
-
-pub fn Chain.new(files: [Listed], book: Book) -> Chain {
-  Chain { days: by_number(files), walk: Walk.new(book) }
+pub type Chain {
+  files: Map<Number, List<Listed>>,
+  walk: Walk,
+  remembered: Map<Link, Quote> = Map(),
 }
 
-fn by_number(files: [Listed]) -> Map<Number, List<Listed>> {
-  files.filter(file => not file.is_supplement()).group_by(file => file.number)
+pub fn Chain.new(files: [Listed], book: Book) -> Chain {
+  Chain { files: files.group_by(file => file.number), walk: Walk.new(book) }
 }
 
 // Goes back to the open day, with a new listing, and keeps what's remembered.
 pub fn Chain.start_again(edit self, files: [Listed], book: Book) {
-  @days = by_number(files)
+  @files = files.group_by(file => file.number)
   @walk = Walk { ..Walk.new(book), is_resumed: not @remembered.is_empty() }
 }
 
@@ -76,10 +76,8 @@ fn Chain.walk_back_to(edit self, folder: io.Folder, number: Number) {
 
 fn Chain.step_back(edit self, folder: io.Folder) {
   @walk.earliest -= 1
-  next = @walk.quote.take()
-  (some(quote), some(quoted)) =
-    (next, next?.link) else return @walk.trust_file(@choose_file(folder, none))
-
+  quote = @walk.quote.take() else return @walk.trust_file(@choose_file(folder, none))
+  quoted = quote.link else return @walk.trust_file(@choose_file(folder, none))
   if @remembered.get(quoted) is some(its_quote) { return @confirm(quote, quoted, its_quote) }
   day = @choose_file(folder, quoted) else return @walk.trust_quote(quoted)
   if day.link == quoted { return @confirm(quote, quoted, Quote.by_sealed_day(day)) }
@@ -92,8 +90,8 @@ fn Chain.step_back(edit self, folder: io.Folder) {
 }
 
 fn Chain.choose_file(self, folder: io.Folder, quoted: Link?) -> Outline? {
-  files = try @days.get(@walk.earliest)
-  quotes.choose(files.filter_map(file => archive.outline_of(folder, file)), quoted)
+  days = (try @files.get(@walk.earliest)).filter(file => not file.is_supplement())
+  quotes.choose(days.filter_map(file => archive.outline_of(folder, file)), quoted)
 }
 
 // The earliest day has the link that the next day's quote gives, so the walk goes on by its own.

@@ -63,7 +63,8 @@ pub fn LateLines.read(
 // Returns a supplement's line as an extract shows it.
 fn reworded(line: Str) -> Text {
   parts = Parts.of(line)
-  "late {parts.stamp} received {parts.received} {parts.id_and_text}"
+  (stamp, some(rest)) = parts.entry.cut(' ') else panic("it was read as an entry")
+  "late {stamp} received {parts.received} {rest}"
 }
 
 // In the order that they came.

@@ -29,7 +29,7 @@ pub fn Quote.by_sealed_day(day: Outline) -> Quote {
 }
 
 // A stray file may have the same number as a day's own, so the one that's quoted comes first.
-pub fn choose(candidates: [Outline], quoted: Link?) -> Outline? {
+pub fn choose(candidates: [Outline], quoted: Link?) -> read Outline? {
   candidates.first_where(day => day.link == quoted) else candidates.first()
 }
 

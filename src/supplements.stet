@@ -21,16 +21,18 @@ pub data Parts {
   received: Str,
   identity: Str,  // all but the first word, so it's the same whenever the entry is sent
   entry: Str,     // STAMP ID TEXT
-  stamp: Str,
-  id_and_text: Str,
 }
 
 pub fn Parts.of(line: Str) -> Parts {
-  (received, after_mark) = line.cut_text(" entry ")
-  entry = after_mark else ""
-  (time, rest) = entry.cut(' ')
-  identity = line.cut(' ').1 else ""
-  Parts { received, identity, entry, stamp: time, id_and_text: rest else "" }
+  (first, rest) = line.cut(' ')
+  identity = rest else ""
+  if identity.strip_prefix("entry ") is some(entry) {
+    return Parts { received: first, identity, entry }
+  }
+
+  // Only a line that the logger didn't write needs this slower search.
+  (received, later) = line.cut_text(" entry ")
+  Parts { received, identity, entry: later else "" }
 }
 
 // Identifies the entry on a line, for its receipt.

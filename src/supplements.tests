@@ -11,5 +11,10 @@ test "a line comes apart as it was made, whatever its entry says" (entry: Entry,
   line = line_for(filed, zone, 0)
   parts = Parts.of(line)
   expect parts.received == utc(0) and Entry.parse(parts.entry) == filed
-  expect parts.stamp == stamp(entry.at, zone) and parts.id_and_text == "{filed.id} {filed.text}"
+  expect parts.entry == "{stamp(entry.at, zone)} {filed.id} {filed.text}"
 }
+
+expect Parts.of("at noon entry x")
+  == Parts { received: "at noon", identity: "noon entry x", entry: "x" }
+
+expect Parts.of("Fog") == Parts { received: "Fog", identity: "", entry: "" }
