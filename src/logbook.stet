@@ -190,7 +190,7 @@ const longest_silence = ship_time.hour
 // Returns the outage that ends now, if there was one. `absence` is why the log wasn't being kept,
 // if that's known.
 fn outage_since(last_sign: Instant, now: Instant, absence: Cause?) -> Outage? {
-  // The hour is the one in NOTES.md, so this doesn't name `longest_silence`.
+  // The hour is the one in README.md, so this doesn't name `longest_silence`.
   claim (result is not none)
     == (now - last_sign >= 3_600_000_000 or (absence is not none and now > last_sign))
   claim if result is some(outage) {

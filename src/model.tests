@@ -1,5 +1,6 @@
-// Random voyages, on the real program and on a model that's written from NOTES.md alone. Each reply
-// is compared, and each day's name, bounds, marks and entries, in its file and in extracts.
+// Random voyages, on the real program and on a model that's written from README.md and NOTES.md
+// alone. Each reply is compared, and each day's name, bounds, marks and entries, in its file and in
+// extracts.
 import time
 import server/scenarios { HostProcess, move_clock, power_loss }
 import ./program_helpers {
