@@ -26,7 +26,7 @@ test "a span across midnight is one record" {
     """
 }
 
-test "a span has its first and not its last" {
+test "a span has its first instant, and not its last" {
   folder = io.Folder.open_or_create("log")
   ship = Ship.after_collision(folder)
   expect ship.extract(span(until: "2030-03-01T11:30:00Z")) == """
